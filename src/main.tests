@@ -1,0 +1,64 @@
+// These tests run the real main on a simulated network and clock.
+import server/scenarios { checkpoint, send_sigterm, write_bytes }
+
+const gm_token = "0123456789abcdef0123456789abcdef"
+
+fn with_server(scenario: fn()) {
+  scenarios.run(main, settings: ["--listen", "127.0.0.1:8090", "GM_TOKENS=gm:{gm_token}"], scenario)
+}
+
+// Sends text on the named connection, which stays open, and returns what arrives within a second.
+fn send(connection: Str, text: Str) -> Text {
+  write_bytes(connection, text, 1s).bytes().utf8_lossy()
+}
+
+fn receive(connection: Str) -> Text { send(connection, "") }
+
+fn sign_in_gm() {
+  expect send("gm", "gm {gm_token}\n").starts_with("1 welcome gm\n")
+}
+
+test "messages are numbered, and a bad line doesn't end a session" with scenarios {
+  with_server(() => {
+    expect send("gm", "gm {gm_token}\r\n") == "1 welcome gm\n2 ok\n"
+    expect send("gm", "dance\nsay roll initiative\n")
+      == "3 error bad_command that isn't a command\n4 said gm roll initiative\n5 ok\n"
+
+    reply = write_bytes("gm", "quit\nsay too late\n", 1s)
+    expect reply.bytes() == "6 bye quit\n" and reply.is_closed()
+  })
+}
+
+test "a connection has to begin with a valid token" with scenarios {
+  with_server(() => {
+    reply = write_bytes("stranger", each("gm guess\n", "gm\n", "say hello\n", "\n"), 1s)
+    expect reply.bytes() == "0 bye denied\n" and reply.is_closed()
+  })
+}
+
+test "a new connection takes over its seat" with scenarios {
+  with_server(() => {
+    sign_in_gm()
+    expect send("laptop", "gm {gm_token}\n").starts_with("1 welcome gm\n")
+    expect receive("gm").ends_with(" bye replaced\n")
+  })
+}
+
+test "a line that's too long ends the connection" with scenarios {
+  with_server(() => {
+    sign_in_gm()
+    expect send("gm", "say {"a".repeat(1020)}\n").ends_with(" ok\n")
+    expect send("gm", "say {"a".repeat(1021)}\n") == "0 bye too_long\n"
+  })
+}
+
+test "a shutdown doesn't wait for an idle client" with scenarios {
+  with_server(() => {
+    sign_in_gm()
+    since = checkpoint()
+    send_sigterm()
+    expect since.exit_codes() == [0]
+    expect checkpoint().at - since.at < 1000
+    expect receive("gm") == "0 bye shutdown\n"
+  })
+}

@@ -1,0 +1,76 @@
+// Handles one connection: it signs the client in, passes its lines to the room, and sends it what
+// the room has for it.
+import net
+import shared_state
+import tasks
+import server/auth_throttle { Outcome }
+import server/config
+import server/listener
+import ./room { SessionId, Shared }
+import ./words { Seat }
+
+const max_line_size = 1024
+
+pub const options: listener.Options = listener.Options {
+  shutdown_timeout: 4s,
+  read_timeout: 10m,  // Someone may be typing a line by hand.
+  limits: tasks.Limits { cpu: :per_slice(10s), memory: 256 << 20 },
+}
+
+// However the connection ends, even in a panic, this is dropped, and that frees the seat.
+unique type Presence { id: SessionId } cleanup leave(id)
+
+fn leave(id: SessionId) { shared_state.change(Shared, (state, _) => state.leave(id)) }
+
+pub fn handle_connection(edit connection: listener.Connection, gm_tokens: config.Tokens) {
+  connection.mark_idle()
+  line = connection.read_line(max_line_size)
+  seat = match identify(connection.socket, line.utf8_lossy(), gm_tokens) {
+    :valid(found) => found
+    :invalid => return connection.send("0 bye denied\n")
+    :try_later => return connection.send("0 bye try_later\n")
+  }
+
+  presence = Presence { id: shared_state.change(Shared, (state, tx) => state.enter(edit tx, seat)) }
+  connection.idle_timeout = forever  // A player may only listen. TCP keepalive drops a dead one.
+  converse(edit connection, presence.id)
+}
+
+fn identify(socket: net.Conn, line: Str, gm_tokens: config.Tokens) -> Outcome<Seat> {
+  ["gm", token] = line.words().list() else return :invalid
+  match auth_throttle.verify_token_text(socket, token, gm_tokens) {
+    :valid(_) => :valid(:gm)
+    :invalid => :invalid
+    :try_later => :try_later
+  }
+}
+
+fn converse(edit connection: listener.Connection, id: SessionId) {
+  loop {
+    (output, is_last) = shared_state.change(Shared, (state, _) => state.take_output(id))
+    connection.send(output)
+    if is_last { return }
+
+    connection.mark_idle()  // A shutdown doesn't wait for a connection that is between requests.
+    line = connection.read_line_or(
+      max_line_size,
+      room.output_added(id),
+      () => shared_state.read(Shared, state => state.has_output(id)),
+    ) else continue
+
+    shared_state.change(Shared, (state, tx) => state.handle(edit tx, id, line)) catch refusal {
+      shared_state.change(Shared, (state, tx) => state.refuse(edit tx, id, refusal))
+    }
+  }
+}
+
+// The listener calls this whenever a connection ends, unless handle_connection returned normally.
+// These messages don't come from a session, so their number is 0.
+pub fn send_goodbye(socket: net.Conn, reason: listener.EndReason) {
+  match reason {
+    :full => _ = Net.write(socket, "0 bye full\n")
+    :too_long => _ = Net.write(socket, "0 bye too_long\n")
+    :draining => _ = Net.write(socket, "0 bye shutdown\n")
+    :idle | :stopped(_) | :closed | :aborted => {}
+  }
+}
