@@ -1,5 +1,5 @@
 // These tests run the real main on a simulated network and clock.
-import server/scenarios { checkpoint, send_sigterm, write_bytes }
+import server/scenarios { checkpoint, close, send_sigterm, write_bytes }
 
 const gm_token = "0123456789abcdef0123456789abcdef"
 
@@ -18,6 +18,19 @@ fn sign_in_gm() {
   expect send("gm", "gm {gm_token}\n").starts_with("1 welcome gm\n")
 }
 
+// Returns the player's token.
+fn invite(player: Str) -> Text {
+  (_, rest) = send("gm", "invite {player}\n").cut_text("token {player} ")
+  (rest else panic("no token")).first_bytes(32)
+}
+
+// Signs the player in on a connection of the same name, and returns the token.
+fn seat_player(player: Str) -> Text {
+  token = invite(player)
+  expect send(player, "join {token}\n").starts_with("1 welcome {player}\n")
+  token
+}
+
 test "messages are numbered, and a bad line doesn't end a session" with scenarios {
   with_server(() => {
     expect send("gm", "gm {gm_token}\r\n") == "1 welcome gm\n2 ok\n"
@@ -31,7 +44,11 @@ test "messages are numbered, and a bad line doesn't end a session" with scenario
 
 test "a connection has to begin with a valid token" with scenarios {
   with_server(() => {
-    reply = write_bytes("stranger", each("gm guess\n", "gm\n", "say hello\n", "\n"), 1s)
+    reply = write_bytes(
+      "stranger",
+      each("gm guess\n", "join {gm_token}\n", "gm\n", "say hello\n", "\n"),
+      1s,
+    )
     expect reply.bytes() == "0 bye denied\n" and reply.is_closed()
   })
 }
@@ -60,5 +77,62 @@ test "a shutdown doesn't wait for an idle client" with scenarios {
     expect since.exit_codes() == [0]
     expect checkpoint().at - since.at < 1000
     expect receive("gm") == "0 bye shutdown\n"
+  })
+}
+
+test "players talk, and the game master sees them come and go" with scenarios {
+  with_server(() => {
+    sign_in_gm()
+    _ = seat_player("ann")
+    expect receive("gm").ends_with(" connected ann\n")
+    expect send("ann", "say hello\n").contains(" said ann hello\n")
+    expect receive("gm").ends_with(" said ann hello\n")
+    expect send("ann", each("invite eve\n", "kick ann\n")).contains(" error gm_only ")
+
+    close("ann")
+    expect receive("gm").ends_with(" disconnected ann\n")
+  })
+}
+
+test "a player's token doesn't sign in the game master" with scenarios {
+  with_server(() => {
+    sign_in_gm()
+    expect send("ann", "gm {invite("ann")}\n") == "0 bye denied\n"
+  })
+}
+
+test "a kick or a new invitation revokes a token at once" with scenarios {
+  with_server(() => {
+    sign_in_gm()
+    token = seat_player("ann")
+    _ = send("gm", each("kick ann\n", "invite ann\n"))
+    expect receive("ann").ends_with(" bye revoked\n")
+    expect send("again", "join {token}\n") == "0 bye denied\n"
+  })
+}
+
+test "the table seats 32 players" with scenarios {
+  with_server(() => {
+    sign_in_gm()
+    for number in 0..32 { _ = invite("p{number}") }
+    expect send("gm", "invite late\n").contains(" error too_many_players ")
+    expect send("gm", "kick late\n").contains(" error unknown_player ")
+    expect invite("p0").size == 32
+  })
+}
+
+test "a player who floods the table is slowed down, and loses no line" with scenarios {
+  with_server(() => {
+    sign_in_gm()
+    _ = seat_player("ann")
+    since = checkpoint()
+    reply = scenarios.write_bytes_until(
+      "ann",
+      "say spam\n".repeat(200) + "quit\n",
+      20s,
+      sent => sent.is_closed(),
+    )
+    expect reply.bytes().utf8_lossy().count("said ann spam") == 200
+    expect checkpoint().at - since.at >= 4000
   })
 }

@@ -1,6 +1,7 @@
 // Reads a client's line. What it accepts doesn't depend on the state of the fight.
+import ./words { Name }
 
-pub type Request = say(Text) | quit
+pub type Request = invite(Name) | kick(Name) | say(Text) | quit
 
 // Other people's terminals show what a client writes, and a control character could make it pass
 // for a message from the server.
@@ -16,6 +17,8 @@ fn printable_text(line: [u8]) -> Str? {
 pub fn request(line: [u8]) -> Request? {
   words = (try printable_text(line)).words().list()
   match words {
+    ["invite", player] => :invite(try Name.of(player))
+    ["kick", player] => :kick(try Name.of(player))
     ["say", _, ..] => :say(words[1..].join(" "))
     ["quit"] => :quit
     else => none
@@ -24,3 +27,4 @@ pub fn request(line: [u8]) -> Request? {
 
 expect request("say  well   met ") == :say("well met")
 expect request(each("", "say", "quit now", "say a\rb", "say \u{1b}[2J")) is none
+expect request(each("invite gm", "invite Ann", "invite 7", "invite {"a".repeat(33)}")) is none

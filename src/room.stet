@@ -1,11 +1,15 @@
 // The state that all connections share. A change runs on a draft, so if it fails or panics, the
 // state stays as it was and the other connections carry on.
+import codec
+import sha256
 import shared_state { SharedState, Table, Tx, Visitor }
 import tasks
 import ./outbox { Outbox }
 import ./parse
 import ./refusal { Refusal }
-import ./words { Seat }
+import ./words { Name, Seat }
+
+const max_players = 32
 
 pub shared port Shared = SharedState<Room>
 
@@ -14,7 +18,11 @@ pub type SessionId = Int
 
 data Session { seat: Seat, outbox: Outbox = Outbox() }
 
-pub type Room { sessions: Table<SessionId, Session> = Table(), last_session: SessionId = 0 }
+pub type Room {
+  sessions: Table<SessionId, Session> = Table(),
+  last_session: SessionId = 0,
+  token_digests: Map<Name, [u8; 32]> = Map(),  // One for each player who has been invited.
+}
 
 fn Room.visit_tables(edit self, edit visitor: Visitor) { @sessions.visit(edit visitor) }
 
@@ -43,7 +51,42 @@ fn Room.tell_everyone(edit self, edit tx: Tx, message: Str) {
   for id in @sessions.keys() { @tell(edit tx, id, message) }
 }
 
+fn Room.tell_seat(edit self, edit tx: Tx, seat: Seat, message: Str) {
+  for id in @sessions_of(seat) { @tell(edit tx, id, message) }
+}
+
+fn Room.sessions_of(self, seat: Seat) -> List<SessionId> {
+  @sessions.keys_where((_, session) => session.seat == seat)
+}
+
 // ## Coming and going
+
+// Returns the player's token. Any earlier one stops working.
+fn Room.invite(edit self, edit tx: Tx, player: Name) -> Text {
+  if @token_digests.size >= max_players and not @token_digests.has(player) {
+    fail Refusal.too_many_players
+  }
+
+  token = codec.hex(Random.bytes(16))
+  @token_digests[player] = sha256.sha256(token)
+  @disconnect(edit tx, :player(player), "revoked")
+  token
+}
+
+fn Room.kick(edit self, edit tx: Tx, player: Name) {
+  if @token_digests.swap_remove(player) is none { fail Refusal.unknown_player }
+  @disconnect(edit tx, :player(player), "revoked")
+}
+
+// Digests are compared, so the time that this takes says nothing about a token.
+pub fn Room.owner_of(self, token: Str) -> Name? {
+  given = sha256.sha256(token)
+  for player, digest in @token_digests {
+    if digest == given { return player }
+  }
+
+  none
+}
 
 // A seat has one connection. A new one replaces the old, which may have died without closing.
 pub fn Room.enter(edit self, edit tx: Tx, seat: Seat) -> SessionId {
@@ -53,13 +96,21 @@ pub fn Room.enter(edit self, edit tx: Tx, seat: Seat) -> SessionId {
   @sessions.put(id, Session { seat })
   @tell(edit tx, id, "welcome {seat.word()}")
   @tell(edit tx, id, "ok")
+  if seat is :player(player) { @tell_seat(edit tx, :gm, "connected {player}") }
   id
 }
 
-pub fn Room.leave(edit self, id: SessionId) { @sessions.remove(id) }
+// It's safe to call this twice.
+pub fn Room.leave(edit self, edit tx: Tx, id: SessionId) {
+  seat = @sessions.get(id)?.seat else return
+  @sessions.remove(id)
+  if seat is :player(player) and @sessions_of(seat).is_empty() {
+    @tell_seat(edit tx, :gm, "disconnected {player}")
+  }
+}
 
 fn Room.disconnect(edit self, edit tx: Tx, seat: Seat, reason: Str) {
-  for id in @sessions.keys_where((_, session) => session.seat == seat) {
+  for id in @sessions_of(seat) {
     @sessions.at_to_edit(id).outbox.close(reason)
     tx.wake_all(output_added(id))
   }
@@ -74,6 +125,12 @@ pub fn Room.handle(edit self, edit tx: Tx, id: SessionId, line: [u8]) fails Refu
 
   seat = session.seat
   match parse.request(line) else fail Refusal.bad_command {
+    :invite(_) | :kick(_) if seat is not :gm => fail Refusal.gm_only
+    :invite(player) => {
+      token = @invite(edit tx, player)
+      @tell(edit tx, id, "token {player} {token}")
+    }
+    :kick(player) => @kick(edit tx, player)
     :say(text) => @tell_everyone(edit tx, "said {seat.word()} {text}")
     :quit => return @disconnect(edit tx, seat, "quit")
   }

@@ -6,10 +6,14 @@ import tasks
 import server/auth_throttle { Outcome }
 import server/config
 import server/listener
+import server/rate
 import ./room { SessionId, Shared }
-import ./words { Seat }
+import ./words { Name, Seat }
 
 const max_line_size = 1024
+
+// Keeps one player from filling the others' outboxes, which would disconnect them.
+const player_pace = rate.Rate { name: "player lines", n: 20, burst: 100 }
 
 pub const options: listener.Options = listener.Options {
   shutdown_timeout: 4s,
@@ -20,32 +24,54 @@ pub const options: listener.Options = listener.Options {
 // However the connection ends, even in a panic, this is dropped, and that frees the seat.
 unique type Presence { id: SessionId } cleanup leave(id)
 
-fn leave(id: SessionId) { shared_state.change(Shared, (state, _) => state.leave(id)) }
+fn leave(id: SessionId) {
+  shared_state.change(Shared, (state, tx) => state.leave(edit tx, id))
+}
 
 pub fn handle_connection(edit connection: listener.Connection, gm_tokens: config.Tokens) {
   connection.mark_idle()
-  line = connection.read_line(max_line_size)
-  seat = match identify(connection.socket, line.utf8_lossy(), gm_tokens) {
-    :valid(found) => found
+  line = connection.read_line(max_line_size).utf8_lossy()
+  (seat, id) = match sign_in(connection.socket, line, gm_tokens) {
+    :valid(session) => session
     :invalid => return connection.send("0 bye denied\n")
     :try_later => return connection.send("0 bye try_later\n")
   }
 
-  presence = Presence { id: shared_state.change(Shared, (state, tx) => state.enter(edit tx, seat)) }
+  presence = Presence { id }
   connection.idle_timeout = forever  // A player may only listen. TCP keepalive drops a dead one.
-  converse(edit connection, presence.id)
+  converse(edit connection, seat, presence.id)
 }
 
-fn identify(socket: net.Conn, line: Str, gm_tokens: config.Tokens) -> Outcome<Seat> {
-  ["gm", token] = line.words().list() else return :invalid
-  match auth_throttle.verify_token_text(socket, token, gm_tokens) {
-    :valid(_) => :valid(:gm)
-    :invalid => :invalid
-    :try_later => :try_later
+fn sign_in(socket: net.Conn, line: Str, gm_tokens: config.Tokens) -> Outcome<(Seat, SessionId)> {
+  match line.words().list() {
+    ["gm", token] => match auth_throttle.verify_token_text(socket, token, gm_tokens) {
+      :valid(_) =>
+        :valid(shared_state.change(Shared, (state, tx) => (Seat.gm, state.enter(edit tx, :gm))))
+      :invalid => :invalid
+      :try_later => :try_later
+    }
+    ["join", token] => join(token)
+    else => :invalid
   }
 }
 
-fn converse(edit connection: listener.Connection, id: SessionId) {
+// A player's token is 16 random bytes, so wrong guesses need no limit. Nothing here waits, so the
+// token can't be revoked between the check and the entry.
+fn join(token: Str) -> Outcome<(Seat, SessionId)> {
+  player = shared_state.read(Shared, state => state.owner_of(token)) else return :invalid
+  if not rate.spend(player_pace, player, 1) { return :try_later }
+  seat = Seat.player(player)
+  :valid((seat, shared_state.change(Shared, (state, tx) => state.enter(edit tx, seat))))
+}
+
+fn wait_for_pace(edit connection: listener.Connection, player: Name) {
+  while not rate.spend(player_pace, player, 1) {
+    connection.flush()
+    if tasks.sleep(50ms) is not :woke { fail listener.EndReason.aborted }
+  }
+}
+
+fn converse(edit connection: listener.Connection, seat: Seat, id: SessionId) {
   loop {
     (output, is_last) = shared_state.change(Shared, (state, _) => state.take_output(id))
     connection.send(output)
@@ -58,6 +84,7 @@ fn converse(edit connection: listener.Connection, id: SessionId) {
       () => shared_state.read(Shared, state => state.has_output(id)),
     ) else continue
 
+    if seat is :player(player) { wait_for_pace(edit connection, player) }
     shared_state.change(Shared, (state, tx) => state.handle(edit tx, id, line)) catch refusal {
       shared_state.change(Shared, (state, tx) => state.refuse(edit tx, id, refusal))
     }
