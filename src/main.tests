@@ -33,12 +33,12 @@ fn seat_player(player: Str) -> Text {
 
 test "messages are numbered, and a bad line doesn't end a session" with scenarios {
   with_server(() => {
-    expect send("gm", "gm {gm_token}\r\n") == "1 welcome gm\n2 ok\n"
+    expect send("gm", "gm {gm_token}\r\n") == "1 welcome gm\n2 round 0\n3 ok\n"
     expect send("gm", "dance\nsay roll initiative\n")
-      == "3 error bad_command that isn't a command\n4 said gm roll initiative\n5 ok\n"
+      == "4 error bad_command that isn't a command\n5 said gm roll initiative\n6 ok\n"
 
     reply = write_bytes("gm", "quit\nsay too late\n", 1s)
-    expect reply.bytes() == "6 bye quit\n" and reply.is_closed()
+    expect reply.bytes() == "7 bye quit\n" and reply.is_closed()
   })
 }
 
@@ -134,5 +134,21 @@ test "a player who floods the table is slowed down, and loses no line" with scen
     )
     expect reply.bytes().utf8_lossy().count("said ann spam") == 200
     expect checkpoint().at - since.at >= 4000
+  })
+}
+
+test "a player who reconnects keeps their creature, and is shown the fight" with scenarios {
+  with_server(() => {
+    sign_in_gm()
+    token = seat_player("ann")
+    expect send("gm", "add elf 20 party\nassign elf anne\n").contains(" error unknown_player ")
+    _ = send("gm", "assign elf ann\n")
+    expect receive("ann") == "4 entered elf 20 party gm\n5 assigned elf ann\n"
+
+    close("ann")
+    _ = send("gm", "next\n")
+    expect send("ann", "join {token}\n")
+      == "1 welcome ann\n2 round 1\n3 creature elf 20 party ann\n4 turn elf round 1\n5 ok\n"
+    expect send("ann", "end elf\n") == "6 ended elf\n7 ok\n"
   })
 }

@@ -1,7 +1,8 @@
 // Reads a client's line. What it accepts doesn't depend on the state of the fight.
-import ./words { Name }
+import ./command { Command, Entrant }
+import ./words { Name, Seat }
 
-pub type Request = invite(Name) | kick(Name) | say(Text) | quit
+pub type Request = fight(Command) | look | invite(Name) | kick(Name) | say(Text) | quit
 
 // Other people's terminals show what a client writes, and a control character could make it pass
 // for a message from the server.
@@ -20,11 +21,32 @@ pub fn request(line: [u8]) -> Request? {
     ["invite", player] => :invite(try Name.of(player))
     ["kick", player] => :kick(try Name.of(player))
     ["say", _, ..] => :say(words[1..].join(" "))
+    ["look"] => :look
     ["quit"] => :quit
+    else => :fight(try fight_command(words))
+  }
+}
+
+fn fight_command(words: [Str]) -> Command? {
+  match words {
+    ["add", name, score, side] => :add(try entrant(name, score, side))
+    ["remove", name] => :remove(try Name.of(name))
+    ["assign", name, controller] => :change(try Name.of(name), :assign(try seat(controller)))
+    ["next"] => :next_turn
+    ["end", name] => :play(try Name.of(name), :end_turn)
     else => none
   }
+}
+
+fn entrant(name: Str, score: Str, side: Str) -> Entrant? {
+  Entrant { name: try Name.of(name), score: try score.to_int(), side: try Name.of(side) }
+}
+
+fn seat(word: Str) -> Seat? {
+  if word == "gm" { :gm } else { :player(try Name.of(word)) }
 }
 
 expect request("say  well   met ") == :say("well met")
 expect request(each("", "say", "quit now", "say a\rb", "say \u{1b}[2J")) is none
 expect request(each("invite gm", "invite Ann", "invite 7", "invite {"a".repeat(33)}")) is none
+expect request(each("add orc ten horde", "add orc 9223372036854775808 horde", "add orc 1")) is none

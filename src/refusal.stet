@@ -1,7 +1,14 @@
 // Why a command was refused. A refused command changes nothing, and only its sender is told.
-pub table Refusal  | explanation: Str {
-  bad_command      | "that isn't a command"
-  gm_only          | "only the game master may do that"
-  unknown_player   | "no player has that name"
-  too_many_players | "there's no room for another player"
+pub table Refusal    | explanation: Str {
+  bad_command        | "that isn't a command"
+  gm_only            | "only the game master may do that"
+  unknown_player     | "no player has that name"
+  too_many_players   | "there's no room for another player"
+  unknown_creature   | "no creature has that name"
+  name_taken         | "a creature already has that name"
+  too_many_creatures | "there's no room for another creature"
+  not_yours          | "you don't control that creature"
+  no_creatures       | "there's nobody to take a turn"
+  turn_in_progress   | "the current turn has to end first"
+  not_its_turn       | "it isn't that creature's turn"
 }

@@ -4,6 +4,8 @@ import codec
 import sha256
 import shared_state { SharedState, Table, Tx, Visitor }
 import tasks
+import ./command { Command }
+import ./fight { Fight }
 import ./outbox { Outbox }
 import ./parse
 import ./refusal { Refusal }
@@ -22,6 +24,7 @@ pub type Room {
   sessions: Table<SessionId, Session> = Table(),
   last_session: SessionId = 0,
   token_digests: Map<Name, [u8; 32]> = Map(),  // One for each player who has been invited.
+  fight: Frozen<Fight> = Frozen.of(Fight()),   // Only a change that edits it has to copy it.
 }
 
 fn Room.visit_tables(edit self, edit visitor: Visitor) { @sessions.visit(edit visitor) }
@@ -95,6 +98,7 @@ pub fn Room.enter(edit self, edit tx: Tx, seat: Seat) -> SessionId {
   id = @last_session
   @sessions.put(id, Session { seat })
   @tell(edit tx, id, "welcome {seat.word()}")
+  @describe_fight(edit tx, id, seat)
   @tell(edit tx, id, "ok")
   if seat is :player(player) { @tell_seat(edit tx, :gm, "connected {player}") }
   id
@@ -125,6 +129,8 @@ pub fn Room.handle(edit self, edit tx: Tx, id: SessionId, line: [u8]) fails Refu
 
   seat = session.seat
   match parse.request(line) else fail Refusal.bad_command {
+    :fight(command) => @command_fight(edit tx, seat, command)
+    :look => @describe_fight(edit tx, id, seat)
     :invite(_) | :kick(_) if seat is not :gm => fail Refusal.gm_only
     :invite(player) => {
       token = @invite(edit tx, player)
@@ -140,4 +146,21 @@ pub fn Room.handle(edit self, edit tx: Tx, id: SessionId, line: [u8]) fails Refu
 
 pub fn Room.refuse(edit self, edit tx: Tx, id: SessionId, refusal: Refusal) {
   @tell(edit tx, id, "error {refusal.name} {refusal.explanation}")
+}
+
+// ## The fight
+
+fn Room.command_fight(edit self, edit tx: Tx, seat: Seat, command: Command) {
+  report = @fight.edit_value(fight => fight.apply(seat, command))
+  if command is :change(_, :assign(:player(player))) and not @token_digests.has(player) {
+    fail Refusal.unknown_player
+  }
+
+  for id in @sessions.keys() {
+    for line in report.lines_for(@sessions.at(id).seat) { @tell(edit tx, id, line) }
+  }
+}
+
+fn Room.describe_fight(edit self, edit tx: Tx, id: SessionId, seat: Seat) {
+  for line in @fight.describe().lines_for(seat) { @tell(edit tx, id, line) }
 }

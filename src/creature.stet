@@ -1,0 +1,34 @@
+// One creature, and what it has used up in the current round.
+import ./command { Entrant }
+import ./words { Name, Seat }
+
+pub type Creature {
+  pub readonly name: Name,
+  pub readonly score: Int,
+  pub readonly side: Name,
+  pub controller: Seat = :gm,
+  pub readonly next_round: Int,  // The round in which it next takes a turn.
+}
+
+pub fn Creature.new(entrant: Entrant, first_round: Int) -> Creature {
+  Creature { name: entrant.name, score: entrant.score, side: entrant.side, next_round: first_round }
+}
+
+pub fn Creature.entrant(self) -> Entrant { Entrant { name: @name, score: @score, side: @side } }
+
+// Initiative order. Names settle a tie, so two creatures' order never depends on a third.
+pub fn Creature.outranks(self, other: Creature) -> Bool {
+  @score > other.score or (@score == other.score and @name < other.name)
+}
+
+pub fn Creature.is_due_before(self, other: Creature) -> Bool {
+  @next_round < other.next_round or (@next_round == other.next_round and @outranks(other))
+}
+
+pub fn Creature.obeys(self, seat: Seat) -> Bool { seat is :gm or seat == @controller }
+
+// Returns the round that the turn belongs to.
+pub fn Creature.begin_turn(edit self) -> Int {
+  @next_round += 1
+  @next_round - 1
+}

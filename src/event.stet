@@ -1,0 +1,40 @@
+// What the server tells its clients about the fight, and how each thing is worded.
+import ./command { Entrant }
+import ./words { Name, Seat }
+
+pub type Event =
+  | entered(Entrant, Seat)
+  | left(Name)
+  | assigned(Name, Seat)
+  | turn(Name, round: Int)
+  | ended(Name)
+  // These describe the fight as it stands, in reply to `look`.
+  | round(Int)
+  | creature(Entrant, Seat)
+
+pub fn Event.line(self) -> Text {
+  match self {
+    :entered(entrant, seat) => "entered {describe_creature(entrant, seat)}"
+    :left(name) => "left {name}"
+    :assigned(name, seat) => "assigned {name} {seat.word()}"
+    :turn(name, round) => "turn {name} round {round}"
+    :ended(name) => "ended {name}"
+    :round(round) => "round {round}"
+    :creature(entrant, seat) => "creature {describe_creature(entrant, seat)}"
+  }
+}
+
+fn describe_creature(entrant: Entrant, seat: Seat) -> Text {
+  "{entrant.name} {entrant.score} {entrant.side} {seat.word()}"
+}
+
+// The game master is sent every notice, and a player only those that are meant for them.
+pub type Audience = everyone | only(Seat)
+pub data Notice { event: Event, audience: Audience = :everyone }
+
+pub fn Notice.is_for(self, player: Name) -> Bool {
+  match @audience {
+    :everyone => true
+    :only(seat) => seat == :player(player)
+  }
+}

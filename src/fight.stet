@@ -1,0 +1,43 @@
+// The whole fight. Nothing here waits or uses a port.
+import ./command { Command, Entrant }
+import ./creature { Creature }
+import ./event { Notice }
+import ./refusal { Refusal }
+import ./report { Report }
+import ./scene { Scene }
+import ./words { Seat }
+
+const max_creatures = 200
+
+pub type Fight { open: Scene = Scene() }
+
+pub fn Fight.new() -> Fight { Fight {} }
+
+// If this fails, discard the fight, since it may be half changed.
+pub fn Fight.apply(edit self, seat: Seat, command: Command) -> Report fails Refusal {
+  var report = Report()
+  match command {
+    :play(name, move) => report.show(@open.play(seat, name, move))
+    _ if seat is not :gm => fail Refusal.gm_only
+    :add(entrant) => report.show(@open.admit(@newcomer(entrant)))
+    :remove(name) => report.show(@open.remove(name))
+    :change(name, change) => report.show(@open.change(name, change))
+    :next_turn => report.show(@open.begin_turn())
+  }
+
+  report
+}
+
+// A creature that joins partway through a round waits for the next one.
+fn Fight.newcomer(self, entrant: Entrant) -> Creature {
+  if @open.has(entrant.name) { fail Refusal.name_taken }
+  if @open.creatures.size >= max_creatures { fail Refusal.too_many_creatures }
+  Creature(entrant, @open.round + 1)
+}
+
+pub fn Fight.describe(self) -> Report {
+  var report = Report()
+  report.show([Notice { event: :round(@open.round) }])
+  report.show(@open.describe())
+  report
+}

@@ -1,0 +1,86 @@
+// Fights written as the lines that clients send and receive.
+import ./parse
+import ./words { Name }
+
+fn seat_of(word: Str) -> Seat {
+  if word == "gm" { :gm } else { :player(Name.of(word) else panic("not a name")) }
+}
+
+// Carries out a line from `sender`, and returns what `listener` is told, or else the refusal.
+fn Fight.send(edit self, sender: Str, line: Str, listener: Str = "gm") -> Text {
+  some(:fight(command)) = parse.request(line) else panic("not a command")
+  var draft = copy self
+  report = draft.apply(seat_of(sender), command) catch refusal { return "error {refusal.name}" }
+  self = draft
+  report.lines_for(seat_of(listener)).join("; ")
+}
+
+// Runs the game master's lines, which all have to be accepted.
+fn Fight.run(edit self, lines: Str) {
+  for line in lines.split(';') { expect not @send("gm", line).starts_with("error") }
+}
+
+fn Fight.look(self, listener: Str) -> Text { @describe().lines_for(seat_of(listener)).join("; ") }
+
+// Ann plays the elf, Bob plays the dwarf, and the game master plays the orc.
+fn skirmish() -> Fight {
+  var fight = Fight()
+  fight.run("add orc 10 horde; add dwarf 5 party; add elf 20 party")
+  fight.run("assign elf ann; assign dwarf bob")
+  fight
+}
+
+// Starts and ends `count` turns, and returns how each was announced.
+fn Fight.take_turns(edit self, count: Int) -> Text {
+  var turns = List<Text>()
+  for _ in 0..count {
+    turn = @send("gm", "next").cut_text("turn ").1 else panic("no turn")
+    @run("end {turn.cut(' ').0}")
+    turns.push(turn.replace(" round ", ":"))
+  }
+
+  turns.join(" ")
+}
+
+// ## Turns
+
+test "turns go from the highest score down, and names settle a tie" {
+  var fight = skirmish()
+  fight.run("add imp 10 horde; add slug -3 horde")
+  expect fight.take_turns(6) == "elf:1 imp:1 orc:1 dwarf:1 slug:1 elf:2"
+}
+
+test "a latecomer waits for the next round, and a removed creature loses its turn" {
+  var fight = skirmish()
+  expect fight.take_turns(1) == "elf:1"
+  fight.run("add hawk 30 party; add slug 1 horde; remove orc")
+  expect fight.take_turns(5) == "dwarf:1 hawk:2 elf:2 dwarf:2 slug:2"
+}
+
+test "a turn has to end before the next begins" {
+  var fight = Fight()
+  expect fight.send("gm", "next") == "error no_creatures"
+  fight.run("add orc 1 horde; next")
+  expect fight.send("gm", "add orc 2 horde") == "error name_taken"
+  expect fight.send("gm", "next") == "error turn_in_progress"
+  expect fight.send("gm", "remove orc") == "ended orc; left orc"
+}
+
+test "a player moves only their own creature, on its turn" {
+  var fight = skirmish()
+  fight.run("next")
+  expect fight.send("bob", "end elf") == "error not_yours"
+  expect fight.send("bob", "end dwarf") == "error not_its_turn"
+  expect fight.send("bob", "end troll") == "error unknown_creature"
+  expect fight.send("bob", each("next", "assign elf bob", "remove orc", "add x 1 y"))
+    == "error gm_only"
+  expect fight.send("ann", "end elf", "bob") == "ended elf"
+}
+
+test "look lists the creatures in initiative order" {
+  var fight = skirmish()
+  fight.run("next")
+  expect fight.look("bob")
+    == "round 1; creature elf 20 party ann; creature orc 10 horde gm; "
+      + "creature dwarf 5 party bob; turn elf round 1"
+}
