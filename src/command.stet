@@ -1,13 +1,25 @@
 // What can be asked of a fight.
+import ./action { ActionId }
 import ./words { Name, Seat }
 
 // What a creature does. Its player or the game master may ask for these.
-pub type Move = end_turn
+pub type Move = act(kind: Name, target: Name?) | end_turn
 
 // What the game master changes about a creature.
 pub type Change = assign(Seat)
 
 pub data Entrant { name: Name, score: Int, side: Name }
 
+pub type Verdict = resolve | cancel
+
+// The outcome is the game master's own words, and may be empty.
+pub data Ruling { id: ActionId, verdict: Verdict, outcome: Text = "" }
+
 // All but `play` are for the game master alone.
-pub type Command = play(Name, Move) | add(Entrant) | remove(Name) | change(Name, Change) | next_turn
+pub type Command =
+  | play(Name, Move)
+  | add(Entrant)
+  | remove(Name)
+  | change(Name, Change)
+  | next_turn
+  | rule(Ruling)

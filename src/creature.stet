@@ -1,4 +1,5 @@
 // One creature, and what it has used up in the current round.
+import ./action { Party }
 import ./command { Entrant }
 import ./words { Name, Seat }
 
@@ -15,6 +16,8 @@ pub fn Creature.new(entrant: Entrant, first_round: Int) -> Creature {
 }
 
 pub fn Creature.entrant(self) -> Entrant { Entrant { name: @name, score: @score, side: @side } }
+
+pub fn Creature.party(self) -> Party { Party { name: @name, side: @side } }
 
 // Initiative order. Names settle a tie, so two creatures' order never depends on a third.
 pub fn Creature.outranks(self, other: Creature) -> Bool {

@@ -1,4 +1,5 @@
 // What the server tells its clients about the fight, and how each thing is worded.
+import ./action { Action, ActionId }
 import ./command { Entrant }
 import ./words { Name, Seat }
 
@@ -8,9 +9,13 @@ pub type Event =
   | assigned(Name, Seat)
   | turn(Name, round: Int)
   | ended(Name)
+  | declared(Action)
+  | resolved(ActionId, outcome: Text)
+  | canceled(ActionId, outcome: Text)
   // These describe the fight as it stands, in reply to `look`.
   | round(Int)
   | creature(Entrant, Seat)
+  | pending(Action)
 
 pub fn Event.line(self) -> Text {
   match self {
@@ -19,13 +24,23 @@ pub fn Event.line(self) -> Text {
     :assigned(name, seat) => "assigned {name} {seat.word()}"
     :turn(name, round) => "turn {name} round {round}"
     :ended(name) => "ended {name}"
+    :declared(action) => "declared {describe_action(action)}"
+    :resolved(id, outcome) => "resolved {id.word()} {outcome}".trim_end()
+    :canceled(id, outcome) => "canceled {id.word()} {outcome}".trim_end()
     :round(round) => "round {round}"
     :creature(entrant, seat) => "creature {describe_creature(entrant, seat)}"
+    :pending(action) => "pending {describe_action(action)}"
   }
 }
 
 fn describe_creature(entrant: Entrant, seat: Seat) -> Text {
   "{entrant.name} {entrant.score} {entrant.side} {seat.word()}"
+}
+
+fn describe_action(action: Action) -> Text {
+  var text = "{action.id.word()} {action.deed.actor.name} {action.deed.kind}"
+  if action.deed.target is some(target) { text.add(" {target.name}") }
+  text
 }
 
 // The game master is sent every notice, and a player only those that are meant for them.
@@ -38,3 +53,5 @@ pub fn Notice.is_for(self, player: Name) -> Bool {
     :only(seat) => seat == :player(player)
   }
 }
+
+pub fn for_everyone(events: [Event]) -> List<Notice> { events.map(event => Notice { event }) }

@@ -23,6 +23,7 @@ pub fn Fight.apply(edit self, seat: Seat, command: Command) -> Report fails Refu
     :remove(name) => report.show(@open.remove(name))
     :change(name, change) => report.show(@open.change(name, change))
     :next_turn => report.show(@open.begin_turn())
+    :rule(ruling) => report.show(@open.rule(ruling))
   }
 
   report

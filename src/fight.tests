@@ -84,3 +84,22 @@ test "look lists the creatures in initiative order" {
     == "round 1; creature elf 20 party ann; creature orc 10 horde gm; "
       + "creature dwarf 5 party bob; turn elf round 1"
 }
+
+// ## Actions
+
+test "an action holds up its turn until the game master rules on it" {
+  var fight = skirmish()
+  fight.run("next")
+  expect fight.send("bob", "act dwarf move") == "error not_its_turn"
+  expect fight.send("ann", "act elf shoot troll") == "error unknown_creature"
+  expect fight.send("ann", "act elf shoot orc", "bob") == "declared 1 elf shoot orc"
+  expect fight.look("bob").ends_with("pending 1 elf shoot orc")
+  expect fight.send("gm", each("act elf move", "end elf", "remove elf")) == "error action_pending"
+  expect fight.send("ann", "resolve 1") == "error gm_only"
+  expect fight.send("gm", "resolve 2") == "error not_innermost"
+  expect fight.send("gm", "resolve 1 a hit, for 7", "bob") == "resolved 1 a hit, for 7"
+  expect fight.send("gm", "resolve 1") == "error not_innermost"
+
+  expect fight.send("ann", "act elf move", "bob") == "declared 2 elf move"
+  expect fight.send("gm", "cancel 2", "bob") == "canceled 2"
+}

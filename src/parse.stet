@@ -1,5 +1,6 @@
 // Reads a client's line. What it accepts doesn't depend on the state of the fight.
-import ./command { Command, Entrant }
+import ./action { ActionId }
+import ./command { Command, Entrant, Ruling, Verdict }
 import ./words { Name, Seat }
 
 pub type Request = fight(Command) | look | invite(Name) | kick(Name) | say(Text) | quit
@@ -34,6 +35,13 @@ fn fight_command(words: [Str]) -> Command? {
     ["assign", name, controller] => :change(try Name.of(name), :assign(try seat(controller)))
     ["next"] => :next_turn
     ["end", name] => :play(try Name.of(name), :end_turn)
+    ["act", name, kind, ..] =>
+      :play(try Name.of(name), :act(try Name.of(kind), try target(words[3..])))
+    [verdict, id, ..] => :rule(Ruling {
+      verdict: try Verdict.from_name(verdict),
+      id: try action_id(id),
+      outcome: words[2..].join(" "),
+    })
     else => none
   }
 }
@@ -41,6 +49,17 @@ fn fight_command(words: [Str]) -> Command? {
 fn entrant(name: Str, score: Str, side: Str) -> Entrant? {
   Entrant { name: try Name.of(name), score: try score.to_int(), side: try Name.of(side) }
 }
+
+// A command's last word may be a target. The outer optional is none if the words are wrong.
+fn target(words: [Str]) -> (Name?)? {
+  match words {
+    [] => some(none)
+    [name] => some(some(try Name.of(name)))
+    else => none
+  }
+}
+
+fn action_id(word: Str) -> ActionId? { ActionId { number: try word.to_int() } }
 
 fn seat(word: Str) -> Seat? {
   if word == "gm" { :gm } else { :player(try Name.of(word)) }
@@ -50,3 +69,4 @@ expect request("say  well   met ") == :say("well met")
 expect request(each("", "say", "quit now", "say a\rb", "say \u{1b}[2J")) is none
 expect request(each("invite gm", "invite Ann", "invite 7", "invite {"a".repeat(33)}")) is none
 expect request(each("add orc ten horde", "add orc 9223372036854775808 horde", "add orc 1")) is none
+expect request(each("act orc", "act orc hit elf dwarf", "resolve", "resolve x", "settle 1")) is none

@@ -11,4 +11,6 @@ pub table Refusal    | explanation: Str {
   no_creatures       | "there's nobody to take a turn"
   turn_in_progress   | "the current turn has to end first"
   not_its_turn       | "it isn't that creature's turn"
+  action_pending     | "an action has to settle first"
+  not_innermost      | "that isn't the innermost action"
 }

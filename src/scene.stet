@@ -1,15 +1,18 @@
-// A group of creatures and their turns. Each change returns the notices that it causes. One that
-// fails may be half done, so its caller has to discard the scene.
-import ./command { Change, Move }
+// A group of creatures, their turns and their actions. Each change returns the notices that it
+// causes. One that fails may be half done, so its caller has to discard the scene.
+import ./action { Deed }
+import ./command { Change, Move, Ruling }
 import ./creature { Creature }
-import ./event { Notice }
+import ./event { Notice, for_everyone }
 import ./refusal { Refusal }
+import ./stack { Stack }
 import ./words { Name, Seat }
 
 pub type Scene {
   pub readonly creatures: List<Creature> = [],  // In initiative order.
   pub readonly round: Int = 0,                  // The round of the latest turn.
   pub readonly turn: Name? = none,
+  pub readonly stack: Stack = Stack(),
 }
 
 pub fn Scene.new() -> Scene { Scene {} }
@@ -31,6 +34,7 @@ pub fn Scene.admit(edit self, take creature: Creature) -> List<Notice> {
 
 pub fn Scene.remove(edit self, name: Name) -> List<Notice> {
   at = @position_of(name)
+  if @stack.has_actor(name) { fail Refusal.action_pending }
   var notices = if @turn == name { @end_turn(name) } else { [] }
   _ = @creatures.remove(at)
   notices.push(Notice { event: :left(name) })
@@ -72,6 +76,7 @@ pub fn Scene.begin_turn(edit self) -> List<Notice> {
 
 fn Scene.check_is_free_to_act(self, name: Name) {
   if @turn != name { fail Refusal.not_its_turn }
+  if not @stack.is_empty() { fail Refusal.action_pending }
 }
 
 fn Scene.end_turn(edit self, name: Name) -> List<Notice> {
@@ -85,11 +90,26 @@ pub fn Scene.play(edit self, seat: Seat, name: Name, move: Move) -> List<Notice>
   at = @position_of(name)
   if not @creatures[at].obeys(seat) { fail Refusal.not_yours }
   match move {
+    :act(kind, target) => {
+      @check_is_free_to_act(name)
+      for_everyone(@stack.declare(@deed(at, kind, target), @round))
+    }
     :end_turn => {
       @check_is_free_to_act(name)
       @end_turn(name)
     }
   }
+}
+
+fn Scene.deed(self, at: Int, kind: Name, target: Name?) -> Deed {
+  actor = @creatures[at].party()
+  name = target else return Deed { actor, kind, target: none }
+  Deed { actor, kind, target: @creatures[@position_of(name)].party() }
+}
+
+pub fn Scene.rule(edit self, ruling: Ruling) -> List<Notice> {
+  if @stack.innermost()?.id != ruling.id { fail Refusal.not_innermost }
+  for_everyone(@stack.settle(ruling))
 }
 
 // ## Looking
@@ -101,5 +121,7 @@ pub fn Scene.describe(self) -> List<Notice> {
   }
 
   if @turn is some(name) { notices.push(Notice { event: :turn(name, @round) }) }
+  for action in @stack.actions { notices.push(Notice { event: :pending(action) }) }
+
   notices
 }
