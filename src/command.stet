@@ -1,12 +1,13 @@
 // What can be asked of a fight.
 import ./action { ActionId }
+import ./trigger { Reaction }
 import ./words { Name, Seat }
 
 // What a creature does. Its player or the game master may ask for these.
 pub type Move = act(kind: Name, target: Name?) | end_turn
 
 // What the game master changes about a creature.
-pub type Change = assign(Seat)
+pub type Change = assign(Seat) | add_trigger(Reaction) | remove_triggers(kind: Name)
 
 pub data Entrant { name: Name, score: Int, side: Name }
 

@@ -1,12 +1,15 @@
 // What the server tells its clients about the fight, and how each thing is worded.
 import ./action { Action, ActionId }
 import ./command { Entrant }
+import ./trigger { Reaction }
 import ./words { Name, Seat }
 
 pub type Event =
   | entered(Entrant, Seat)
   | left(Name)
   | assigned(Name, Seat)
+  | trigger(Name, Reaction)
+  | untriggered(Name, kind: Name)
   | turn(Name, round: Int)
   | ended(Name)
   | declared(Action)
@@ -22,6 +25,8 @@ pub fn Event.line(self) -> Text {
     :entered(entrant, seat) => "entered {describe_creature(entrant, seat)}"
     :left(name) => "left {name}"
     :assigned(name, seat) => "assigned {name} {seat.word()}"
+    :trigger(name, reaction) => "trigger {name} {reaction.words()}"
+    :untriggered(name, kind) => "untriggered {name} {kind}"
     :turn(name, round) => "turn {name} round {round}"
     :ended(name) => "ended {name}"
     :declared(action) => "declared {describe_action(action)}"

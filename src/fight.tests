@@ -103,3 +103,27 @@ test "an action holds up its turn until the game master rules on it" {
   expect fight.send("ann", "act elf move", "bob") == "declared 2 elf move"
   expect fight.send("gm", "cancel 2", "bob") == "canceled 2"
 }
+
+// ## Triggers
+
+test "only a creature's own player is told its triggers" {
+  var fight = skirmish()
+  expect fight.send("gm", "trigger elf dodge when any hit elf", "bob") == ""
+  expect fight.send("gm", "trigger elf dodge when orc any", "ann")
+    == "trigger elf dodge when orc any"
+  expect fight.look("ann").count("trigger elf dodge") == 2
+  expect not fight.look("bob").contains("trigger")
+
+  expect fight.send("gm", "untrigger elf dodge", "ann") == "untriggered elf dodge"
+  expect fight.send("gm", "untrigger elf dodge") == "error unknown_trigger"
+  expect fight.send("ann", "trigger elf dodge when any any") == "error gm_only"
+  expect fight.send("gm", "trigger elf dodge when {each("troll hit", "any hit troll")}")
+    == "error unknown_creature"
+}
+
+test "a creature has room for 16 triggers" {
+  var fight = skirmish()
+  for number in 0..16 { fight.run("trigger orc hit when any kind{number}") }
+  fight.run("trigger orc hit when any kind0")
+  expect fight.send("gm", "trigger orc hit when any any") == "error too_many_triggers"
+}

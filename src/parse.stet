@@ -1,6 +1,7 @@
 // Reads a client's line. What it accepts doesn't depend on the state of the fight.
 import ./action { ActionId }
 import ./command { Command, Entrant, Ruling, Verdict }
+import ./trigger { Reaction, Trigger, Who }
 import ./words { Name, Seat }
 
 pub type Request = fight(Command) | look | invite(Name) | kick(Name) | say(Text) | quit
@@ -33,6 +34,8 @@ fn fight_command(words: [Str]) -> Command? {
     ["add", name, score, side] => :add(try entrant(name, score, side))
     ["remove", name] => :remove(try Name.of(name))
     ["assign", name, controller] => :change(try Name.of(name), :assign(try seat(controller)))
+    ["trigger", name, ..] => :change(try Name.of(name), :add_trigger(try reaction(words[2..])))
+    ["untrigger", name, kind] => :change(try Name.of(name), :remove_triggers(try Name.of(kind)))
     ["next"] => :next_turn
     ["end", name] => :play(try Name.of(name), :end_turn)
     ["act", name, kind, ..] =>
@@ -48,6 +51,32 @@ fn fight_command(words: [Str]) -> Command? {
 
 fn entrant(name: Str, score: Str, side: Str) -> Entrant? {
   Entrant { name: try Name.of(name), score: try score.to_int(), side: try Name.of(side) }
+}
+
+// KIND when WHO KIND [WHO]
+fn reaction(words: [Str]) -> Reaction? {
+  (response, actor, kind, aimed_at) = match words {
+    [response, "when", actor, kind] => (response, actor, kind, "any")
+    [response, "when", actor, kind, aimed_at] => (response, actor, kind, aimed_at)
+    else => return none
+  }
+
+  trigger = Trigger {
+    actor: try who(actor),
+    kind: if kind == "any" { none } else { try Name.of(kind) },
+    target: try who(aimed_at),
+  }
+
+  Reaction { kind: try Name.of(response), trigger }
+}
+
+fn who(word: Str) -> Who? {
+  match word {
+    "any" => :anyone
+    "ally" => :ally
+    "enemy" => :enemy
+    else => :named(try Name.of(word))
+  }
 }
 
 // A command's last word may be a target. The outer optional is none if the words are wrong.
@@ -70,3 +99,6 @@ expect request(each("", "say", "quit now", "say a\rb", "say \u{1b}[2J")) is none
 expect request(each("invite gm", "invite Ann", "invite 7", "invite {"a".repeat(33)}")) is none
 expect request(each("add orc ten horde", "add orc 9223372036854775808 horde", "add orc 1")) is none
 expect request(each("act orc", "act orc hit elf dwarf", "resolve", "resolve x", "settle 1")) is none
+
+expect request(each("trigger orc", "trigger orc hit if any any", "trigger orc hit when any"))
+  is none

@@ -13,4 +13,6 @@ pub table Refusal    | explanation: Str {
   not_its_turn       | "it isn't that creature's turn"
   action_pending     | "an action has to settle first"
   not_innermost      | "that isn't the innermost action"
+  too_many_triggers  | "that creature has no room for another trigger"
+  unknown_trigger    | "that creature has no reaction of that kind"
 }

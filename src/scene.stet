@@ -6,6 +6,7 @@ import ./creature { Creature }
 import ./event { Notice, for_everyone }
 import ./refusal { Refusal }
 import ./stack { Stack }
+import ./trigger { Trigger }
 import ./words { Name, Seat }
 
 pub type Scene {
@@ -43,13 +44,26 @@ pub fn Scene.remove(edit self, name: Name) -> List<Notice> {
 
 pub fn Scene.change(edit self, name: Name, change: Change) -> List<Notice> {
   at = @position_of(name)
+  if change is :add_trigger(reaction) { @check_names(reaction.trigger) }
   edit creature = @creatures[at]
   match change {
     :assign(seat) => {
       creature.controller = seat
       [Notice { event: :assigned(name, seat) }]
     }
+    :add_trigger(reaction) => {
+      creature.add_trigger(reaction)
+      [creature.private_notice(:trigger(name, reaction))]
+    }
+    :remove_triggers(kind) => {
+      creature.remove_triggers(kind)
+      [creature.private_notice(:untriggered(name, kind))]
+    }
   }
+}
+
+fn Scene.check_names(self, trigger: Trigger) {
+  if not trigger.names().all(name => @has(name)) { fail Refusal.unknown_creature }
 }
 
 // ## Turns
@@ -115,11 +129,7 @@ pub fn Scene.rule(edit self, ruling: Ruling) -> List<Notice> {
 // ## Looking
 
 pub fn Scene.describe(self) -> List<Notice> {
-  var notices = List<Notice>()
-  for creature in @creatures {
-    notices.push(Notice { event: :creature(creature.entrant(), creature.controller) })
-  }
-
+  var notices = @creatures.flat_map(creature => creature.describe())
   if @turn is some(name) { notices.push(Notice { event: :turn(name, @round) }) }
   for action in @stack.actions { notices.push(Notice { event: :pending(action) }) }
 

@@ -1,0 +1,51 @@
+// What a creature is watching for, and what it would do about it.
+import ./action { Deed, Party }
+import ./words { Name }
+
+// An ally is another creature on the watcher's side, and an enemy is one on any other side.
+pub type Who = anyone | ally | enemy | named(Name)
+
+// With no `kind`, any kind of action matches.
+pub data Trigger { actor: Who, kind: Name?, target: Who }
+
+pub data Reaction { kind: Name, trigger: Trigger }
+
+fn Who.includes(self, party: Party, watcher: Party) -> Bool {
+  match self {
+    :anyone => true
+    :ally => party.side == watcher.side and party.name != watcher.name
+    :enemy => party.side != watcher.side
+    :named(name) => party.name == name
+  }
+}
+
+pub fn Trigger.matches(self, deed: Deed, watcher: Party) -> Bool {
+  if deed.actor.name == watcher.name or not @actor.includes(deed.actor, watcher) { return false }
+  if @kind is some(kind) and kind != deed.kind { return false }
+  target = deed.target else return @target is :anyone
+  @target.includes(target, watcher)
+}
+
+// The creatures that it mentions by name.
+pub fn Trigger.names(self) -> List<Name> {
+  var names = List<Name>()
+  if @actor is :named(name) { names.push(name) }
+  if @target is :named(name) { names.push(name) }
+  names
+}
+
+fn Who.word(self) -> Text {
+  match self {
+    :anyone => "any"
+    :ally => "ally"
+    :enemy => "enemy"
+    :named(name) => name
+  }
+}
+
+// The words that a client would write it in.
+pub fn Reaction.words(self) -> Text {
+  var text = "{@kind} when {@trigger.actor.word()} {@trigger.kind else "any"}"
+  if @trigger.target is not :anyone { text.add(" {@trigger.target.word()}") }
+  text
+}
