@@ -10,4 +10,4 @@ pub data Party { name: Name, side: Name }
 
 pub data Deed { actor: Party, kind: Name, target: Party? }
 
-pub data Action { id: ActionId, deed: Deed, round: Int }
+pub data Action { id: ActionId, deed: Deed, round: Int, interrupts: ActionId? }

@@ -4,14 +4,19 @@ import ./trigger { Reaction }
 import ./words { Name, Seat }
 
 // What a creature does. Its player or the game master may ask for these.
-pub type Move = act(kind: Name, target: Name?) | end_turn
+pub type Move =
+  | act(kind: Name, target: Name?)
+  | end_turn
+  | react(ActionId, kind: Name, target: Name?)
+  | pass(ActionId)
 
 // What the game master changes about a creature.
 pub type Change = assign(Seat) | add_trigger(Reaction) | remove_triggers(kind: Name)
 
 pub data Entrant { name: Name, score: Int, side: Name }
 
-pub type Verdict = resolve | cancel
+// `counter` resolves a reaction, and cancels the action that it interrupted.
+pub type Verdict = resolve | cancel | counter
 
 // The outcome is the game master's own words, and may be empty.
 pub data Ruling { id: ActionId, verdict: Verdict, outcome: Text = "" }
@@ -24,3 +29,5 @@ pub type Command =
   | change(Name, Change)
   | next_turn
   | rule(Ruling)
+
+pub fn Command.answers_offer(self) -> Bool { self is :play(_, :react(_, _, _) | :pass(_)) }

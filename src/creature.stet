@@ -1,5 +1,5 @@
 // One creature, and what it has used up in the current round.
-import ./action { Party }
+import ./action { Action, ActionId, Party }
 import ./command { Entrant }
 import ./event { Event, Notice }
 import ./refusal { Refusal }
@@ -15,6 +15,8 @@ pub type Creature {
   pub controller: Seat = :gm,
   pub readonly next_round: Int,                 // The round in which it next takes a turn.
   pub readonly reactions: List<Reaction> = [],  // The game master supplies these, and they last.
+  pub readonly reacted_in: Int = 0,             // The last round in which it reacted.
+  pub readonly passed_on: List<ActionId> = [],
 }
 
 pub fn Creature.new(entrant: Entrant, first_round: Int) -> Creature {
@@ -41,10 +43,11 @@ pub fn Creature.private_notice(self, event: Event) -> Notice {
   Notice { event, audience: :only(@controller) }
 }
 
-pub fn Creature.describe(self) -> List<Notice> {
+pub fn Creature.describe(self, round: Int) -> List<Notice> {
   var notices: List<Notice> = [Notice { event: :creature(@entrant(), @controller) }]
   for reaction in @reactions { notices.push(@private_notice(:trigger(@name, reaction))) }
 
+  if round > 0 and not @has_reaction_left(round) { notices.push(@private_notice(:spent(@name))) }
   notices
 }
 
@@ -65,4 +68,33 @@ pub fn Creature.add_trigger(edit self, reaction: Reaction) {
 pub fn Creature.remove_triggers(edit self, kind: Name) {
   if not @reactions.any(reaction => reaction.kind == kind) { fail Refusal.unknown_trigger }
   @reactions.retain(reaction => reaction.kind != kind)
+}
+
+pub fn Creature.has_reaction_left(self, round: Int) -> Bool { @reacted_in < round }
+
+// The kinds of reaction whose triggers the action sets off.
+pub fn Creature.kinds_for(self, action: Action) -> List<Name> {
+  var kinds = List<Name>()
+  for reaction in @reactions {
+    if reaction.trigger.matches(action.deed, @party()) { kinds.push_unique(reaction.kind) }
+  }
+
+  kinds
+}
+
+pub fn Creature.may_react_to(self, action: Action) -> Bool {
+  @has_reaction_left(action.round)
+    and not @passed_on.has(action.id)
+    and not @kinds_for(action).is_empty()
+}
+
+pub fn Creature.react(edit self, action: Action, kind: Name) {
+  if not @may_react_to(action) or not @kinds_for(action).has(kind) { fail Refusal.not_offered }
+  @reacted_in = action.round
+}
+
+// It forgets its passes on any action that isn't in `unsettled`, as those can't come up again.
+pub fn Creature.pass(edit self, id: ActionId, unsettled: [ActionId]) {
+  @passed_on.retain(passed => unsettled.has(passed))
+  @passed_on.push(id)
 }

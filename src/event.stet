@@ -13,11 +13,18 @@ pub type Event =
   | turn(Name, round: Int)
   | ended(Name)
   | declared(Action)
+  | offer(ActionId, Name, kinds: List<Name>)
+  | passed(ActionId, Name)
+  | withdrawn(ActionId, Name)
+  | suspended(ActionId)
+  | resumed(ActionId)
+  | ruling_due(ActionId)
   | resolved(ActionId, outcome: Text)
   | canceled(ActionId, outcome: Text)
   // These describe the fight as it stands, in reply to `look`.
   | round(Int)
   | creature(Entrant, Seat)
+  | spent(Name)
   | pending(Action)
 
 pub fn Event.line(self) -> Text {
@@ -30,10 +37,17 @@ pub fn Event.line(self) -> Text {
     :turn(name, round) => "turn {name} round {round}"
     :ended(name) => "ended {name}"
     :declared(action) => "declared {describe_action(action)}"
+    :offer(id, name, kinds) => "offer {id.word()} {name} {kinds.join(" ")}"
+    :passed(id, name) => "passed {id.word()} {name}"
+    :withdrawn(id, name) => "withdrawn {id.word()} {name}"
+    :suspended(id) => "suspended {id.word()}"
+    :resumed(id) => "resumed {id.word()}"
+    :ruling_due(id) => "ruling {id.word()}"
     :resolved(id, outcome) => "resolved {id.word()} {outcome}".trim_end()
     :canceled(id, outcome) => "canceled {id.word()} {outcome}".trim_end()
     :round(round) => "round {round}"
     :creature(entrant, seat) => "creature {describe_creature(entrant, seat)}"
+    :spent(name) => "spent {name}"
     :pending(action) => "pending {describe_action(action)}"
   }
 }
@@ -45,6 +59,7 @@ fn describe_creature(entrant: Entrant, seat: Seat) -> Text {
 fn describe_action(action: Action) -> Text {
   var text = "{action.id.word()} {action.deed.actor.name} {action.deed.kind}"
   if action.deed.target is some(target) { text.add(" {target.name}") }
+  if action.interrupts is some(id) { text.add(" interrupting {id.word()}") }
   text
 }
 

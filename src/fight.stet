@@ -1,7 +1,9 @@
 // The whole fight. Nothing here waits or uses a port.
+import ./action { ActionId }
 import ./command { Command, Entrant }
 import ./creature { Creature }
 import ./event { Notice }
+import ./offer
 import ./refusal { Refusal }
 import ./report { Report }
 import ./scene { Scene }
@@ -15,7 +17,18 @@ pub fn Fight.new() -> Fight { Fight {} }
 
 // If this fails, discard the fight, since it may be half changed.
 pub fn Fight.apply(edit self, seat: Seat, command: Command) -> Report fails Refusal {
+  offer_before = @open.offer()
+  ruling_before = @ruling_due()
   var report = Report()
+  @carry_out(seat, command, edit report)
+  report.show(offer.announce(offer_before, @open.offer(), command.answers_offer()))
+  if @ruling_due() is some(id) and id != ruling_before { report.ask_for_ruling(id) }
+  report
+}
+
+fn Fight.ruling_due(self) -> ActionId? { @open.unopposed_action()?.id }
+
+fn Fight.carry_out(edit self, seat: Seat, command: Command, edit report: Report) {
   match command {
     :play(name, move) => report.show(@open.play(seat, name, move))
     _ if seat is not :gm => fail Refusal.gm_only
@@ -25,8 +38,6 @@ pub fn Fight.apply(edit self, seat: Seat, command: Command) -> Report fails Refu
     :next_turn => report.show(@open.begin_turn())
     :rule(ruling) => report.show(@open.rule(ruling))
   }
-
-  report
 }
 
 // A creature that joins partway through a round waits for the next one.
@@ -40,5 +51,6 @@ pub fn Fight.describe(self) -> Report {
   var report = Report()
   report.show([Notice { event: :round(@open.round) }])
   report.show(@open.describe())
+  if @ruling_due() is some(id) { report.ask_for_ruling(id) }
   report
 }

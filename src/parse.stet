@@ -40,6 +40,9 @@ fn fight_command(words: [Str]) -> Command? {
     ["end", name] => :play(try Name.of(name), :end_turn)
     ["act", name, kind, ..] =>
       :play(try Name.of(name), :act(try Name.of(kind), try target(words[3..])))
+    ["react", id, name, kind, ..] =>
+      :play(try Name.of(name), :react(try action_id(id), try Name.of(kind), try target(words[4..])))
+    ["pass", id, name] => :play(try Name.of(name), :pass(try action_id(id)))
     [verdict, id, ..] => :rule(Ruling {
       verdict: try Verdict.from_name(verdict),
       id: try action_id(id),

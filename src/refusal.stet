@@ -15,4 +15,7 @@ pub table Refusal    | explanation: Str {
   not_innermost      | "that isn't the innermost action"
   too_many_triggers  | "that creature has no room for another trigger"
   unknown_trigger    | "that creature has no reaction of that kind"
+  not_offered        | "that reaction isn't on offer"
+  window_open        | "a creature has yet to react or pass"
+  not_a_reaction     | "that action interrupts nothing"
 }

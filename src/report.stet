@@ -1,4 +1,5 @@
 // Collects what one command has to tell the table, and works out each seat's lines.
+import ./action { ActionId }
 import ./event { Notice }
 import ./words { Seat }
 
@@ -7,6 +8,10 @@ pub type Report { pub readonly shown: List<Notice> = [] }
 pub fn Report.new() -> Report { Report {} }
 
 pub fn Report.show(edit self, notices: [Notice]) { @shown.extend(notices) }
+
+pub fn Report.ask_for_ruling(edit self, id: ActionId) {
+  @shown.push(Notice { event: :ruling_due(id), audience: :only(:gm) })
+}
 
 pub fn Report.lines_for(self, seat: Seat) -> List<Text> {
   match seat {

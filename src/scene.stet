@@ -1,9 +1,10 @@
 // A group of creatures, their turns and their actions. Each change returns the notices that it
 // causes. One that fails may be half done, so its caller has to discard the scene.
-import ./action { Deed }
+import ./action { Action, ActionId, Deed }
 import ./command { Change, Move, Ruling }
 import ./creature { Creature }
 import ./event { Notice, for_everyone }
+import ./offer { Offer }
 import ./refusal { Refusal }
 import ./stack { Stack }
 import ./trigger { Trigger }
@@ -112,6 +113,17 @@ pub fn Scene.play(edit self, seat: Seat, name: Name, move: Move) -> List<Notice>
       @check_is_free_to_act(name)
       @end_turn(name)
     }
+    :react(id, kind, target) => {
+      action = @action_offered_to(name, id)
+      deed = @deed(at, kind, target else action.deed.actor.name)
+      @creatures[at].react(action, kind)
+      for_everyone(@stack.interrupt(action, deed))
+    }
+    :pass(id) => {
+      _ = @action_offered_to(name, id)
+      @creatures[at].pass(id, @stack.ids())
+      [@creatures[at].private_notice(:passed(id, name))]
+    }
   }
 }
 
@@ -121,17 +133,50 @@ fn Scene.deed(self, at: Int, kind: Name, target: Name?) -> Deed {
   Deed { actor, kind, target: @creatures[@position_of(name)].party() }
 }
 
+// ## Reaction windows
+
+// The offer is worked out and not stored, so it can't go stale when the game master changes
+// something in the middle of a window.
+pub fn Scene.offer(self) -> Offer? {
+  action = try @stack.innermost()
+  creature = try @creatures.first_where(creature => creature.may_react_to(action))
+  Offer {
+    id: action.id,
+    creature: creature.name,
+    controller: creature.controller,
+    kinds: creature.kinds_for(action),
+  }
+}
+
+// An answer names its action, so one that comes late can't be taken for an answer to the next
+// offer.
+fn Scene.action_offered_to(self, name: Name, id: ActionId) -> Action {
+  offer = @offer() else fail Refusal.not_offered
+  if offer.creature != name or offer.id != id { fail Refusal.not_offered }
+  @stack.innermost() else panic("an offer is about an action")
+}
+
+// The innermost action, once every creature here has had its chance to react.
+pub fn Scene.unopposed_action(self) -> Action? {
+  if @offer() is none { @stack.innermost() } else { none }
+}
+
+// The game master may cancel an action at any time, but can't resolve it while its window is open.
 pub fn Scene.rule(edit self, ruling: Ruling) -> List<Notice> {
-  if @stack.innermost()?.id != ruling.id { fail Refusal.not_innermost }
+  action = @stack.innermost() else fail Refusal.not_innermost
+  if action.id != ruling.id { fail Refusal.not_innermost }
+  if ruling.verdict is not :cancel and @offer() is not none { fail Refusal.window_open }
+  if ruling.verdict is :counter and action.interrupts is none { fail Refusal.not_a_reaction }
   for_everyone(@stack.settle(ruling))
 }
 
 // ## Looking
 
 pub fn Scene.describe(self) -> List<Notice> {
-  var notices = @creatures.flat_map(creature => creature.describe())
+  var notices = @creatures.flat_map(creature => creature.describe(@round))
   if @turn is some(name) { notices.push(Notice { event: :turn(name, @round) }) }
   for action in @stack.actions { notices.push(Notice { event: :pending(action) }) }
 
+  if @offer() is some(offer) { notices.push(offer.notice()) }
   notices
 }

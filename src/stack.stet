@@ -1,4 +1,5 @@
-// The actions that haven't settled yet.
+// The actions that haven't settled yet. Each one interrupts the one before it, so all but the last
+// are suspended.
 import ./action { Action, ActionId, Deed }
 import ./command { Ruling }
 import ./event { Event }
@@ -15,18 +16,42 @@ pub fn Stack.has_actor(self, name: Str) -> Bool {
   @actions.any(action => action.deed.actor.name == name)
 }
 
+pub fn Stack.ids(self) -> List<ActionId> { @actions.map(action => action.id) }
+
+// Starts the action that a creature takes on its turn.
 pub fn Stack.declare(edit self, deed: Deed, round: Int) -> List<Event> {
-  @declared_count += 1
-  action = Action { id: ActionId { number: @declared_count }, deed, round }
-  @actions.push(action)
-  [:declared(action)]
+  [:declared(@push(deed, round, none))]
 }
 
-// Ends the innermost action.
+// Starts a reaction to `action`.
+pub fn Stack.interrupt(edit self, action: Action, deed: Deed) -> List<Event> {
+  [:suspended(action.id), :declared(@push(deed, action.round, action.id))]
+}
+
+fn Stack.push(edit self, deed: Deed, round: Int, interrupts: ActionId?) -> Action {
+  @declared_count += 1
+  action = Action { id: ActionId { number: @declared_count }, deed, round, interrupts }
+  @actions.push(action)
+  action
+}
+
+// Ends the innermost action, and resumes the one that it interrupted.
 pub fn Stack.settle(edit self, ruling: Ruling) -> List<Event> {
-  action = @actions.pop() else panic("there's an action to settle")
+  action = @pop()
   match ruling.verdict {
-    :resolve => [:resolved(action.id, ruling.outcome)]
-    :cancel => [:canceled(action.id, ruling.outcome)]
+    :resolve => resuming(:resolved(action.id, ruling.outcome), action)
+    :cancel => resuming(:canceled(action.id, ruling.outcome), action)
+    :counter => {
+      countered = @pop()
+      resolved: List<Event> = [:resolved(action.id, ruling.outcome)]
+      resolved + resuming(:canceled(countered.id, ""), countered)
+    }
   }
+}
+
+fn Stack.pop(edit self) -> Action { @actions.pop() else panic("there's an action to settle") }
+
+fn resuming(ending: Event, ended: Action) -> List<Event> {
+  id = ended.interrupts else return [ending]
+  [ending, :resumed(id)]
 }
