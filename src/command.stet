@@ -6,6 +6,7 @@ import ./words { Name, Seat }
 // What a creature does. Its player or the game master may ask for these.
 pub type Move =
   | act(kind: Name, target: Name?)
+  | ready(Reaction)
   | end_turn
   | react(ActionId, kind: Name, target: Name?)
   | pass(ActionId)

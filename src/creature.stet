@@ -15,6 +15,7 @@ pub type Creature {
   pub controller: Seat = :gm,
   pub readonly next_round: Int,                 // The round in which it next takes a turn.
   pub readonly reactions: List<Reaction> = [],  // The game master supplies these, and they last.
+  pub readonly readied: Reaction? = none,       // Lasts until it's used, or until the next turn.
   pub readonly reacted_in: Int = 0,             // The last round in which it reacted.
   pub readonly passed_on: List<ActionId> = [],
 }
@@ -47,12 +48,14 @@ pub fn Creature.describe(self, round: Int) -> List<Notice> {
   var notices: List<Notice> = [Notice { event: :creature(@entrant(), @controller) }]
   for reaction in @reactions { notices.push(@private_notice(:trigger(@name, reaction))) }
 
+  if @readied is some(reaction) { notices.push(@private_notice(:readied(@name, reaction))) }
   if round > 0 and not @has_reaction_left(round) { notices.push(@private_notice(:spent(@name))) }
   notices
 }
 
 // Returns the round that the turn belongs to.
 pub fn Creature.begin_turn(edit self) -> Int {
+  @readied = none
   @next_round += 1
   @next_round - 1
 }
@@ -70,11 +73,20 @@ pub fn Creature.remove_triggers(edit self, kind: Name) {
   @reactions.retain(reaction => reaction.kind != kind)
 }
 
+pub fn Creature.ready(edit self, reaction: Reaction) { @readied = reaction }
+
 pub fn Creature.has_reaction_left(self, round: Int) -> Bool { @reacted_in < round }
+
+// The kind of its readied action, if `action` sets that off.
+fn Creature.readied_for(self, action: Action) -> Name? {
+  reaction = try @readied
+  if reaction.trigger.matches(action.deed, @party()) { reaction.kind } else { none }
+}
 
 // The kinds of reaction whose triggers the action sets off.
 pub fn Creature.kinds_for(self, action: Action) -> List<Name> {
   var kinds = List<Name>()
+  if @readied_for(action) is some(kind) { kinds.push(kind) }
   for reaction in @reactions {
     if reaction.trigger.matches(action.deed, @party()) { kinds.push_unique(reaction.kind) }
   }
@@ -91,6 +103,7 @@ pub fn Creature.may_react_to(self, action: Action) -> Bool {
 pub fn Creature.react(edit self, action: Action, kind: Name) {
   if not @may_react_to(action) or not @kinds_for(action).has(kind) { fail Refusal.not_offered }
   @reacted_in = action.round
+  if @readied_for(action) == kind { @readied = none }
 }
 
 // It forgets its passes on any action that isn't in `unsettled`, as those can't come up again.

@@ -11,6 +11,8 @@ pub type Event =
   | trigger(Name, Reaction)
   | untriggered(Name, kind: Name)
   | turn(Name, round: Int)
+  | readied(Name, Reaction)
+  | lapsed(Name)
   | ended(Name)
   | declared(Action)
   | offer(ActionId, Name, kinds: List<Name>)
@@ -35,6 +37,8 @@ pub fn Event.line(self) -> Text {
     :trigger(name, reaction) => "trigger {name} {reaction.words()}"
     :untriggered(name, kind) => "untriggered {name} {kind}"
     :turn(name, round) => "turn {name} round {round}"
+    :readied(name, reaction) => "readied {name} {reaction.words()}"
+    :lapsed(name) => "lapsed {name}"
     :ended(name) => "ended {name}"
     :declared(action) => "declared {describe_action(action)}"
     :offer(id, name, kinds) => "offer {id.word()} {name} {kinds.join(" ")}"

@@ -199,3 +199,50 @@ test "an offer is withdrawn when the game master takes away its grounds" {
   expect fight.look("bob").ends_with("offer 1 imp attack")
   expect fight.send("gm", "cancel 1", "bob") == "canceled 1; withdrawn 1 imp"
 }
+
+// ## Readied actions
+
+// The elf has readied a shot, and it's the orc's turn.
+fn overwatch() -> Fight {
+  var fight = skirmish()
+  fight.run("next; ready elf shoot when enemy move; next")
+  fight
+}
+
+test "readying ends the turn, and the other players aren't told what was readied" {
+  var fight = skirmish()
+  fight.run("next")
+  expect fight.send("bob", "ready dwarf hit when any any") == "error not_its_turn"
+  expect fight.send("ann", "ready elf shoot when troll move") == "error unknown_creature"
+  expect fight.send("ann", "ready elf shoot when orc move", "bob") == "ended elf"
+  expect fight.look("ann").contains("readied elf shoot when orc move")
+  expect not fight.look("bob").contains("readied")
+}
+
+test "a readied action waits for its trigger, outlasts a pass and is used once" {
+  var fight = overwatch()
+  expect fight.send("gm", "act orc shout", "ann") == "declared 1 orc shout"
+  fight.run("resolve 1; act orc move; pass 2 elf; resolve 2")
+  expect fight.send("gm", "act orc move", "ann") == "declared 3 orc move; offer 3 elf shoot"
+  fight.run("react 3 elf shoot")
+  expect not fight.look("ann").contains("readied")
+}
+
+test "a readied action and a trigger share the round's one reaction" {
+  var fight = overwatch()
+  fight.run("trigger elf trip when enemy move")
+  expect fight.send("gm", "act orc move", "ann") == "declared 1 orc move; offer 1 elf shoot trip"
+  fight.run("react 1 elf trip; resolve 2; resolve 1")
+  expect fight.send("gm", "act orc move", "ann") == "declared 3 orc move"
+  expect fight.look("ann").contains("readied elf shoot")
+}
+
+test "a readied action lasts into the next round, and lapses at its creature's turn" {
+  var fight = overwatch()
+  fight.run("add hawk 30 horde; end orc; next; end dwarf; next")
+  expect fight.send("gm", "act hawk move", "ann") == "declared 1 hawk move; offer 1 elf shoot"
+  fight.run("cancel 1; end hawk")
+  expect fight.send("gm", "next", "ann") == "turn elf round 2; lapsed elf"
+  fight.run("end elf; next")
+  expect fight.send("gm", "act orc move", "ann") == "declared 2 orc move"
+}

@@ -37,6 +37,7 @@ fn fight_command(words: [Str]) -> Command? {
     ["trigger", name, ..] => :change(try Name.of(name), :add_trigger(try reaction(words[2..])))
     ["untrigger", name, kind] => :change(try Name.of(name), :remove_triggers(try Name.of(kind)))
     ["next"] => :next_turn
+    ["ready", name, ..] => :play(try Name.of(name), :ready(try reaction(words[2..])))
     ["end", name] => :play(try Name.of(name), :end_turn)
     ["act", name, kind, ..] =>
       :play(try Name.of(name), :act(try Name.of(kind), try target(words[3..])))

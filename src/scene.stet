@@ -84,9 +84,15 @@ pub fn Scene.begin_turn(edit self) -> List<Notice> {
   if @turn is not none { fail Refusal.turn_in_progress }
   at = @next_due() else fail Refusal.no_creatures
   edit creature = @creatures[at]
+  had_readied = creature.readied is not none
   @round = creature.begin_turn()
   @turn = creature.name
-  [Notice { event: :turn(creature.name, @round) }]
+  var notices: List<Notice> = [Notice { event: :turn(creature.name, @round) }]
+  if had_readied {
+    notices.push(creature.private_notice(:lapsed(creature.name)))
+  }
+
+  notices
 }
 
 fn Scene.check_is_free_to_act(self, name: Name) {
@@ -108,6 +114,12 @@ pub fn Scene.play(edit self, seat: Seat, name: Name, move: Move) -> List<Notice>
     :act(kind, target) => {
       @check_is_free_to_act(name)
       for_everyone(@stack.declare(@deed(at, kind, target), @round))
+    }
+    :ready(reaction) => {
+      @check_is_free_to_act(name)
+      @check_names(reaction.trigger)
+      @creatures[at].ready(reaction)
+      [@creatures[at].private_notice(:readied(name, reaction))] + @end_turn(name)
     }
     :end_turn => {
       @check_is_free_to_act(name)
