@@ -10,6 +10,7 @@ pub type Move =
   | end_turn
   | react(ActionId, kind: Name, target: Name?)
   | pass(ActionId)
+  | time_out(ActionId)  // The server passes for a player who hasn't answered.
 
 // What the game master changes about a creature.
 pub type Change = assign(Seat) | add_trigger(Reaction) | remove_triggers(kind: Name)
@@ -31,4 +32,6 @@ pub type Command =
   | next_turn
   | rule(Ruling)
 
-pub fn Command.answers_offer(self) -> Bool { self is :play(_, :react(_, _, _) | :pass(_)) }
+pub fn Command.answers_offer(self) -> Bool {
+  self is :play(_, :react(_, _, _) | :pass(_) | :time_out(_))
+}

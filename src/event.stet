@@ -17,6 +17,7 @@ pub type Event =
   | declared(Action)
   | offer(ActionId, Name, kinds: List<Name>)
   | passed(ActionId, Name)
+  | timed_out(ActionId, Name)
   | withdrawn(ActionId, Name)
   | suspended(ActionId)
   | resumed(ActionId)
@@ -43,6 +44,7 @@ pub fn Event.line(self) -> Text {
     :declared(action) => "declared {describe_action(action)}"
     :offer(id, name, kinds) => "offer {id.word()} {name} {kinds.join(" ")}"
     :passed(id, name) => "passed {id.word()} {name}"
+    :timed_out(id, name) => "timeout {id.word()} {name}"
     :withdrawn(id, name) => "withdrawn {id.word()} {name}"
     :suspended(id) => "suspended {id.word()}"
     :resumed(id) => "resumed {id.word()}"

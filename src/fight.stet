@@ -3,7 +3,7 @@ import ./action { ActionId }
 import ./command { Command, Entrant }
 import ./creature { Creature }
 import ./event { Notice }
-import ./offer
+import ./offer { Offer }
 import ./refusal { Refusal }
 import ./report { Report }
 import ./scene { Scene }
@@ -24,6 +24,12 @@ pub fn Fight.apply(edit self, seat: Seat, command: Command) -> Report fails Refu
   report.show(offer.announce(offer_before, @open.offer(), command.answers_offer()))
   if @ruling_due() is some(id) and id != ruling_before { report.ask_for_ruling(id) }
   report
+}
+
+// The offer that a player has to answer. The game master is never hurried.
+pub fn Fight.offer_to_player(self) -> Offer? {
+  standing = try @open.offer()
+  if standing.controller is :player(_) { standing } else { none }
 }
 
 fn Fight.ruling_due(self) -> ActionId? { @open.unopposed_action()?.id }

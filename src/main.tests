@@ -1,5 +1,6 @@
 // These tests run the real main on a simulated network and clock.
-import server/scenarios { checkpoint, close, send_sigterm, write_bytes }
+import tasks
+import server/scenarios { checkpoint, close, send_sigterm, wait, write_bytes }
 
 const gm_token = "0123456789abcdef0123456789abcdef"
 
@@ -150,5 +151,69 @@ test "a player who reconnects keeps their creature, and is shown the fight" with
     expect send("ann", "join {token}\n")
       == "1 welcome ann\n2 round 1\n3 creature elf 20 party ann\n4 turn elf round 1\n5 ok\n"
     expect send("ann", "end elf\n") == "6 ended elf\n7 ok\n"
+  })
+}
+
+// ## Silent players and races
+
+// The orc has declared a move. Ann's elf has been offered a reaction, and Bob's dwarf is next.
+// Returns Ann's token.
+fn open_window() -> Text {
+  sign_in_gm()
+  token = seat_player("ann")
+  _ = seat_player("bob")
+  _ = send(
+    "gm",
+    "add orc 20 horde\nadd elf 10 party\nadd dwarf 5 party\nassign elf ann\nassign dwarf bob\n",
+  )
+  _ = send("gm", "trigger elf hit when enemy move\ntrigger dwarf hit when enemy move\n")
+  expect send("gm", "next\nact orc move\n").contains(" offer 1 elf hit\n")
+  token
+}
+
+test "a silent player passes after 30 seconds, and the next gets as long" with scenarios {
+  with_server(() => {
+    _ = open_window()
+    wait(28s)
+    expect not receive("ann").contains("timeout")
+    wait(2s)
+    expect receive("ann").ends_with(" timeout 1 elf\n")
+    expect send("ann", "react 1 elf hit\n").contains(" error not_offered ")
+
+    wait(27s)
+    expect receive("bob").ends_with(" offer 1 dwarf hit\n")
+    wait(3s)
+    expect receive("gm").ends_with(" ruling 1\n")
+  })
+}
+
+test "a dropped player can come back to an offer, but gains no time" with scenarios {
+  with_server(() => {
+    token = open_window()
+    close("ann")
+    wait(20s)
+    expect send("ann", "join {token}\n").contains(" offer 1 elf hit\n")
+    _ = send("gm", "add imp 1 horde\n")
+    wait(10s)
+    expect receive("ann").ends_with(" timeout 1 elf\n")
+  })
+}
+
+test "the game master can answer for a player, and has no time limit" with scenarios {
+  with_server(() => {
+    _ = open_window()
+    expect send("gm", "assign dwarf gm\npass 1 elf\n").contains(" offer 1 dwarf hit\n")
+    wait(5m)
+    expect receive("gm") == ""
+  })
+}
+
+test "only one of several answers to an offer counts" with scenarios {
+  with_server(() => {
+    _ = open_window()
+    lines = [("ann", "react 1 elf hit\n"), ("gm", "pass 1 elf\n"), ("bob", "react 1 elf hit\n")]
+    replies = simulate(only: [], () => tasks.map(lines, ((name, line)) => send(name, line)))
+    expect replies.count(reply => reply.contains(" error ")) == 2
+    expect replies[1].count(" declared 2 ") + replies[1].count(" passed 1 elf") == 1
   })
 }

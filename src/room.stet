@@ -6,6 +6,7 @@ import shared_state { SharedState, Table, Tx, Visitor }
 import tasks
 import ./command { Command }
 import ./fight { Fight }
+import ./offer { Offer }
 import ./outbox { Outbox }
 import ./parse
 import ./refusal { Refusal }
@@ -20,7 +21,11 @@ pub type SessionId = Int
 
 data Session { seat: Seat, outbox: Outbox = Outbox() }
 
+data Countdown { offer: Offer, deadline: MonotonicTime }
+
 pub type Room {
+  reaction_time: Duration,
+  countdown: Countdown? = none,
   sessions: Table<SessionId, Session> = Table(),
   last_session: SessionId = 0,
   token_digests: Map<Name, [u8; 32]> = Map(),  // One for each player who has been invited.
@@ -29,7 +34,9 @@ pub type Room {
 
 fn Room.visit_tables(edit self, edit visitor: Visitor) { @sessions.visit(edit visitor) }
 
-pub fn new() -> SharedState<Room> { shared_state.new(Room {}, Room.visit_tables) }
+pub fn new(reaction_time: Duration) -> SharedState<Room> {
+  shared_state.new(Room { reaction_time }, Room.visit_tables)
+}
 
 // ## Output
 
@@ -156,6 +163,7 @@ fn Room.command_fight(edit self, edit tx: Tx, seat: Seat, command: Command) {
     fail Refusal.unknown_player
   }
 
+  @update_countdown(edit tx)
   for id in @sessions.keys() {
     for line in report.lines_for(@sessions.at(id).seat) { @tell(edit tx, id, line) }
   }
@@ -163,4 +171,27 @@ fn Room.command_fight(edit self, edit tx: Tx, seat: Seat, command: Command) {
 
 fn Room.describe_fight(edit self, edit tx: Tx, id: SessionId, seat: Seat) {
   for line in @fight.describe().lines_for(seat) { @tell(edit tx, id, line) }
+}
+
+// ## Silent players
+
+pub const deadline_changed = tasks.Notify.new()
+
+pub fn Room.deadline(self) -> MonotonicTime? { @countdown?.deadline }
+
+// Only a new offer restarts the time, so a player can't stall by talking or by reconnecting.
+fn Room.update_countdown(edit self, edit tx: Tx) {
+  standing = @fight.offer_to_player()
+  if standing == @countdown?.offer { return }
+  @countdown =
+    standing.map(offer => Countdown { offer, deadline: Clock.monotonic() + @reaction_time })
+  tx.wake_all(deadline_changed)
+}
+
+pub fn Room.pass_if_overdue(edit self, edit tx: Tx) {
+  Countdown { offer, deadline } = @countdown else return
+  if Clock.monotonic() < deadline { return }
+  @command_fight(edit tx, :gm, :play(offer.creature, :time_out(offer.id))) catch _ {
+    panic("the countdown is for the standing offer")
+  }
 }

@@ -3,7 +3,7 @@
 import ./action { Action, ActionId, Deed }
 import ./command { Change, Move, Ruling }
 import ./creature { Creature }
-import ./event { Notice, for_everyone }
+import ./event { Event, Notice, for_everyone }
 import ./offer { Offer }
 import ./refusal { Refusal }
 import ./stack { Stack }
@@ -131,10 +131,11 @@ pub fn Scene.play(edit self, seat: Seat, name: Name, move: Move) -> List<Notice>
       @creatures[at].react(action, kind)
       for_everyone(@stack.interrupt(action, deed))
     }
-    :pass(id) => {
+    :pass(id) | :time_out(id) => {
       _ = @action_offered_to(name, id)
       @creatures[at].pass(id, @stack.ids())
-      [@creatures[at].private_notice(:passed(id, name))]
+      event: Event = if move is :pass(_) { :passed(id, name) } else { :timed_out(id, name) }
+      [@creatures[at].private_notice(event)]
     }
   }
 }
