@@ -1,9 +1,12 @@
 // Something that a creature has declared, and that the game master has yet to rule on.
 import ./words { Name }
 
-pub data ActionId { number: Int }
+// Hidden actions are numbered apart, so they leave no gaps in the numbers that players see.
+pub data ActionId { number: Int, is_hidden: Bool }
 
-pub fn ActionId.word(self) -> Text { "{@number}" }
+pub fn ActionId.word(self) -> Text {
+  if @is_hidden { "h{@number}" } else { "{@number}" }
+}
 
 // A creature as it was when the action was declared.
 pub data Party { name: Name, side: Name }

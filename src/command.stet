@@ -27,7 +27,10 @@ pub data Ruling { id: ActionId, verdict: Verdict, outcome: Text = "" }
 pub type Command =
   | play(Name, Move)
   | add(Entrant)
+  | add_hidden(Entrant)
   | remove(Name)
+  | hide(Name)
+  | unhide(Name)
   | change(Name, Change)
   | next_turn
   | rule(Ruling)

@@ -73,6 +73,18 @@ pub fn Creature.remove_triggers(edit self, kind: Name) {
   @reactions.retain(reaction => reaction.kind != kind)
 }
 
+// Returns the ones that it dropped, which may include its readied action.
+pub fn Creature.drop_reactions(edit self, should_drop: fn(Reaction) -> Bool) -> List<Reaction> {
+  var dropped = @reactions.filter(should_drop)
+  @reactions.retain(reaction => not should_drop(reaction))
+  if @readied is some(reaction) and should_drop(reaction) {
+    dropped.push(reaction)
+    @readied = none
+  }
+
+  dropped
+}
+
 pub fn Creature.ready(edit self, reaction: Reaction) { @readied = reaction }
 
 pub fn Creature.has_reaction_left(self, round: Int) -> Bool { @reacted_in < round }

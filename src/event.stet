@@ -10,6 +10,7 @@ pub type Event =
   | assigned(Name, Seat)
   | trigger(Name, Reaction)
   | untriggered(Name, kind: Name)
+  | dropped(Name, Reaction)
   | turn(Name, round: Int)
   | readied(Name, Reaction)
   | lapsed(Name)
@@ -37,6 +38,7 @@ pub fn Event.line(self) -> Text {
     :assigned(name, seat) => "assigned {name} {seat.word()}"
     :trigger(name, reaction) => "trigger {name} {reaction.words()}"
     :untriggered(name, kind) => "untriggered {name} {kind}"
+    :dropped(name, reaction) => "dropped {name} {reaction.words()}"
     :turn(name, round) => "turn {name} round {round}"
     :readied(name, reaction) => "readied {name} {reaction.words()}"
     :lapsed(name) => "lapsed {name}"

@@ -1,30 +1,145 @@
-// The whole fight. Nothing here waits or uses a port.
+// The whole fight, as two scenes. The open one has the visible creatures, and is all that players
+// are told about. It keeps its own rounds and action numbers, and never reads the hidden one. So
+// nothing in it, or missing from it, can give a hidden creature away.
+//
+// That leaves time. Hidden creatures only act where the players would be waiting for the game
+// master anyway, which is between turns and before a ruling.
 import ./action { ActionId }
-import ./command { Command, Entrant }
+import ./command { Change, Command, Entrant, Move, Ruling }
 import ./creature { Creature }
 import ./event { Notice }
 import ./offer { Offer }
 import ./refusal { Refusal }
 import ./report { Report }
 import ./scene { Scene }
-import ./words { Seat }
+import ./words { Name, Seat }
 
 const max_creatures = 200
 
-pub type Fight { open: Scene = Scene() }
+pub type Fight { open: Scene = Scene(is_hidden: false), hidden: Scene = Scene(is_hidden: true) }
 
 pub fn Fight.new() -> Fight { Fight {} }
 
 // If this fails, discard the fight, since it may be half changed.
 pub fn Fight.apply(edit self, seat: Seat, command: Command) -> Report fails Refusal {
-  offer_before = @open.offer()
-  ruling_before = @ruling_due()
+  open_offer = @open.offer()
+  hidden_offer = @hidden_offer()
+  ruling_due = @ruling_due()
+
   var report = Report()
-  @carry_out(seat, command, edit report)
-  report.show(offer.announce(offer_before, @open.offer(), command.answers_offer()))
-  if @ruling_due() is some(id) and id != ruling_before { report.ask_for_ruling(id) }
+  if seat is :gm {
+    @obey_gm(command, edit report)
+  } else {
+    :play(name, move) = command else fail Refusal.gm_only
+    report.show(@open.play(seat, name, move))
+  }
+
+  report.show(offer.announce(open_offer, @open.offer(), command.answers_offer()))
+  report.whisper(offer.announce(hidden_offer, @hidden_offer(), command.answers_offer()))
+  if @ruling_due() is some(id) and id != ruling_due { report.ask_for_ruling(id) }
   report
 }
+
+fn Fight.obey_gm(edit self, command: Command, edit report: Report) {
+  match command {
+    :play(name, move) => @play(name, move, edit report)
+    :add(entrant) => {
+      @check_nothing_hidden_is_pending()
+      report.show(@open.admit(@newcomer(entrant)))
+    }
+    :add_hidden(entrant) => report.whisper(@hidden.admit(@newcomer(entrant)))
+    :remove(name) => @remove(name, edit report)
+    :change(name, change) => @change(name, change, edit report)
+    :hide(name) => @hide(name, edit report)
+    :unhide(name) => @unhide(name, edit report)
+    :next_turn => @begin_turn(edit report)
+    :rule(ruling) => @rule(ruling, edit report)
+  }
+}
+
+// The open scene stands still while a hidden action is pending. A change to it could reopen the
+// window of an action that's suspended.
+fn Fight.check_nothing_hidden_is_pending(self) {
+  if not @hidden.stack.is_empty() { fail Refusal.action_pending }
+}
+
+// ## Creatures
+
+// A creature that joins partway through a round waits for the next one.
+fn Fight.newcomer(self, entrant: Entrant) -> Creature {
+  if @open.has(entrant.name) or @hidden.has(entrant.name) { fail Refusal.name_taken }
+  if @open.creatures.size + @hidden.creatures.size >= max_creatures {
+    fail Refusal.too_many_creatures
+  }
+
+  Creature(entrant, @open.round + 1)
+}
+
+fn Fight.remove(edit self, name: Name, edit report: Report) {
+  if @hidden.has(name) { return report.whisper(@hidden.remove(name)) }
+  @check_nothing_hidden_is_pending()
+  report.show(@open.remove(name))
+}
+
+fn Fight.change(edit self, name: Name, change: Change, edit report: Report) {
+  if @hidden.has(name) { return report.whisper(@hidden.change(name, change)) }
+  @check_nothing_hidden_is_pending()
+  report.show(@open.change(name, change))
+}
+
+// To the players, this is just like a removal.
+fn Fight.hide(edit self, name: Name, edit report: Report) {
+  if @hidden.has(name) { fail Refusal.already_hidden }
+  @check_nothing_hidden_is_pending()
+  creature = @open.creature(name)
+  has_turn = @open.turn == name
+  report.show(@open.remove(name))
+  report.whisper(@hidden.admit(creature, has_turn))
+}
+
+fn Fight.unhide(edit self, name: Name, edit report: Report) {
+  if @open.has(name) { fail Refusal.not_hidden }
+  @check_nothing_hidden_is_pending()
+  var creature = @hidden.creature(name)
+  has_turn = @hidden.turn == name
+
+  // Its player is shown its triggers, so they mustn't name a creature that's still hidden.
+  dropped = creature.drop_reactions(
+    reaction => not reaction.trigger.names().all(other => other == name or @open.has(other))
+  )
+  report.whisper(dropped.map(reaction => Notice { event: :dropped(name, reaction) }))
+  report.whisper(@hidden.remove(name))
+  report.show(@open.admit(creature, has_turn))
+}
+
+// ## Turns and actions
+
+fn Fight.begin_turn(edit self, edit report: Report) {
+  if @open.turn is not none or @hidden.turn is not none { fail Refusal.turn_in_progress }
+
+  // Hidden creatures can't go through rounds alone, or the players' round numbers would skip.
+  visible = @open.creatures[@open.next_due() else fail Refusal.no_creatures]
+  if @hidden.next_due() is some(at) and @hidden.creatures[at].is_due_before(visible) {
+    report.whisper(@hidden.begin_turn())
+  } else {
+    report.show(@open.begin_turn())
+  }
+}
+
+fn Fight.play(edit self, name: Name, move: Move, edit report: Report) {
+  if @hidden.has(name) {
+    report.whisper(@hidden.play(:gm, name, move))
+  } else {
+    report.show(@open.play(:gm, name, move))
+  }
+}
+
+fn Fight.rule(edit self, ruling: Ruling, edit report: Report) {
+  if ruling.id.is_hidden { return report.whisper(@hidden.rule(ruling)) }
+  report.show(@open.rule(ruling))
+}
+
+// ## Looking
 
 // The offer that a player has to answer. The game master is never hurried.
 pub fn Fight.offer_to_player(self) -> Offer? {
@@ -32,31 +147,17 @@ pub fn Fight.offer_to_player(self) -> Offer? {
   if standing.controller is :player(_) { standing } else { none }
 }
 
-fn Fight.ruling_due(self) -> ActionId? { @open.unopposed_action()?.id }
+fn Fight.hidden_offer(self) -> Offer? { @hidden.offer() }
 
-fn Fight.carry_out(edit self, seat: Seat, command: Command, edit report: Report) {
-  match command {
-    :play(name, move) => report.show(@open.play(seat, name, move))
-    _ if seat is not :gm => fail Refusal.gm_only
-    :add(entrant) => report.show(@open.admit(@newcomer(entrant)))
-    :remove(name) => report.show(@open.remove(name))
-    :change(name, change) => report.show(@open.change(name, change))
-    :next_turn => report.show(@open.begin_turn())
-    :rule(ruling) => report.show(@open.rule(ruling))
-  }
-}
-
-// A creature that joins partway through a round waits for the next one.
-fn Fight.newcomer(self, entrant: Entrant) -> Creature {
-  if @open.has(entrant.name) { fail Refusal.name_taken }
-  if @open.creatures.size >= max_creatures { fail Refusal.too_many_creatures }
-  Creature(entrant, @open.round + 1)
+fn Fight.ruling_due(self) -> ActionId? {
+  (@hidden.unopposed_action() else @open.unopposed_action())?.id
 }
 
 pub fn Fight.describe(self) -> Report {
   var report = Report()
   report.show([Notice { event: :round(@open.round) }])
   report.show(@open.describe())
+  report.whisper(@hidden.describe())
   if @ruling_due() is some(id) { report.ask_for_ruling(id) }
   report
 }

@@ -246,3 +246,72 @@ test "a readied action lasts into the next round, and lapses at its creature's t
   fight.run("end elf; next")
   expect fight.send("gm", "act orc move", "ann") == "declared 2 orc move"
 }
+
+// ## Hidden creatures
+
+// A hidden ghost goes first, before the elf.
+fn haunted() -> Fight {
+  var fight = skirmish()
+  expect fight.send("gm", "add ghost 30 horde hidden", "ann") == ""
+  fight
+}
+
+test "a hidden creature takes its turn in order, and players see none of it" {
+  var fight = haunted()
+  before = fight.look("ann")
+  for line in ["next", "act ghost wail", "resolve h1 eerie", "end ghost"] {
+    expect fight.send("gm", line, "ann") == "" and fight.look("ann") == before
+  }
+
+  expect fight.send("gm", "next", "ann") == "turn elf round 1"
+  expect fight.send("ann", "act elf move", "ann") == "declared 1 elf move"
+  fight.run("resolve 1; end elf; add wisp 7 horde hidden")
+  expect fight.take_turns(7) == "orc:1 dwarf:1 ghost:2 elf:2 orc:2 wisp:2 dwarf:2"
+}
+
+test "a player can't tell a hidden creature from one that doesn't exist" {
+  var fight = haunted()
+  fight.run("assign ghost ann; next; end ghost; next")
+  line =
+    each("act elf hit %", "ready elf hit when % any", "end %", "pass 1 %", "remove %", "add % 1 x")
+  refusal = fight.send("ann", line.replace("%", "ghost"))
+  expect refusal.starts_with("error") and refusal == fight.send("ann", line.replace("%", "nobody"))
+}
+
+test "hiding looks like removal, even to the creature's player" {
+  var hiding = skirmish(), removing = skirmish()
+  hiding.run("next")
+  removing.run("next")
+  expect hiding.send("gm", "hide elf", "ann") == removing.send("gm", "remove elf", "ann")
+  expect hiding.look("ann") == removing.look("ann")
+  expect hiding.send("gm", "act elf sneak") == "hidden declared h1 elf sneak; hidden ruling h1"
+  expect hiding.send("gm", "reveal elf") == "error action_pending"
+}
+
+test "a creature that's revealed on its turn carries on with it, and gets no second one" {
+  var fight = haunted()
+  fight.run("next")
+  expect fight.send("gm", "reveal ghost", "ann") == "entered ghost 30 horde gm; turn ghost round 1"
+  fight.run("end ghost; hide ghost; reveal ghost")
+  expect fight.take_turns(4) == "elf:1 orc:1 dwarf:1 ghost:2"
+}
+
+test "the game master is told of a slip about who is hidden" {
+  var fight = haunted()
+  expect fight.send("gm", "hide ghost") == "error already_hidden"
+  expect fight.send("gm", "reveal orc") == "error not_hidden"
+  expect fight.send("gm", "add ghost 1 horde") == "error name_taken"
+  fight.run("hide elf; hide orc; hide dwarf")
+  expect fight.send("gm", "next") == "error no_creatures"
+}
+
+test "a revealed creature drops the triggers that name a hidden one" {
+  var fight = haunted()
+  fight.run("add wisp 1 horde hidden; assign ghost ann; next; ready ghost wail when wisp any")
+  fight.run("trigger ghost guard when any hit wisp; trigger ghost dodge when any hit ghost")
+  expect fight.send("gm", "reveal ghost")
+    == "hidden dropped ghost guard when any hit wisp; "
+      + "hidden dropped ghost wail when wisp any; hidden left ghost; entered ghost 30 horde ann"
+  expect fight.look("ann").contains("trigger ghost dodge")
+    and not fight.look("ann").contains("wisp")
+}

@@ -32,6 +32,9 @@ pub fn request(line: [u8]) -> Request? {
 fn fight_command(words: [Str]) -> Command? {
   match words {
     ["add", name, score, side] => :add(try entrant(name, score, side))
+    ["add", name, score, side, "hidden"] => :add_hidden(try entrant(name, score, side))
+    ["hide", name] => :hide(try Name.of(name))
+    ["reveal", name] => :unhide(try Name.of(name))
     ["remove", name] => :remove(try Name.of(name))
     ["assign", name, controller] => :change(try Name.of(name), :assign(try seat(controller)))
     ["trigger", name, ..] => :change(try Name.of(name), :add_trigger(try reaction(words[2..])))
@@ -92,7 +95,9 @@ fn target(words: [Str]) -> (Name?)? {
   }
 }
 
-fn action_id(word: Str) -> ActionId? { ActionId { number: try word.to_int() } }
+fn action_id(word: Str) -> ActionId? {
+  ActionId { number: try word.trim_prefix("h").to_int(), is_hidden: word.starts_with("h") }
+}
 
 fn seat(word: Str) -> Seat? {
   if word == "gm" { :gm } else { :player(try Name.of(word)) }

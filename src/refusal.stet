@@ -8,7 +8,7 @@ pub table Refusal    | explanation: Str {
   name_taken         | "a creature already has that name"
   too_many_creatures | "there's no room for another creature"
   not_yours          | "you don't control that creature"
-  no_creatures       | "there's nobody to take a turn"
+  no_creatures       | "there's no visible creature to take a turn"
   turn_in_progress   | "the current turn has to end first"
   not_its_turn       | "it isn't that creature's turn"
   action_pending     | "an action has to settle first"
@@ -18,4 +18,6 @@ pub table Refusal    | explanation: Str {
   not_offered        | "that reaction isn't on offer"
   window_open        | "a creature has yet to react or pass"
   not_a_reaction     | "that action interrupts nothing"
+  already_hidden     | "that creature is already hidden"
+  not_hidden         | "that creature isn't hidden"
 }

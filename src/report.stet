@@ -1,21 +1,34 @@
 // Collects what one command has to tell the table, and works out each seat's lines.
 import ./action { ActionId }
-import ./event { Notice }
+import ./event { Event, Notice }
 import ./words { Seat }
 
-pub type Report { pub readonly shown: List<Notice> = [] }
+data Entry { event: Event, is_hidden: Bool }
+
+// Players' lines come from `shown` alone. The game master's come from `log`, which has everything.
+pub type Report { pub readonly shown: List<Notice> = [], log: List<Entry> = [] }
 
 pub fn Report.new() -> Report { Report {} }
 
-pub fn Report.show(edit self, notices: [Notice]) { @shown.extend(notices) }
+// Adds notices from the open scene.
+pub fn Report.show(edit self, notices: [Notice]) {
+  @shown.extend(notices)
+  @log.append(notices.map(notice => Entry { event: notice.event, is_hidden: false }))
+}
 
+// Adds notices from the hidden scene. No player gets them, whatever their audience says.
+pub fn Report.whisper(edit self, notices: [Notice]) {
+  @log.append(notices.map(notice => Entry { event: notice.event, is_hidden: true }))
+}
+
+// Players mustn't learn when a window closes, since hidden creatures can keep it open.
 pub fn Report.ask_for_ruling(edit self, id: ActionId) {
-  @shown.push(Notice { event: :ruling_due(id), audience: :only(:gm) })
+  @log.push(Entry { event: :ruling_due(id), is_hidden: id.is_hidden })
 }
 
 pub fn Report.lines_for(self, seat: Seat) -> List<Text> {
   match seat {
-    :gm => @shown.map(notice => notice.event.line())
+    :gm => @log.map(entry => "{if entry.is_hidden { "hidden " } else { "" }}{entry.event.line()}")
     :player(player) =>
       @shown.filter(notice => notice.is_for(player)).map(notice => notice.event.line())
   }

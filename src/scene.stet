@@ -14,10 +14,10 @@ pub type Scene {
   pub readonly creatures: List<Creature> = [],  // In initiative order.
   pub readonly round: Int = 0,                  // The round of the latest turn.
   pub readonly turn: Name? = none,
-  pub readonly stack: Stack = Stack(),
+  pub readonly stack: Stack,
 }
 
-pub fn Scene.new() -> Scene { Scene {} }
+pub fn Scene.new(is_hidden: Bool) -> Scene { Scene { stack: Stack(is_hidden) } }
 
 // ## Creatures
 
@@ -27,8 +27,18 @@ fn Scene.position_of(self, name: Name) -> Int {
   @creatures.find_where(creature => creature.name == name) else fail Refusal.unknown_creature
 }
 
-pub fn Scene.admit(edit self, take creature: Creature) -> List<Notice> {
-  notices: List<Notice> = [Notice { event: :entered(creature.entrant(), creature.controller) }]
+pub fn Scene.creature(self, name: Name) -> Creature { @creatures[@position_of(name)] }
+
+// A creature that comes from the other scene may be in the middle of its turn, and may have begun
+// a round that this scene has yet to see.
+pub fn Scene.admit(edit self, take creature: Creature, has_turn: Bool = false) -> List<Notice> {
+  var notices: List<Notice> = [Notice { event: :entered(creature.entrant(), creature.controller) }]
+  @round = max(@round, creature.next_round - 1)
+  if has_turn {
+    @turn = creature.name
+    notices.push(Notice { event: :turn(creature.name, @round) })
+  }
+
   place = @creatures.find_where(other => creature.outranks(other)) else @creatures.size
   @creatures.insert(place, creature)
   notices
@@ -81,7 +91,8 @@ pub fn Scene.next_due(self) -> Int? {
 }
 
 pub fn Scene.begin_turn(edit self) -> List<Notice> {
-  if @turn is not none { fail Refusal.turn_in_progress }
+  require @turn is none
+
   at = @next_due() else fail Refusal.no_creatures
   edit creature = @creatures[at]
   had_readied = creature.readied is not none

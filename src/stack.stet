@@ -4,9 +4,9 @@ import ./action { Action, ActionId, Deed }
 import ./command { Ruling }
 import ./event { Event }
 
-pub type Stack { pub readonly actions: List<Action> = [], declared_count: Int = 0 }
+pub type Stack { pub readonly actions: List<Action> = [], is_hidden: Bool, declared_count: Int = 0 }
 
-pub fn Stack.new() -> Stack { Stack {} }
+pub fn Stack.new(is_hidden: Bool) -> Stack { Stack { is_hidden } }
 
 pub fn Stack.is_empty(self) -> Bool { @actions.is_empty() }
 
@@ -30,7 +30,8 @@ pub fn Stack.interrupt(edit self, action: Action, deed: Deed) -> List<Event> {
 
 fn Stack.push(edit self, deed: Deed, round: Int, interrupts: ActionId?) -> Action {
   @declared_count += 1
-  action = Action { id: ActionId { number: @declared_count }, deed, round, interrupts }
+  id = ActionId { number: @declared_count, is_hidden: @is_hidden }
+  action = Action { id, deed, round, interrupts }
   @actions.push(action)
   action
 }
