@@ -82,7 +82,10 @@ fn Fight.remove(edit self, name: Name, edit report: Report) {
 }
 
 fn Fight.change(edit self, name: Name, change: Change, edit report: Report) {
-  if @hidden.has(name) { return report.whisper(@hidden.change(name, change)) }
+  if @hidden.has(name) {
+    return report.whisper(@hidden.change(name, change, @open.as_backdrop()))
+  }
+
   @check_nothing_hidden_is_pending()
   report.show(@open.change(name, change))
 }
@@ -128,15 +131,26 @@ fn Fight.begin_turn(edit self, edit report: Report) {
 
 fn Fight.play(edit self, name: Name, move: Move, edit report: Report) {
   if @hidden.has(name) {
-    report.whisper(@hidden.play(:gm, name, move))
+    report.whisper(@hidden.play(:gm, name, move, @open.as_backdrop()))
   } else {
     report.show(@open.play(:gm, name, move))
   }
 }
 
 fn Fight.rule(edit self, ruling: Ruling, edit report: Report) {
-  if ruling.id.is_hidden { return report.whisper(@hidden.rule(ruling)) }
+  if ruling.id.is_hidden { return @rule_on_hidden(ruling, edit report) }
+  if not @hidden.stack.is_empty() { fail Refusal.not_innermost }
+  if ruling.verdict is not :cancel and @hidden_offer() is not none { fail Refusal.window_open }
   report.show(@open.rule(ruling))
+}
+
+// If a hidden reaction counters a visible action, players see the game master cancel that action.
+fn Fight.rule_on_hidden(edit self, ruling: Ruling, edit report: Report) {
+  interrupted = @hidden.stack.innermost()?.interrupts
+  report.whisper(@hidden.rule(ruling))
+  if ruling.verdict is :counter and interrupted is some(id) and not id.is_hidden {
+    report.show(@open.rule(Ruling { id, verdict: :cancel }))
+  }
 }
 
 // ## Looking
@@ -147,17 +161,15 @@ pub fn Fight.offer_to_player(self) -> Offer? {
   if standing.controller is :player(_) { standing } else { none }
 }
 
-fn Fight.hidden_offer(self) -> Offer? { @hidden.offer() }
+fn Fight.hidden_offer(self) -> Offer? { @hidden.offer(@open.as_backdrop()) }
 
-fn Fight.ruling_due(self) -> ActionId? {
-  (@hidden.unopposed_action() else @open.unopposed_action())?.id
-}
+fn Fight.ruling_due(self) -> ActionId? { @hidden.unopposed_action(@open.as_backdrop())?.id }
 
 pub fn Fight.describe(self) -> Report {
   var report = Report()
   report.show([Notice { event: :round(@open.round) }])
   report.show(@open.describe())
-  report.whisper(@hidden.describe())
+  report.whisper(@hidden.describe(@open.as_backdrop()))
   if @ruling_due() is some(id) { report.ask_for_ruling(id) }
   report
 }

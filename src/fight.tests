@@ -315,3 +315,63 @@ test "a revealed creature drops the triggers that name a hidden one" {
   expect fight.look("ann").contains("trigger ghost dodge")
     and not fight.look("ann").contains("wisp")
 }
+
+// ## Hidden reactions
+
+// The elf has declared a move. The orc has passed, and the hidden ghost has been offered a
+// reaction.
+fn ambush() -> Fight {
+  var fight = haunted()
+  fight.run("trigger ghost grab when enemy move; trigger orc attack when enemy move")
+  fight.run("next; end ghost; next")
+  expect fight.send("ann", "act elf move") == "declared 1 elf move; offer 1 orc attack"
+  expect fight.send("gm", "pass 1 orc") == "passed 1 orc; hidden offer 1 ghost grab"
+  fight
+}
+
+test "a hidden creature interrupts an action without the players knowing" {
+  var fight = ambush()
+  before = fight.look("ann")
+  expect fight.send("gm", "resolve 1") == "error window_open"
+  expect fight.send("gm", "react 1 ghost grab")
+    == "hidden suspended 1; hidden declared h1 ghost grab elf interrupting 1; hidden ruling h1"
+  expect fight.look("ann") == before
+  expect fight.send("gm", each("resolve 1", "cancel 1")) == "error not_innermost"
+  expect fight.send("gm", "trigger dwarf hit when any any") == "error action_pending"
+  expect fight.send("gm", "resolve h1") == "hidden resolved h1; hidden resumed 1; ruling 1"
+  expect fight.send("gm", "resolve 1", "ann") == "resolved 1"
+  expect fight.send("ann", "act elf move", "ann") == "declared 2 elf move"
+  expect fight.send("gm", "pass 2 orc") == "passed 2 orc; ruling 2"
+}
+
+test "a hidden counter looks like the game master's cancellation" {
+  var fight = ambush()
+  fight.run("react 1 ghost grab")
+  expect fight.send("gm", "counter h1 the ghost trips her", "ann") == "canceled 1"
+}
+
+test "only hidden creatures react to a hidden action" {
+  var fight = haunted()
+  fight.run("add wisp 1 party hidden; trigger wisp hiss when ghost any elf")
+  fight.run("trigger elf dodge when any any; next")
+  expect fight.send("gm", "act ghost chill elf")
+    == "hidden declared h1 ghost chill elf; hidden offer h1 wisp hiss"
+  fight.run("react h1 wisp hiss")
+  expect fight.send("gm", "counter h2") == "hidden resolved h2; hidden canceled h1"
+}
+
+test "a creature that's revealed in a window reacts in the open, and can be interrupted" {
+  var fight = ambush()
+  fight.run("trigger elf dodge when any grab elf")
+  expect fight.send("gm", "reveal ghost")
+    == "hidden left ghost; entered ghost 30 horde gm; offer 1 ghost grab; hidden withdrawn 1 ghost"
+  expect fight.send("gm", "react 1 ghost grab", "ann")
+    == "suspended 1; declared 2 ghost grab elf interrupting 1; offer 2 elf dodge"
+}
+
+test "hiding or revealing a creature gives it no second chance to react" {
+  var fight = ambush()
+  fight.run("hide orc; react 1 ghost grab; resolve h1; reveal ghost")
+  expect fight.send("gm", "resolve 1") == "resolved 1"
+  expect fight.send("ann", "act elf move") == "declared 2 elf move; hidden offer 2 orc attack"
+}

@@ -1,6 +1,6 @@
 // A group of creatures, their turns and their actions. Each change returns the notices that it
 // causes. One that fails may be half done, so its caller has to discard the scene.
-import ./action { Action, ActionId, Deed }
+import ./action { Action, ActionId, Deed, Party }
 import ./command { Change, Move, Ruling }
 import ./creature { Creature }
 import ./event { Event, Notice, for_everyone }
@@ -15,6 +15,24 @@ pub type Scene {
   pub readonly round: Int = 0,                  // The round of the latest turn.
   pub readonly turn: Name? = none,
   pub readonly stack: Stack,
+}
+
+// What the hidden scene can see of the open one. The open scene's own backdrop is always empty.
+pub data Backdrop {
+  round: Int = 0,
+  parties: List<Party> = [],
+  unsettled: List<ActionId> = [],
+  // Hidden creatures are asked last, so that a player's offer never waits behind one of theirs.
+  unopposed: Action? = none,
+}
+
+pub fn Scene.as_backdrop(self) -> Backdrop {
+  Backdrop {
+    round: @round,
+    parties: @creatures.map(creature => creature.party()),
+    unsettled: @stack.ids(),
+    unopposed: @unopposed_action(),
+  }
 }
 
 pub fn Scene.new(is_hidden: Bool) -> Scene { Scene { stack: Stack(is_hidden) } }
@@ -53,9 +71,14 @@ pub fn Scene.remove(edit self, name: Name) -> List<Notice> {
   notices
 }
 
-pub fn Scene.change(edit self, name: Name, change: Change) -> List<Notice> {
+pub fn Scene.change(
+  edit self,
+  name: Name,
+  change: Change,
+  backdrop: Backdrop = Backdrop {},
+) -> List<Notice> {
   at = @position_of(name)
-  if change is :add_trigger(reaction) { @check_names(reaction.trigger) }
+  if change is :add_trigger(reaction) { @check_names(reaction.trigger, backdrop) }
   edit creature = @creatures[at]
   match change {
     :assign(seat) => {
@@ -73,8 +96,13 @@ pub fn Scene.change(edit self, name: Name, change: Change) -> List<Notice> {
   }
 }
 
-fn Scene.check_names(self, trigger: Trigger) {
-  if not trigger.names().all(name => @has(name)) { fail Refusal.unknown_creature }
+fn Scene.party(self, name: Name, backdrop: Backdrop) -> Party {
+  if backdrop.parties.first_where(party => party.name == name) is some(party) { return party }
+  @creatures[@position_of(name)].party()
+}
+
+fn Scene.check_names(self, trigger: Trigger, backdrop: Backdrop) {
+  for name in trigger.names() { _ = @party(name, backdrop) }
 }
 
 // ## Turns
@@ -118,17 +146,23 @@ fn Scene.end_turn(edit self, name: Name) -> List<Notice> {
 
 // ## Moves
 
-pub fn Scene.play(edit self, seat: Seat, name: Name, move: Move) -> List<Notice> {
+pub fn Scene.play(
+  edit self,
+  seat: Seat,
+  name: Name,
+  move: Move,
+  backdrop: Backdrop = Backdrop {},
+) -> List<Notice> {
   at = @position_of(name)
   if not @creatures[at].obeys(seat) { fail Refusal.not_yours }
   match move {
     :act(kind, target) => {
       @check_is_free_to_act(name)
-      for_everyone(@stack.declare(@deed(at, kind, target), @round))
+      for_everyone(@stack.declare(@deed(at, kind, target, backdrop), @round))
     }
     :ready(reaction) => {
       @check_is_free_to_act(name)
-      @check_names(reaction.trigger)
+      @check_names(reaction.trigger, backdrop)
       @creatures[at].ready(reaction)
       [@creatures[at].private_notice(:readied(name, reaction))] + @end_turn(name)
     }
@@ -137,32 +171,37 @@ pub fn Scene.play(edit self, seat: Seat, name: Name, move: Move) -> List<Notice>
       @end_turn(name)
     }
     :react(id, kind, target) => {
-      action = @action_offered_to(name, id)
-      deed = @deed(at, kind, target else action.deed.actor.name)
+      action = @action_offered_to(name, id, backdrop)
+      deed = @deed(at, kind, target else action.deed.actor.name, backdrop)
       @creatures[at].react(action, kind)
       for_everyone(@stack.interrupt(action, deed))
     }
     :pass(id) | :time_out(id) => {
-      _ = @action_offered_to(name, id)
-      @creatures[at].pass(id, @stack.ids())
+      _ = @action_offered_to(name, id, backdrop)
+      @creatures[at].pass(id, backdrop.unsettled + @stack.ids())
       event: Event = if move is :pass(_) { :passed(id, name) } else { :timed_out(id, name) }
       [@creatures[at].private_notice(event)]
     }
   }
 }
 
-fn Scene.deed(self, at: Int, kind: Name, target: Name?) -> Deed {
+fn Scene.deed(self, at: Int, kind: Name, target: Name?, backdrop: Backdrop) -> Deed {
   actor = @creatures[at].party()
   name = target else return Deed { actor, kind, target: none }
-  Deed { actor, kind, target: @creatures[@position_of(name)].party() }
+  Deed { actor, kind, target: @party(name, backdrop) }
 }
 
 // ## Reaction windows
 
+// The action that this scene's creatures would react to.
+fn Scene.current_action(self, backdrop: Backdrop) -> Action? {
+  if @stack.innermost() is some(action) { action } else { backdrop.unopposed }
+}
+
 // The offer is worked out and not stored, so it can't go stale when the game master changes
 // something in the middle of a window.
-pub fn Scene.offer(self) -> Offer? {
-  action = try @stack.innermost()
+pub fn Scene.offer(self, backdrop: Backdrop = Backdrop {}) -> Offer? {
+  action = try @current_action(backdrop)
   creature = try @creatures.first_where(creature => creature.may_react_to(action))
   Offer {
     id: action.id,
@@ -174,15 +213,15 @@ pub fn Scene.offer(self) -> Offer? {
 
 // An answer names its action, so one that comes late can't be taken for an answer to the next
 // offer.
-fn Scene.action_offered_to(self, name: Name, id: ActionId) -> Action {
-  offer = @offer() else fail Refusal.not_offered
+fn Scene.action_offered_to(self, name: Name, id: ActionId, backdrop: Backdrop) -> Action {
+  offer = @offer(backdrop) else fail Refusal.not_offered
   if offer.creature != name or offer.id != id { fail Refusal.not_offered }
-  @stack.innermost() else panic("an offer is about an action")
+  @current_action(backdrop) else panic("an offer is about an action")
 }
 
 // The innermost action, once every creature here has had its chance to react.
-pub fn Scene.unopposed_action(self) -> Action? {
-  if @offer() is none { @stack.innermost() } else { none }
+pub fn Scene.unopposed_action(self, backdrop: Backdrop = Backdrop {}) -> Action? {
+  if @offer(backdrop) is none { @current_action(backdrop) } else { none }
 }
 
 // The game master may cancel an action at any time, but can't resolve it while its window is open.
@@ -196,11 +235,11 @@ pub fn Scene.rule(edit self, ruling: Ruling) -> List<Notice> {
 
 // ## Looking
 
-pub fn Scene.describe(self) -> List<Notice> {
-  var notices = @creatures.flat_map(creature => creature.describe(@round))
+pub fn Scene.describe(self, backdrop: Backdrop = Backdrop {}) -> List<Notice> {
+  var notices = @creatures.flat_map(creature => creature.describe(max(@round, backdrop.round)))
   if @turn is some(name) { notices.push(Notice { event: :turn(name, @round) }) }
   for action in @stack.actions { notices.push(Notice { event: :pending(action) }) }
 
-  if @offer() is some(offer) { notices.push(offer.notice()) }
+  if @offer(backdrop) is some(offer) { notices.push(offer.notice()) }
   notices
 }

@@ -23,7 +23,7 @@ pub fn Stack.declare(edit self, deed: Deed, round: Int) -> List<Event> {
   [:declared(@push(deed, round, none))]
 }
 
-// Starts a reaction to `action`.
+// Starts a reaction to `action`. If this stack is empty, that's on the other scene's.
 pub fn Stack.interrupt(edit self, action: Action, deed: Deed) -> List<Event> {
   [:suspended(action.id), :declared(@push(deed, action.round, action.id))]
 }
@@ -36,21 +36,20 @@ fn Stack.push(edit self, deed: Deed, round: Int, interrupts: ActionId?) -> Actio
   action
 }
 
-// Ends the innermost action, and resumes the one that it interrupted.
+// Ends the innermost action, and resumes the one that it interrupted. If it counters an
+// action on the other scene's stack, the caller has to cancel that one.
 pub fn Stack.settle(edit self, ruling: Ruling) -> List<Event> {
-  action = @pop()
+  action = @actions.pop() else panic("there's an action to settle")
   match ruling.verdict {
     :resolve => resuming(:resolved(action.id, ruling.outcome), action)
     :cancel => resuming(:canceled(action.id, ruling.outcome), action)
     :counter => {
-      countered = @pop()
       resolved: List<Event> = [:resolved(action.id, ruling.outcome)]
+      countered = @actions.pop() else return resolved
       resolved + resuming(:canceled(countered.id, ""), countered)
     }
   }
 }
-
-fn Stack.pop(edit self) -> Action { @actions.pop() else panic("there's an action to settle") }
 
 fn resuming(ending: Event, ended: Action) -> List<Event> {
   id = ended.interrupts else return [ending]
