@@ -1,0 +1,91 @@
+// Makes up lines for random fights. Most of them fit the state of the fight, so that a run reaches
+// deep interruptions, and the rest are likely to be refused.
+import random { Rng }
+
+// The last two are always added as hidden.
+const creatures: List<Text> = ["elf", "dwarf", "orc", "imp", "ghost", "wisp"]
+const kinds: List<Text> = ["move", "hit"]
+
+fn pick(edit rng: Rng, choices: [Text]) -> Text { rng.choice(choices) else panic("no choices") }
+
+fn who(edit rng: Rng) -> Text {
+  pick(edit rng, ["any", "any", "enemy", "enemy", "ally", pick(edit rng, creatures)])
+}
+
+fn target(edit rng: Rng) -> Text {
+  if rng.below(3) == 0 { pick(edit rng, creatures) } else { "" }
+}
+
+fn reaction(edit rng: Rng) -> Text {
+  aimed_at = if rng.below(4) == 0 { who(edit rng) } else { "any" }
+  "{pick(edit rng, kinds)} when {who(edit rng)} {pick(edit rng, ["any", "any", "move", "hit"])} {aimed_at}"
+}
+
+fn setup(edit rng: Rng) -> Text {
+  name = pick(edit rng, creatures)
+  is_hidden = name is "ghost" | "wisp"
+  match rng.below(16) {
+    0..=4 => "add {name} {rng.below(4)} {pick(edit rng, ["red", "blue"])} {if is_hidden { "hidden" } else { "" }}"
+    5..=9 => "trigger {name} {reaction(edit rng)}"
+    10 | 11 => "assign {name} {pick(edit rng, ["ann", "bob", "gm"])}"
+    12 => "untrigger {name} {pick(edit rng, kinds)}"
+    13 => "{pick(edit rng, ["remove", "hide"])} {name}"
+    else => "{pick(edit rng, ["hide", "reveal", "reveal"])} {name}"
+  }
+}
+
+fn on_turn(edit rng: Rng, name: Str) -> Text {
+  match rng.below(5) {
+    0 => "end {name}"
+    1 => "ready {name} {reaction(edit rng)}"
+    else => "act {name} {pick(edit rng, kinds)} {target(edit rng)}"
+  }
+}
+
+fn answer(edit rng: Rng, id: Str, name: Str, kind: Str) -> Text {
+  if rng.below(3) == 0 { "pass {id} {name}" } else { "react {id} {name} {kind} {target(edit rng)}" }
+}
+
+fn ruling(edit rng: Rng, id: Str) -> Text {
+  "{pick(edit rng, ["resolve", "resolve", "cancel", "counter"])} {id}"
+}
+
+// A line's words, without the mark that the game master sees on a hidden one.
+pub fn words_of(line: Str) -> List<Text> {
+  line.trim_prefix("hidden ").words().map(word => "{word}")
+}
+
+fn expected_line(edit rng: Rng, view: [Text]) -> Text {
+  for _, line in reverse view {
+    match words_of(line) {
+      ["ruling", id] => return ruling(edit rng, id)
+      ["offer", id, name, kind, ..] => return answer(edit rng, id, name, kind)
+      else => {}
+    }
+  }
+
+  for line in view {
+    if words_of(line) is ["turn", name, ..] { return on_turn(edit rng, name) }
+  }
+
+  "next"
+}
+
+fn stray_line(edit rng: Rng, view: [Text]) -> Text {
+  pending = view.map(line => words_of(line)).filter(words => words[0] == "pending")
+  id = pick(edit rng, pending.map(words => words[1]) + ["1", "h1"])
+  name = pick(edit rng, creatures)
+  match rng.below(5) {
+    0 => on_turn(edit rng, name)
+    1 => answer(edit rng, id, name, pick(edit rng, kinds))
+    2 => "next"
+    else => ruling(edit rng, id)
+  }
+}
+
+// Returns a sender and a line. `view` is what `look` shows the game master.
+pub fn next_line(edit rng: Rng, step: Int, view: [Text]) -> (Text, Text) {
+  if step < 40 or rng.below(6) == 0 { return ("gm", setup(edit rng)) }
+  line = if rng.below(5) == 0 { stray_line(edit rng, view) } else { expected_line(edit rng, view) }
+  (pick(edit rng, ["gm", "gm", "ann", "bob"]), line)
+}
