@@ -19,6 +19,10 @@ pub type Creature {
   pub readonly reacted_in: Int = 0,             // The last round in which it reacted.
   pub readonly passed_on: List<ActionId> = [],
 }
+  // Nothing gives back a turn or a reaction that has been used.
+  claim every method {
+    @next_round >= old @next_round and @reacted_in >= old @reacted_in
+  }
 
 pub fn Creature.new(entrant: Entrant, first_round: Int) -> Creature {
   Creature { name: entrant.name, score: entrant.score, side: entrant.side, next_round: first_round }
@@ -55,6 +59,8 @@ pub fn Creature.describe(self, round: Int) -> List<Notice> {
 
 // Returns the round that the turn belongs to.
 pub fn Creature.begin_turn(edit self) -> Int {
+  claim result == old @next_round and @next_round == result + 1
+
   @readied = none
   @next_round += 1
   @next_round - 1
@@ -95,8 +101,27 @@ fn Creature.readied_for(self, action: Action) -> Name? {
   if reaction.trigger.matches(action.deed, @party()) { reaction.kind } else { none }
 }
 
+// Whether the action sets off one of its triggers for a reaction of this kind.
+pub spec fn Creature.is_set_off(self, action: Action, kind: Name) -> Bool {
+  (@readied is some(readied)
+      and readied.kind == kind
+      and readied.trigger.matches(action.deed, @party()))
+    or any reaction in @reactions {
+      reaction.kind == kind and reaction.trigger.matches(action.deed, @party())
+    }
+}
+
+pub spec fn Creature.is_eligible(self, action: Action) -> Bool {
+  @reacted_in < action.round
+    and not @passed_on.has(action.id)
+    and ((@readied is some(readied) and readied.trigger.matches(action.deed, @party()))
+      or any reaction in @reactions { reaction.trigger.matches(action.deed, @party()) })
+}
+
 // The kinds of reaction whose triggers the action sets off.
 pub fn Creature.kinds_for(self, action: Action) -> List<Name> {
+  claim every kind: Name { result.has(kind) == @is_set_off(action, kind) }
+
   var kinds = List<Name>()
   if @readied_for(action) is some(kind) { kinds.push(kind) }
   for reaction in @reactions {
@@ -107,12 +132,19 @@ pub fn Creature.kinds_for(self, action: Action) -> List<Name> {
 }
 
 pub fn Creature.may_react_to(self, action: Action) -> Bool {
+  claim result == @is_eligible(action)
+
   @has_reaction_left(action.round)
     and not @passed_on.has(action.id)
     and not @kinds_for(action).is_empty()
 }
 
 pub fn Creature.react(edit self, action: Action, kind: Name) {
+  claim succeeds == (old @is_eligible(action) and old @is_set_off(action, kind))
+  claim if succeeds {
+    old @reacted_in < action.round and @reacted_in == action.round
+  }
+
   if not @may_react_to(action) or not @kinds_for(action).has(kind) { fail Refusal.not_offered }
   @reacted_in = action.round
   if @readied_for(action) == kind { @readied = none }

@@ -16,6 +16,9 @@ pub type Scene {
   pub readonly turn: Name? = none,
   pub readonly stack: Stack,
 }
+  claim every later in 0..@creatures.size {
+    every earlier in 0..later { @creatures[earlier].score >= @creatures[later].score }
+  }
 
 // What the hidden scene can see of the open one. The open scene's own backdrop is always empty.
 pub data Backdrop {
@@ -107,8 +110,19 @@ fn Scene.check_names(self, trigger: Trigger, backdrop: Backdrop) {
 
 // ## Turns
 
+// Nobody is left behind in an earlier round, or passed over for a lower score in the same one.
+pub spec fn may_go_before(creature: Creature, other: Creature) -> Bool {
+  other.next_round > creature.next_round
+    or (other.next_round == creature.next_round and other.score <= creature.score)
+}
+
 // The position of the creature whose turn comes next.
 pub fn Scene.next_due(self) -> Int? {
+  claim (result is none) == @creatures.is_empty()
+  claim if result is some(at) {
+    0 <= at < @creatures.size and every other in @creatures { may_go_before(@creatures[at], other) }
+  }
+
   if @creatures.is_empty() { return none }
   var first = 0
   for at, creature in @creatures {
@@ -120,6 +134,16 @@ pub fn Scene.next_due(self) -> Int? {
 
 pub fn Scene.begin_turn(edit self) -> List<Notice> {
   require @turn is none
+
+  claim succeeds == not (old @creatures).is_empty()
+  claim if succeeds {
+    any at in 0..@creatures.size {
+      @turn == (old @creatures)[at].name
+        and @round == (old @creatures)[at].next_round
+        and @creatures[at].next_round == @round + 1
+        and every other in old @creatures { may_go_before((old @creatures)[at], other) }
+    }
+  }
 
   at = @next_due() else fail Refusal.no_creatures
   edit creature = @creatures[at]
@@ -153,6 +177,25 @@ pub fn Scene.play(
   move: Move,
   backdrop: Backdrop = Backdrop {},
 ) -> List<Notice> {
+  claim if succeeds {
+    any creature in old @creatures {
+      creature.name == name and (seat is :gm or seat == creature.controller)
+    }
+  }
+
+  // A reaction has to be on offer, and uses up the creature's one for the action's round.
+  claim if succeeds and move is :react(id, _, _) {
+    (old @offer(backdrop)) is some(offer)
+      and offer.creature == name
+      and offer.id == id
+      and (old @current_action(backdrop)) is some(action)
+      and any at in 0..@creatures.size {
+        @creatures[at].name == name
+          and (old @creatures)[at].reacted_in < action.round
+          and @creatures[at].reacted_in == action.round
+      }
+  }
+
   at = @position_of(name)
   if not @creatures[at].obeys(seat) { fail Refusal.not_yours }
   match move {
@@ -201,6 +244,21 @@ fn Scene.current_action(self, backdrop: Backdrop) -> Action? {
 // The offer is worked out and not stored, so it can't go stale when the game master changes
 // something in the middle of a window.
 pub fn Scene.offer(self, backdrop: Backdrop = Backdrop {}) -> Offer? {
+  claim (result is not none)
+    == (@current_action(backdrop) is some(action)
+      and any creature in @creatures { creature.is_eligible(action) })
+  claim if result is some(offer) and @current_action(backdrop) is some(action) {
+    offer.id == action.id and any creature in @creatures {
+      creature.name == offer.creature
+        and creature.controller == offer.controller
+        and creature.is_eligible(action)
+        and (every kind in offer.kinds { creature.is_set_off(action, kind) })
+        and every other in @creatures {
+          other.score <= creature.score or not other.is_eligible(action)
+        }
+    }
+  }
+
   action = try @current_action(backdrop)
   creature = try @creatures.first_where(creature => creature.may_react_to(action))
   Offer {
@@ -226,6 +284,9 @@ pub fn Scene.unopposed_action(self, backdrop: Backdrop = Backdrop {}) -> Action?
 
 // The game master may cancel an action at any time, but can't resolve it while its window is open.
 pub fn Scene.rule(edit self, ruling: Ruling) -> List<Notice> {
+  claim if succeeds { (old @stack.actions).last()?.id == ruling.id }
+  claim if succeeds and ruling.verdict is not :cancel { (old @offer()) is none }
+
   action = @stack.innermost() else fail Refusal.not_innermost
   if action.id != ruling.id { fail Refusal.not_innermost }
   if ruling.verdict is not :cancel and @offer() is not none { fail Refusal.window_open }

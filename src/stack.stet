@@ -5,6 +5,8 @@ import ./command { Ruling }
 import ./event { Event }
 
 pub type Stack { pub readonly actions: List<Action> = [], is_hidden: Bool, declared_count: Int = 0 }
+  claim every at in 1..@actions.size { @actions[at].interrupts == @actions[at - 1].id }
+  claim every at in 1..@actions.size { @actions[at].round == @actions[at - 1].round }
 
 pub fn Stack.new(is_hidden: Bool) -> Stack { Stack { is_hidden } }
 
@@ -20,15 +22,28 @@ pub fn Stack.ids(self) -> List<ActionId> { @actions.map(action => action.id) }
 
 // Starts the action that a creature takes on its turn.
 pub fn Stack.declare(edit self, deed: Deed, round: Int) -> List<Event> {
+  proved require @actions.is_empty()
+
   [:declared(@push(deed, round, none))]
 }
 
 // Starts a reaction to `action`. If this stack is empty, that's on the other scene's.
 pub fn Stack.interrupt(edit self, action: Action, deed: Deed) -> List<Event> {
+  proved require if @actions.last() is some(innermost) { innermost == action }
+
+  claim result.size == 2 and result[0] == :suspended(action.id)
+  claim result[1] is :declared(reaction)
+    and reaction.interrupts == action.id
+    and @actions == old @actions + [reaction]
+
   [:suspended(action.id), :declared(@push(deed, action.round, action.id))]
 }
 
 fn Stack.push(edit self, deed: Deed, round: Int, interrupts: ActionId?) -> Action {
+  proved require if @actions.last() is some(innermost) {
+    interrupts == innermost.id and round == innermost.round
+  }
+
   @declared_count += 1
   id = ActionId { number: @declared_count, is_hidden: @is_hidden }
   action = Action { id, deed, round, interrupts }
@@ -39,6 +54,20 @@ fn Stack.push(edit self, deed: Deed, round: Int, interrupts: ActionId?) -> Actio
 // Ends the innermost action, and resumes the one that it interrupted. If it counters an
 // action on the other scene's stack, the caller has to cancel that one.
 pub fn Stack.settle(edit self, ruling: Ruling) -> List<Event> {
+  proved require not @actions.is_empty()
+
+  spec ending_count = if ruling.verdict is :counter { min(2, old @actions.size) } else { 1 }
+
+  // Actions end from the innermost out, and the rest stay as they were.
+  claim @actions == (old @actions)[..old @actions.size - ending_count]
+  claim result.size >= ending_count
+    and result[0] is :resolved(id, _) | :canceled(id, _)
+    and id == (old @actions)[old @actions.size - 1].id
+
+  // The action that's now innermost resumes once, after those endings. Nothing else does.
+  claim if @actions.last() is some(innermost) { result[ending_count..] == [:resumed(innermost.id)] }
+  claim every event in result[..ending_count] { event is :resolved(_, _) | :canceled(_, _) }
+
   action = @actions.pop() else panic("there's an action to settle")
   match ruling.verdict {
     :resolve => resuming(:resolved(action.id, ruling.outcome), action)

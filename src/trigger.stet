@@ -19,7 +19,21 @@ fn Who.includes(self, party: Party, watcher: Party) -> Bool {
   }
 }
 
+spec fn describes(who: Who, party: Party?, watcher: Party) -> Bool {
+  other = party else return who is :anyone
+  who is :anyone
+    or who == :named(other.name)
+    or (who is :enemy and other.side != watcher.side)
+    or (who is :ally and other.side == watcher.side and other != watcher)
+}
+
 pub fn Trigger.matches(self, deed: Deed, watcher: Party) -> Bool {
+  claim result
+    == (deed.actor.name != watcher.name
+      and describes(@actor, deed.actor, watcher)
+      and (@kind is none or @kind == deed.kind)
+      and describes(@target, deed.target, watcher))
+
   if deed.actor.name == watcher.name or not @actor.includes(deed.actor, watcher) { return false }
   if @kind is some(kind) and kind != deed.kind { return false }
   target = deed.target else return @target is :anyone
