@@ -4,6 +4,8 @@
 //
 // That leaves time. Hidden creatures only act where the players would be waiting for the game
 // master anyway, which is between turns and before a ruling.
+part secrecy
+
 import ./action { ActionId }
 import ./command { Change, Command, Entrant, Move, Ruling }
 import ./creature { Creature }

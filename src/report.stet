@@ -1,7 +1,7 @@
 // Collects what one command has to tell the table, and works out each seat's lines.
 import ./action { ActionId }
 import ./event { Event, Notice }
-import ./words { Seat }
+import ./words { Name, Seat }
 
 data Entry { event: Event, is_hidden: Bool }
 
@@ -32,4 +32,10 @@ pub fn Report.lines_for(self, seat: Seat) -> List<Text> {
     :player(player) =>
       @shown.filter(notice => notice.is_for(player)).map(notice => notice.event.line())
   }
+}
+
+pub proof fn players_get_only_what_is_shown(a: Report, b: Report, player: Name) {
+  require a.shown == b.shown
+
+  claim a.lines_for(:player(player)) == b.lines_for(:player(player))
 }
