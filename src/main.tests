@@ -217,3 +217,16 @@ test "only one of several answers to an offer counts" with scenarios {
     expect replies[1].count(" declared 2 ") + replies[1].count(" passed 1 elf") == 1
   })
 }
+
+test "a player who stops reading holds nobody up, and is told when they've lost messages"
+    with scenarios {
+  with_server(() => {
+    sign_in_gm()
+    _ = seat_player("ann")
+    speech = "say {"a".repeat(1000)}\n".repeat(50)
+    for _ in 0..45 { expect send("gm", speech).count(" ok\n") == 50 }
+
+    reply = write_bytes("ann", "", 5s)
+    expect reply.bytes().ends_with(" bye too_slow\n") and reply.is_closed()
+  })
+}
