@@ -2,6 +2,7 @@
 
 ## Open questions about the spec
 - **May a player run a hidden creature of their own?** The spec says that players can't detect a hidden creature, with no exception for its owner. So while a player's creature is hidden, the game master runs it, and its player is told no more than the others.
+- **How much may a reveal tell?** A revealed creature's player sees that its reaction is spent or its readied action is gone, even if another hidden creature's action was the cause. Hiding that would take a second reaction in the round, so it counts as part of what the game master chose to reveal. The game master can avoid it by running the creature until its next turn.
 - **Where does an action "stop"?** The spec gives an action no steps, and the game master rules on its outcome. So it stops in its reaction window, and resumes with the creatures that haven't answered yet. An action that's interrupted twice resumes once after each interruption.
 - **Must a fight survive a restart?** The spec doesn't ask for that, so a server holds one fight, in memory.
 
@@ -13,3 +14,31 @@
 5. The innermost interruption settles first. What it interrupted then resumes exactly once, where it stopped, unless it was canceled.
 6. Only the game master and I can act for my creature, and only the game master can set up the fight or rule on it.
 7. A player who is silent or gone can't hold up the fight.
+
+## Other rules
+Turns
+- Tied scores go in alphabetical order of name.
+- A creature that's added during a round can react at once, and takes its first turn in the next round. For this, a round begins with its first visible turn.
+- A turn may hold any number of actions, one at a time. It has no time limit, since the game master can act for any creature or end its turn.
+- The game master starts every turn and rules on every action, so a hidden creature adds no pause where there wouldn't be one. `next` needs at least one visible creature.
+- A creature can't be removed, hidden or revealed while one of its own actions is pending.
+
+Reactions
+- A window asks one creature at a time: the visible ones in initiative order, and then the hidden ones.
+- A creature never reacts to its own action, and isn't its own ally. An enemy is on any other side.
+- Reactions come back at the start of a round. One that's canceled is still spent.
+- A readied action uses the round's reaction. It outlasts a pass, and lapses when its creature's next turn begins. If a lasting trigger offers the same kind, the readied action is the one that's used.
+- If the game master's change alters who should be asked, the standing offer is withdrawn. Its creature is asked again later if it's still eligible.
+
+Hidden creatures
+- Only hidden creatures can target a hidden creature, name it in a new trigger or react to its action. To let visible ones react to an ambush, reveal the creature first, which works in the middle of its turn or its offer.
+- A visible creature can't be added, removed, changed or hidden, and none can be revealed, while a hidden action is pending.
+- A revealed creature drops any trigger or readied action that names a creature that isn't visible, and the game master is told.
+
+Connections
+- A player who doesn't answer an offer in time passes, whether or not they're connected. The game master has no time limit, and the fight waits for one who is away.
+- A dropped player keeps their creatures, and comes back with the same token. They're shown the fight as it stands, and not the messages that they missed.
+- A seat has one connection, and a new one replaces the old. All of the game master's tokens share one seat.
+- Inviting a player again replaces their token. A kicked player's creatures stay assigned to that name.
+- A player's lines are slowed to 20 a second after a burst of 100. A client that falls 2 MiB behind is disconnected.
+- The limits are 32 players, 200 creatures, 16 triggers for each, and 1,024 bytes in a line. A longer line ends the connection, and one with a control character is refused.

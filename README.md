@@ -1,3 +1,89 @@
 # Combat turn server
 
-A TCP line server that runs tabletop combat turns with nested interruptions, resumes them in the right order and keeps hidden creatures secret. SPEC.md describes it, and NOTES.md has its rules.
+A TCP line server that runs one tabletop fight. Creatures take turns in initiative order, reactions interrupt actions and each other, and hidden creatures stay secret from the players. The fight is kept in memory. NOTES.md has the rules that must always hold, and the open questions.
+
+## Running it
+    stet build
+    GM_TOKENS=gm:0123456789abcdef0123456789abcdef tmp/main --listen 127.0.0.1:9000
+
+Choose a random token of your own. `--reaction-time 45s` sets how long a player has to answer an offer, which is 30 seconds by default. Connect with any line client, such as `nc` or `telnet`. Nothing is encrypted, so use a network that you trust, or a tunnel.
+
+## A short fight
+The game master connects, and sends these lines. The reply to `invite` has the token that Ann needs.
+
+    gm 0123456789abcdef0123456789abcdef
+    invite ann
+    add elf 18 party
+    add orc 12 horde
+    add ghost 5 horde hidden
+    assign elf ann
+    trigger orc attack when enemy move
+    trigger elf parry when any attack elf
+    trigger ghost chill when enemy move
+    next
+
+Ann connects and sends `join TOKEN`. She's shown the fight in messages 1 to 7, and then:
+
+| Who | Sends | Ann receives |
+|-|-|-|
+| Ann | `act elf move` | `8 declared 1 elf move`, `9 ok` |
+| GM | `react 1 orc attack` | `10 suspended 1`, `11 declared 2 orc attack elf interrupting 1`, `12 offer 2 elf parry` |
+| Ann | `react 2 elf parry` | `13 suspended 2`, `14 declared 3 elf parry orc interrupting 2`, `15 ok` |
+| GM | `counter 3 steel rings` | `16 resolved 3 steel rings`, `17 canceled 2`, `18 resumed 1` |
+| GM | `react 1 ghost chill` | nothing |
+| GM | `resolve h1` | nothing |
+| GM | `resolve 1 she reaches the door` | `19 resolved 1 she reaches the door` |
+
+## Commands
+A connection begins with `gm TOKEN` or `join TOKEN`. Creatures, players, sides and kinds of action have names that you make up: a lower-case letter, then letters, digits, `-` or `_`, up to 32 in all. A name can't be `gm`, `any`, `ally`, `enemy` or `when`.
+
+| A creature's player, or the game master | |
+|-|-|
+| `act CREATURE KIND [TARGET]` | Declares an action on the creature's turn, which opens a reaction window |
+| `ready CREATURE KIND when TRIGGER` | Saves an action until the trigger occurs, and ends the turn |
+| `end CREATURE` | Ends its turn |
+| `react ID CREATURE KIND [TARGET]` | Takes an offer, and interrupts action ID. By default the target is that action's creature |
+| `pass ID CREATURE` | Declines an offer, and keeps the reaction |
+
+| The game master | |
+|-|-|
+| `invite PLAYER`, `kick PLAYER` | Makes or revokes a player's token |
+| `add CREATURE SCORE SIDE [hidden]`, `remove CREATURE` | Adds or removes a creature |
+| `assign CREATURE PLAYER` | Hands it to a player, or back to `gm` |
+| `trigger CREATURE KIND when TRIGGER`, `untrigger CREATURE KIND` | Gives it a lasting reaction, or removes those of a kind |
+| `hide CREATURE`, `reveal CREATURE` | To players, these look like `remove` and `add` |
+| `next` | Starts the next turn, once the last has ended |
+| `resolve ID [TEXT]`, `cancel ID [TEXT]` | Rules on the innermost action. Only `cancel` works while its window is open |
+| `counter ID [TEXT]` | Resolves a reaction, and cancels the action that it interrupted |
+
+Anyone can send `look` to see the fight as it stands, `say TEXT` to talk to the table, and `quit`.
+
+A TRIGGER is `WHO KIND [WHO]`, for who acts, what they do, and to whom. WHO is `any`, `ally`, `enemy` or a creature's name, and KIND may be `any`. For example, `enemy move`, `orc any` or `any attack ally`.
+
+## Messages
+Each line from the server begins with a number, which counts from 1 on each connection. A command's reply ends with `ok`, or is `error CODE EXPLANATION` (src/refusal.stet lists them), in which case nothing changed. `bye REASON` ends the connection, and has the number 0 if it comes from outside a session, as at a shutdown or for a wrong token.
+
+| Sent to | Messages |
+|-|-|
+| Everyone | `entered CREATURE SCORE SIDE PLAYER`, `left`, `assigned`, `turn CREATURE round N`, `ended`, `declared ID CREATURE KIND [TARGET] [interrupting ID]`, `suspended`, `resumed`, `resolved`, `canceled`, `said` |
+| The creature's player and the game master | `offer ID CREATURE KIND…`, `passed`, `timeout`, `withdrawn`, `trigger`, `untriggered`, `readied`, `lapsed` |
+| The game master | `ruling ID` when a window has closed, `token`, `connected`, `disconnected`, `dropped`, and all that hidden creatures do. Those lines begin with `hidden`, and their actions are numbered h1, h2 and so on |
+| Whoever signs in or sends `look` | `round`, `creature`, `spent` and `pending`, with the triggers, turn and offer that they may see |
+
+## What's proved
+These are about the fight's own functions, for the calls that don't panic.
+- **Secrecy** (src/secrecy.stet). A player's command has the same result or error as it would with nothing hidden, and so does `look`. Apart from `reveal`, each of the game master's commands shows the players either nothing, or what some command would show with nothing hidden. What `reveal` shows doesn't depend on any other hidden creature, given the state of the revealed one.
+- **Turns.** Among the visible creatures, and among the hidden ones, a turn goes to one that's due in the earliest round and has the highest score there. That creature isn't due again until the next round.
+- **Offers.** In each of those groups, an offer goes to a highest-scoring creature whose trigger matches, that has its reaction for the action's round, and that hasn't passed on it. There's an offer whenever there's such a creature.
+- **Reactions.** A creature reacts only when it has the offer, and doing so spends its reaction for that round. A player can move only a creature that's assigned to them.
+- **Interruptions.** In each group, only the innermost action can be ruled on, and it can't be resolved while that group has an offer. The action that then becomes innermost is resumed once.
+
+## What's only tested
+- How the two groups fit together: their shared turn order and rounds, hidden reactions to visible actions, and what a creature keeps when it's hidden or revealed. Ties, readied actions' lifetimes and passes being remembered are only tested too. An independent referee checks all of these on random fights.
+- The bytes that players receive, with their numbers and timeouts. Random fights are played with and without hidden creatures, and have to give each player the same bytes. Those runs leave out `reveal`, which has examples.
+- Parsing, signing in, commands being for the game master only, and silent, slow or dropped players. test/run.stet runs the largest fight on the built server.
+
+The server can't keep the game master from giving a secret away, by naming a creature in a ruling or a `say`, or by a telling pause.
+
+## The code
+src/fight.stet joins an open and a hidden scene (scene.stet), each with its creatures (creature.stet, trigger.stet) and unsettled actions (stack.stet). None of that waits or does I/O. parse.stet reads lines, and event.stet and report.stet word the messages and choose who gets them. room.stet is the shared state, talk.stet runs a connection, and timer.stet passes for silent players.
