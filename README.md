@@ -75,13 +75,14 @@ These are about the fight's own functions, for the calls that don't panic.
 - **Secrecy** (src/secrecy.stet). A player's command has the same result or error as it would with nothing hidden, and so does `look`. Apart from `reveal`, each of the game master's commands shows the players either nothing, or what some command would show with nothing hidden. What `reveal` shows doesn't depend on any other hidden creature, given the state of the revealed one.
 - **Turns.** Among the visible creatures, and among the hidden ones, a turn goes to one that's due in the earliest round and has the highest score there. That creature isn't due again until the next round.
 - **Offers.** In each of those groups, an offer goes to a highest-scoring creature whose trigger matches, that has its reaction for the action's round, and that hasn't passed on it. There's an offer whenever there's such a creature.
-- **Reactions.** A creature reacts only when it has the offer, and doing so spends its reaction for that round. A player can move only a creature that's assigned to them.
+- **Reactions.** A creature reacts only when it has the offer, and doing so spends its reaction for that round.
+- **Control.** All that a player can do to the fight is move a visible creature that's assigned to them.
 - **Interruptions.** In each group, only the innermost action can be ruled on, and it can't be resolved while that group has an offer. The action that then becomes innermost is resumed once.
 
 ## What's only tested
 - How the two groups fit together: their shared turn order and rounds, hidden reactions to visible actions, and what a creature keeps when it's hidden or revealed. Ties, readied actions' lifetimes and passes being remembered are only tested too. An independent referee checks all of these on random fights.
 - The bytes that players receive, with their numbers and timeouts. Random fights are played with and without hidden creatures, and have to give each player the same bytes. Those runs leave out `reveal`, which has examples.
-- Parsing, signing in, commands being for the game master only, and silent, slow or dropped players. test/run.stet runs the largest fight on the built server.
+- Parsing, signing in, who may invite and kick, and silent, slow or dropped players. test/run.stet runs the largest fight on the built server.
 
 The server can't keep the game master from giving a secret away, by naming a creature in a ruling or a `say`, or by a telling pause.
 

@@ -24,6 +24,13 @@ pub fn Fight.new() -> Fight { Fight {} }
 
 // If this fails, discard the fight, since it may be half changed.
 pub fn Fight.apply(edit self, seat: Seat, command: Command) -> Report fails Refusal {
+  // All that a player can do is move a visible creature of their own.
+  claim if succeeds and seat is :player(_) {
+    command is :play(name, _) and any creature in old @open.creatures {
+      creature.name == name and creature.controller == seat
+    }
+  }
+
   open_offer = @open.offer()
   hidden_offer = @hidden_offer()
   ruling_due = @ruling_due()
