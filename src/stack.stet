@@ -61,12 +61,29 @@ pub fn Stack.settle(edit self, ruling: Ruling) -> List<Event> {
   // Actions end from the innermost out, and the rest stay as they were.
   claim @actions == (old @actions)[..old @actions.size - ending_count]
   claim result.size >= ending_count
-    and result[0] is :resolved(id, _) | :canceled(id, _)
-    and id == (old @actions)[old @actions.size - 1].id
+
+  // The innermost action ends as the verdict says, and a counter cancels the one that it answered.
+  spec ruled = (old @actions)[old @actions.size - 1]
+  claim result[0] == match ruling.verdict {
+    :resolve | :counter => Event.resolved(ruled.id, ruling.outcome)
+    :cancel => Event.canceled(ruled.id, ruling.outcome)
+  }
+
+  claim if ending_count == 2 { result[1] is :canceled(id, "") and id == ruled.interrupts }
 
   // The action that's now innermost resumes once, after those endings. Nothing else does.
   claim if @actions.last() is some(innermost) { result[ending_count..] == [:resumed(innermost.id)] }
-  claim every event in result[..ending_count] { event is :resolved(_, _) | :canceled(_, _) }
+
+  // If none is left, that's all, unless an action on the other scene's stack was interrupted and
+  // hasn't been countered.
+  spec counters_other_scene = ruling.verdict is :counter and ending_count == 1
+  claim if @actions.is_empty() {
+    if (old @actions)[0].interrupts is some(id) and not counters_other_scene {
+      result[ending_count..] == [:resumed(id)]
+    } else {
+      result.size == ending_count
+    }
+  }
 
   action = @actions.pop() else panic("there's an action to settle")
   match ruling.verdict {
