@@ -59,7 +59,10 @@ fn expected_line(edit rng: Rng, view: [Text]) -> Text {
   for _, line in reverse view {
     match words_of(line) {
       ["ruling", id] => return ruling(edit rng, id)
-      ["offer", id, name, kind, ..] => return answer(edit rng, id, name, kind)
+      ["offer", id, name, ..] => {
+        kind = pick(edit rng, words_of(line)[3..])
+        return answer(edit rng, id, name, kind)
+      }
       else => {}
     }
   }

@@ -4,6 +4,7 @@ import random
 import ./fight { Fight }
 import ./improvise { words_of }
 import ./parse
+import ./refusal { Refusal }
 import ./words { Name, Seat }
 
 data Figure {
@@ -30,9 +31,12 @@ data Pending {
 data Referee {
   figures: Map<Text, Figure> = Map(),
   round: Int = 0,
+  turn: Text? = none,
   pending: List<Pending> = [],
   offer: (Text, Text)? = none,  // An action's id, and a creature.
+  offered_kinds: List<Text> = [],
   deepest: Int = 0,
+  refusals: Set<Text> = Set(),  // The codes that have come up.
 }
 
 fn Referee.figure(edit self, name: Str) -> edit Figure {
@@ -60,6 +64,15 @@ fn fires(trigger: [Text], action: Pending, watcher: (Text, Text)) -> Bool {
     and fits(trigger.get(4) else "any", action.target, watcher)
 }
 
+// The kinds of reaction that the action sets off for a creature, whether or not it's spent.
+fn Referee.kinds_set_off(self, name: Str, action: Pending) -> Set<Text> {
+  figure = @figures.get(name) else panic("no such creature")
+  var triggers = copy figure.triggers
+  if figure.readied is some(readied) { triggers.push(readied) }
+  fired = triggers.filter(trigger => fires(trigger, action, (name, figure.side)))
+  Set.of(fired.map(trigger => trigger[0]))
+}
+
 // Visible creatures are asked first, each group in initiative order.
 fn Referee.expected_offer(self) -> (Text, Text)? {
   action = try @pending.last()
@@ -67,26 +80,122 @@ fn Referee.expected_offer(self) -> (Text, Text)? {
   for name, figure in @figures {
     if action.id.starts_with("h") and not figure.is_hidden { continue }
     if figure.reaction_rounds.has(@round) or figure.passed_on.has(action.id) { continue }
-    is_triggered = figure.triggers.any(trigger => fires(trigger, action, (name, figure.side)))
-      or (figure.readied is some(readied) and fires(readied, action, (name, figure.side)))
-    if is_triggered { eligible.push((figure.is_hidden, -figure.score, name)) }
+    if @kinds_set_off(name, action).is_empty() { continue }
+    eligible.push((figure.is_hidden, -figure.score, name))
   }
 
   (action.id, (try eligible.min()).2)
 }
 
+// ## What has to be refused
+
+// Only a hidden creature can name another.
+fn Referee.can_name(self, word: Str, is_hidden: Bool) -> Bool {
+  word is "any" | "ally" | "enemy"
+    or (@figures.get(word) is some(figure) and (is_hidden or not figure.is_hidden))
+}
+
+fn Referee.can_watch_for(self, trigger: [Text], is_hidden: Bool) -> Bool {
+  @can_name(trigger[2], is_hidden) and @can_name(trigger.get(4) else "any", is_hidden)
+}
+
+fn Referee.is_hidden_action_pending(self) -> Bool {
+  @pending.any(action => action.id.starts_with("h"))
+}
+
+// The server leaves out a trigger's last word if that's `any`.
+fn trigger_of(words: [Text]) -> List<Text> {
+  if words is [_, _, _, _, "any"] { copy words[..4] } else { copy words }
+}
+
+fn codes_that_apply(checks: List<(Str, Bool)>) -> List<Text> {
+  checks.filter(((_, applies)) => applies).map(((code, _)) => "{code}")
+}
+
+fn Referee.objections_to_move(self, name: Str, figure: Figure, words: [Text]) -> List<Text> {
+  is_nameable = match words {
+    ["act", _, _, target] | ["react", _, _, _, target] => @can_name(target, figure.is_hidden)
+    ["ready", ..] => @can_watch_for(words[2..], figure.is_hidden)
+    else => true
+  }
+
+  is_answer = words[0] is "react" | "pass"
+  is_offered = @offer == (words[1], name)
+    and (words[0] == "pass" or @kinds_set_off(name, @innermost()).has(words[3]))
+  codes_that_apply([
+    ("unknown_creature", not is_nameable),
+    ("not_offered", is_answer and not is_offered),
+    ("not_its_turn", not is_answer and @turn != name),
+    ("action_pending", not is_answer and not @pending.is_empty()),
+  ])
+}
+
+fn Referee.objections_to_change(self, figure: Figure, words: [Text]) -> List<Text> {
+  verb = words[0]
+  is_acting = @pending.any(action => action.actor.0 == words[1])
+  is_public = not figure.is_hidden or verb == "reveal"
+  is_new_trigger = verb == "trigger" and not figure.triggers.has(trigger_of(words[2..]))
+  codes_that_apply([
+    ("action_pending", is_acting and verb is "remove" | "hide" | "reveal"),
+    ("action_pending", is_public and @is_hidden_action_pending()),
+    ("already_hidden", verb == "hide" and figure.is_hidden),
+    ("not_hidden", verb == "reveal" and not figure.is_hidden),
+    ("unknown_creature", verb == "trigger" and not @can_watch_for(words[2..], figure.is_hidden)),
+    ("too_many_triggers", is_new_trigger and figure.triggers.size == 16),
+    ("unknown_trigger", verb == "untrigger" and figure.triggers.all(known => known[0] != words[2])),
+  ])
+}
+
+// The codes that a command could fairly be refused with. If there are none, it has to be accepted.
+fn Referee.objections(self, sender: Str, words: [Text]) -> List<Text> {
+  match words {
+    ["act" | "ready" | "end", name, ..] | ["react" | "pass", _, name, ..] => {
+      figure = @figures.get(name) else return ["unknown_creature"]
+      if sender != "gm" and figure.is_hidden { return ["unknown_creature"] }
+      if sender != "gm" and figure.controller != sender { return ["not_yours"] }
+      @objections_to_move(name, figure, words)
+    }
+    _ if sender != "gm" => ["gm_only"]
+    ["add", name, ..] => codes_that_apply([
+      ("name_taken", @figures.has(name)),
+      ("action_pending", words.size == 4 and @is_hidden_action_pending()),
+    ])
+    ["next"] => codes_that_apply([
+      ("turn_in_progress", @turn is not none),
+      ("no_creatures", @figures.all((_, figure) => figure.is_hidden)),
+    ])
+    ["resolve" | "cancel" | "counter", id, ..] => codes_that_apply([
+      ("not_innermost", @pending.last()?.id != id),
+      ("window_open", words[0] != "cancel" and @offer is not none),
+      ("not_a_reaction", words[0] == "counter" and @pending.size == 1),
+    ])
+    else => {
+      figure = @figures.get(words[1]) else return codes_that_apply([
+        ("unknown_creature", true),
+        ("action_pending", @is_hidden_action_pending()),
+      ])
+      @objections_to_change(figure, words)
+    }
+  }
+}
+
+// ## What an accepted command does
+
 fn Referee.begin_turn(edit self, name: Str, round: Int) {
   expect @pending.is_empty() and (round == @round or round == @round + 1)
   score = @figure(name).score
-  for _, other in @figures {
-    // Nobody missed the last round, and nobody with a higher score is still waiting in this one.
+  for other_name, other in @figures {
+    // Nobody missed the last round, and nobody who goes earlier is still waiting in this one.
     expect other.joined_in >= round - 1 or other.turn_rounds.has(round - 1)
-    expect other.joined_in >= round or other.turn_rounds.has(round) or other.score <= score
+    expect other.joined_in >= round
+      or other.turn_rounds.has(round)
+      or (-score, name) <= (-other.score, other_name[..])
   }
 
   expect @figure(name).turn_rounds.add(round)
   @figure(name).readied = none
   @round = round
+  @turn = name
 }
 
 fn Referee.declare(edit self, words: [Text]) {
@@ -137,7 +246,11 @@ fn Referee.hear_command(edit self, words: [Text]) {
       is_hidden: words.size == 5,
       joined_in: @round,
     }
-    ["remove", name] => _ = @figures.swap_remove(name)
+    ["remove", name] => {
+      _ = @figures.swap_remove(name)
+      if @turn == name { @turn = none }
+    }
+    ["end" | "ready", ..] => @turn = none
     ["hide", name] => @figure(name).is_hidden = true
     ["reveal", name] => @figure(name).is_hidden = false
     ["resolve" | "counter", _] => expect @offer is none
@@ -150,7 +263,7 @@ fn Referee.hear_event(edit self, words: [Text], command: Str) {
     ["turn", name, _, round] if command == "next" => @begin_turn(name, number(round))
     ["turn", _, _, round] => expect number(round) == @round
     ["assigned", name, controller] => @figure(name).controller = controller
-    ["trigger", name, ..] => @figure(name).triggers.push(copy words[2..])
+    ["trigger", name, ..] => _ = @figure(name).triggers.push_unique(copy words[2..])
     ["untriggered", name, kind] => @figure(name).triggers.retain(trigger => trigger[0] != kind)
     ["readied", name, ..] => @figure(name).readied = copy words[2..]
     ["dropped", name, ..] => {
@@ -190,11 +303,19 @@ fn Referee.follow(edit self, sender: Str, command: [Text], lines: [Text]) {
   }
 
   for words in events {
-    if words is ["offer", id, name, ..] { expect replace(edit @offer, (id, name)) is none }
+    if words is ["offer", id, name, ..] {
+      expect replace(edit @offer, (id, name)) is none
+      @offered_kinds = copy words[3..]
+    }
+
     @hear_event(words, command[0])
   }
 
   expect @offer == @expected_offer()
+  if @offer is some((_, name)) {
+    expect @offered_kinds.sorted() == @kinds_set_off(name, @innermost()).keys().sorted()
+  }
+
   for at, action in @pending { expect action.is_suspended == (at < @pending.size - 1) }
 }
 
@@ -210,7 +331,14 @@ fn referee_fight(seed: u64) -> Referee {
     }
 
     var draft = copy fight
-    report = draft.apply(seat, command) catch _ { continue }
+    objections = referee.objections(sender, words_of(line))
+    report = draft.apply(seat, command) catch refusal {
+      expect objections.has(refusal.name)
+      referee.refusals.add(refusal.name)
+      continue
+    }
+
+    expect objections == []
     fight = draft
     referee.follow(sender, words_of(line), report.lines_for(:gm))
   }
@@ -220,8 +348,14 @@ fn referee_fight(seed: u64) -> Referee {
 
 test "turns, offers and interruptions follow the rules" (seed: u64) { _ = referee_fight(seed) }
 
-test "random fights last several rounds and nest deeply" {
+test "random fights last several rounds, nest deeply and meet most refusals" {
   referees = List.filled_by(20, seed => referee_fight(u64(seed)))
   expect referees.any(referee => referee.deepest >= 5)
   expect referees.count(referee => referee.round >= 3) >= 10
+
+  // Random fights stay within the limits, and the others don't come from the fight.
+  unmet =
+    Refusal.all.filter(refusal => not referees.any(referee => referee.refusals.has(refusal.name)))
+  expect unmet
+    == [:bad_command, :unknown_player, :too_many_players, :too_many_creatures, :too_many_triggers]
 }
