@@ -53,7 +53,10 @@ pub fn Creature.describe(self, round: Int) -> List<Notice> {
   for reaction in @reactions { notices.push(@private_notice(:trigger(@name, reaction))) }
 
   if @readied is some(reaction) { notices.push(@private_notice(:readied(@name, reaction))) }
-  if round > 0 and not @has_reaction_left(round) { notices.push(@private_notice(:spent(@name))) }
+  if @reacted_in > 0 and not @has_reaction_left(round) {
+    notices.push(@private_notice(:spent(@name)))
+  }
+
   notices
 }
 

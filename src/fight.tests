@@ -375,3 +375,10 @@ test "hiding or revealing a creature gives it no second chance to react" {
   expect fight.send("gm", "resolve 1") == "resolved 1"
   expect fight.send("ann", "act elf move") == "declared 2 elf move; hidden offer 2 orc attack"
 }
+
+test "look shows a spent reaction even before the first visible turn" {
+  var fight = haunted()
+  fight.run("add wisp 1 party hidden; trigger wisp hiss when ghost any; next; act ghost wail")
+  fight.run("react h1 wisp hiss; resolve h2; resolve h1; reveal wisp")
+  expect fight.look("gm").starts_with("round 0") and fight.look("gm").count("spent") == 1
+}

@@ -1,10 +1,11 @@
-// Follows random fights from the game master's lines alone, and checks them against the spec. It
-// keeps its own account in plain words, and shares no rule with the server.
+// Follows random fights from the lines that are sent, and checks them against the spec. It keeps
+// its own account in plain words, and shares no rule with the server.
 import random
 import ./fight { Fight }
 import ./improvise { words_of }
 import ./parse
 import ./refusal { Refusal }
+import ./report { Report }
 import ./words { Name, Seat }
 
 data Figure {
@@ -31,10 +32,12 @@ data Pending {
 data Referee {
   figures: Map<Text, Figure> = Map(),
   round: Int = 0,
+  shown_round: Int = 0,  // The latest in which the players know that someone has had a turn.
   turn: Text? = none,
   pending: List<Pending> = [],
   offer: (Text, Text)? = none,  // An action's id, and a creature.
   offered_kinds: List<Text> = [],
+  action_counts: Map<Text, Int> = Map(),  // By the prefix of their ids.
   deepest: Int = 0,
   refusals: Set<Text> = Set(),  // The codes that have come up.
 }
@@ -45,6 +48,10 @@ fn Referee.figure(edit self, name: Str) -> edit Figure {
 
 fn Referee.with_side(self, name: Str) -> (Text, Text) {
   (name, @figures.get(name)?.side else panic("no such creature"))
+}
+
+fn Referee.shown_round_with(self, revealed: Figure) -> Int {
+  if revealed.turn_rounds.has(@round) { @round } else { @shown_round }
 }
 
 fn Referee.innermost(self) -> Pending { @pending.last() else panic("nothing is pending") }
@@ -192,7 +199,8 @@ fn Referee.begin_turn(edit self, name: Str, round: Int) {
       or (-score, name) <= (-other.score, other_name[..])
   }
 
-  expect @figure(name).turn_rounds.add(round)
+  expect @figure(name).joined_in < round and @figure(name).turn_rounds.add(round)
+  if not @figure(name).is_hidden { @shown_round = round }
   @figure(name).readied = none
   @round = round
   @turn = name
@@ -244,7 +252,7 @@ fn Referee.hear_command(edit self, words: [Text]) {
       score: number(score),
       side,
       is_hidden: words.size == 5,
-      joined_in: @round,
+      joined_in: @shown_round,
     }
     ["remove", name] => {
       _ = @figures.swap_remove(name)
@@ -252,7 +260,10 @@ fn Referee.hear_command(edit self, words: [Text]) {
     }
     ["end" | "ready", ..] => @turn = none
     ["hide", name] => @figure(name).is_hidden = true
-    ["reveal", name] => @figure(name).is_hidden = false
+    ["reveal", name] => {
+      @figure(name).is_hidden = false
+      @shown_round = @shown_round_with(@figure(name))
+    }
     ["resolve" | "counter", _] => expect @offer is none
     else => {}
   }
@@ -287,6 +298,42 @@ fn Referee.hear_event(edit self, words: [Text], command: Str) {
   }
 }
 
+// The endings that a ruling has to announce, and then the action that resumes.
+fn Referee.expected_settling(self, verdict: Str) -> List<Text> {
+  var ids = @pending.map(action => action.id)
+  ending = if verdict == "cancel" { "canceled" } else { "resolved" }
+  var lines: List<Text> = ["{ending} {ids.pop() else panic("nothing is pending")}"]
+  if verdict == "counter" {
+    lines.push("canceled {ids.pop() else panic("nothing to counter")}")
+  }
+
+  if ids.last() is some(id) { lines.push("resumed {id}") }
+  lines
+}
+
+// What a command has to say about the pending actions. Each scene numbers its own from 1.
+fn Referee.expected_flow(edit self, command: [Text]) -> List<Text> {
+  match command {
+    ["act", name, ..] => ["declared {@next_id(name)} {command[1..].join(" ")}"]
+    ["react", id, name, kind, ..] => {
+      target = command.get(4) else @innermost().actor.0
+      ["suspended {id}", "declared {@next_id(name)} {name} {kind} {target} interrupting {id}"]
+    }
+    ["resolve" | "cancel" | "counter", _] => @expected_settling(command[0])
+    else => []
+  }
+}
+
+fn Referee.next_id(edit self, name: Str) -> Text {
+  prefix = if @figure(name).is_hidden { "h" } else { "" }
+  @action_counts.increment(prefix)
+  "{prefix}{@action_counts[prefix]}"
+}
+
+fn is_flow(words: [Text]) -> Bool {
+  words[0] is "declared" | "suspended" | "resumed" | "resolved" | "canceled"
+}
+
 fn Referee.follow(edit self, sender: Str, command: [Text], lines: [Text]) {
   if sender != "gm" {
     expect command[0] is "act" | "ready" | "end" | "react" | "pass"
@@ -294,8 +341,9 @@ fn Referee.follow(edit self, sender: Str, command: [Text], lines: [Text]) {
     expect moved.controller == sender and not moved.is_hidden
   }
 
-  @hear_command(command)
   events = lines.map(line => words_of(line))
+  expect events.filter(is_flow).map(words => words.join(" ")) == @expected_flow(command)
+  @hear_command(command)
 
   // An offer that moves between the scenes may be made in one before it's withdrawn in the other.
   for words in events {
@@ -319,10 +367,69 @@ fn Referee.follow(edit self, sender: Str, command: [Text], lines: [Text]) {
   for at, action in @pending { expect action.is_suspended == (at < @pending.size - 1) }
 }
 
+// ## What each seat is told
+
+// What `look` has to show the game master, in any order, apart from the pending actions.
+fn Referee.expected_view(self) -> List<Text> {
+  var lines: List<Text> = ["round {@shown_round}"]
+  for name, figure in @figures {
+    var own: List<Text> = ["creature {name} {figure.score} {figure.side} {figure.controller}"]
+    for trigger in figure.triggers { own.push("trigger {name} {trigger.join(" ")}") }
+    if figure.readied is some(readied) { own.push("readied {name} {readied.join(" ")}") }
+    known_round = if figure.is_hidden { @round } else { @shown_round }
+    if figure.reaction_rounds.any(round => round >= known_round) { own.push("spent {name}") }
+    if @turn == name { own.push("turn {name} round {@round}") }
+    if @offer is some((id, offered)) and offered == name {
+      own.push("offer {id} {name} {@offered_kinds.join(" ")}")
+    }
+
+    lines.append(own.map(line => if figure.is_hidden { "hidden {line}" } else { line }))
+  }
+
+  lines
+}
+
+fn Referee.check_view(self, view: [Text]) {
+  seen = view.map(line => words_of(line))
+  listed = view.filter(line => words_of(line)[0] is not "pending" | "ruling")
+  expect listed.sorted() == @expected_view().sorted()
+  expect seen.filter(words => words[0] == "pending").map(words => words[1])
+    == @pending.map(action => action.id)
+  expect seen.first_where(words => words[0] == "ruling")?.last()
+    == if @offer is none { @pending.last()?.id } else { none }
+}
+
+fn Referee.controllers(self) -> Map<Text, Text> {
+  Map.of_pairs(@figures.map((name, figure) => (name, figure.controller)))
+}
+
+// The part of the game master's lines that's meant for a player. An offer is withdrawn from whoever
+// had the creature before the command.
+fn Referee.share_of(self, player: Str, lines: [Text], had_before: Map<Text, Text>) -> List<Text> {
+  lines.filter(
+    line => not line.starts_with("hidden ") and match words_of(line) {
+      ["ruling", _] => false
+      ["withdrawn", _, name] => had_before.get(name) == player
+      ["trigger" | "untriggered" | "readied" | "lapsed" | "spent", name, ..]
+        | ["offer" | "passed", _, name, ..] => @figures.get(name)?.controller == player
+      else => true
+    }
+  )
+}
+
+fn Referee.check_shares(self, report: Report, had_before: Map<Text, Text>) {
+  lines = report.lines_for(:gm)
+  expect report.lines_for(:player("ann")) == @share_of("ann", lines, had_before)
+  expect report.lines_for(:player("bob")) == @share_of("bob", lines, had_before)
+}
+
+// ## Random fights
+
 fn referee_fight(seed: u64) -> Referee {
   var rng = random.new(seed), fight = Fight(), referee = Referee {}
+  var view = fight.describe().lines_for(:gm)
   for step in 0..400 {
-    (sender, line) = improvise.next_line(edit rng, step, fight.describe().lines_for(:gm))
+    (sender, line) = improvise.next_line(edit rng, step, view)
     some(:fight(command)) = parse.request(line) else panic("not a command")
     seat: Seat = if sender == "gm" {
       :gm
@@ -340,7 +447,14 @@ fn referee_fight(seed: u64) -> Referee {
 
     expect objections == []
     fight = draft
+    had_before = referee.controllers()
     referee.follow(sender, words_of(line), report.lines_for(:gm))
+    referee.check_shares(report, had_before)
+
+    description = fight.describe()
+    view = description.lines_for(:gm)
+    referee.check_view(view)
+    referee.check_shares(description, had_before)
   }
 
   referee
