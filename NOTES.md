@@ -2,7 +2,7 @@
 
 ## Open questions about the spec
 - **May a player run a hidden creature of their own?** The spec says that players can't detect a hidden creature, with no exception for its owner. So while a player's creature is hidden, the game master runs it, and its player is told no more than the others.
-- **How much may a reveal tell?** A revealed creature's player sees that its reaction is spent or its readied action is gone, even if another hidden creature's action was the cause. Hiding that would take a second reaction in the round, so it counts as part of what the game master chose to reveal. The game master can avoid it by running the creature until its next turn.
+- **How much may a reveal tell?** A creature that has reacted to a hidden action would show that by its spent reaction or its missing readied action, and hiding that would take a second reaction in the round. But the game master decides who is hidden. So `reveal` is refused while that would show, and `reveal CREATURE anyway` goes ahead, as the game master's choice to give it away.
 - **Where does an action "stop"?** The spec gives an action no steps, and the game master rules on its outcome. So it stops in its reaction window, and resumes with the creatures that haven't answered yet. An action that's interrupted twice resumes once after each interruption.
 - **Must a fight survive a restart?** The spec doesn't ask for that, so a server holds one fight, in memory.
 
@@ -33,6 +33,7 @@ Reactions
 Hidden creatures
 - Only hidden creatures can target a hidden creature, name it in a new trigger or react to its action. To let visible ones react to an ambush, reveal the creature first, which works in the middle of its turn or its offer.
 - A visible creature can't be added, removed, changed or hidden, and none can be revealed, while a hidden action is pending.
+- After a creature reacts to a hidden action, it takes `anyway` to reveal it until the players have seen a later round begin, or it has had a turn in one. If it used its readied action, that also lasts until its next turn.
 - A revealed creature drops any trigger or readied action that names a creature that isn't visible, and the game master is told.
 
 Connections

@@ -51,7 +51,7 @@ A connection begins with `gm TOKEN` or `join TOKEN`. Creatures, players, sides a
 | `add CREATURE SCORE SIDE [hidden]`, `remove CREATURE` | Adds or removes a creature |
 | `assign CREATURE PLAYER` | Hands it to a player, or back to `gm` |
 | `trigger CREATURE KIND when TRIGGER`, `untrigger CREATURE KIND` | Gives it a lasting reaction, or removes those of a kind |
-| `hide CREATURE`, `reveal CREATURE` | To players, these look like `remove` and `add` |
+| `hide CREATURE`, `reveal CREATURE [anyway]` | To players, these look like `remove` and `add`. Without `anyway`, a reveal is refused if it would show that the creature reacted to a hidden action |
 | `next` | Starts the next turn, once the last has ended |
 | `resolve ID [TEXT]`, `cancel ID [TEXT]` | Rules on the innermost action. Only `cancel` works while its window is open |
 | `counter ID [TEXT]` | Resolves a reaction, and cancels the action that it interrupted |

@@ -30,7 +30,7 @@ pub type Command =
   | add_hidden(Entrant)
   | remove(Name)
   | hide(Name)
-  | unhide(Name)
+  | unhide(Name, is_forced: Bool)  // A forced one goes ahead even if it gives a secret away.
   | change(Name, Change)
   | next_turn
   | rule(Ruling)

@@ -18,6 +18,9 @@ pub type Creature {
   pub readonly readied: Reaction? = none,       // Lasts until it's used, or until the next turn.
   pub readonly reacted_in: Int = 0,             // The last round in which it reacted.
   pub readonly passed_on: List<ActionId> = [],
+  // What hidden actions have cost it, which its player could notice once it's revealed.
+  pub readonly reacted_to_hidden_in: Int? = none,
+  pub readonly lost_readied_to_hidden: Bool = false,
 }
   // Nothing gives back a turn or a reaction that has been used.
   claim every method {
@@ -65,6 +68,7 @@ pub fn Creature.begin_turn(edit self) -> Int {
   claim result == old @next_round and @next_round == result + 1
 
   @readied = none
+  @lost_readied_to_hidden = false
   @next_round += 1
   @next_round - 1
 }
@@ -150,7 +154,18 @@ pub fn Creature.react(edit self, action: Action, kind: Name) {
 
   if not @may_react_to(action) or not @kinds_for(action).has(kind) { fail Refusal.not_offered }
   @reacted_in = action.round
-  if @readied_for(action) == kind { @readied = none }
+  if action.id.is_hidden { @reacted_to_hidden_in = action.round }
+  if @readied_for(action) == kind {
+    @readied = none
+    if action.id.is_hidden { @lost_readied_to_hidden = true }
+  }
+}
+
+// Whether it would lack a reaction or a readied action because of a hidden action, if it were
+// revealed while the players are in `round`.
+pub fn Creature.bears_hidden_trace(self, round: Int) -> Bool {
+  @lost_readied_to_hidden
+    or (@reacted_to_hidden_in is some(spent_in) and spent_in >= max(round, @next_round - 1))
 }
 
 // It forgets its passes on any action that isn't in `unsettled`, as those can't come up again.

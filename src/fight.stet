@@ -60,7 +60,7 @@ fn Fight.obey_gm(edit self, command: Command, edit report: Report) {
     :remove(name) => @remove(name, edit report)
     :change(name, change) => @change(name, change, edit report)
     :hide(name) => @hide(name, edit report)
-    :unhide(name) => @unhide(name, edit report)
+    :unhide(name, is_forced) => @unhide(name, is_forced, edit report)
     :next_turn => @begin_turn(edit report)
     :rule(ruling) => @rule(ruling, edit report)
   }
@@ -109,10 +109,11 @@ fn Fight.hide(edit self, name: Name, edit report: Report) {
   report.whisper(@hidden.admit(creature, has_turn))
 }
 
-fn Fight.unhide(edit self, name: Name, edit report: Report) {
+fn Fight.unhide(edit self, name: Name, is_forced: Bool, edit report: Report) {
   if @open.has(name) { fail Refusal.not_hidden }
   @check_nothing_hidden_is_pending()
   var creature = @hidden.creature(name)
+  if creature.bears_hidden_trace(@open.round) and not is_forced { fail Refusal.would_tell }
   has_turn = @hidden.turn == name
 
   // Its player is shown its triggers, so they mustn't name a creature that's still hidden.

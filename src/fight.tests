@@ -36,7 +36,7 @@ fn Fight.take_turns(edit self, count: Int) -> Text {
   for _ in 0..count {
     turn = @send("gm", "next").cut_text("turn ").1 else panic("no turn")
     @run("end {turn.cut(' ').0}")
-    turns.push(turn.replace(" round ", ":"))
+    turns.push(turn.cut(';').0.replace(" round ", ":"))
   }
 
   turns.join(" ")
@@ -379,6 +379,54 @@ test "hiding or revealing a creature gives it no second chance to react" {
 test "look shows a spent reaction even before the first visible turn" {
   var fight = haunted()
   fight.run("add wisp 1 party hidden; trigger wisp hiss when ghost any; next; act ghost wail")
-  fight.run("react h1 wisp hiss; resolve h2; resolve h1; reveal wisp")
+  fight.run("react h1 wisp hiss; resolve h2; resolve h1; reveal wisp anyway")
   expect fight.look("gm").starts_with("round 0") and fight.look("gm").count("spent") == 1
+}
+
+// ## Revealing what a hidden action left behind
+
+// Ann's elf is hidden. The ghost has begun the second round with a hidden action, which the elf may
+// answer with a lasting trigger or with its readied action.
+fn stalked() -> Fight {
+  var fight = haunted()
+  fight.run("remove dwarf; trigger elf dodge when enemy any; next; end ghost")
+  fight.run("next; ready elf shoot when enemy any; hide elf; next; end orc; next")
+  expect fight.send("gm", "act ghost wail").ends_with("hidden offer h1 elf shoot dodge")
+  fight
+}
+
+test "a creature that reacted to a hidden action isn't revealed until its reaction is back" {
+  var fight = stalked()
+  fight.run("react h1 elf dodge; resolve h2; resolve h1; end ghost")
+  for turn in ["elf:2", "orc:2", "ghost:3", "elf:3"] {
+    expect fight.send("gm", "reveal elf") == "error would_tell"
+    expect fight.take_turns(1) == turn
+  }
+
+  expect fight.send("gm", "reveal elf", "ann") == "entered elf 20 party ann"
+  expect not fight.look("ann").contains("spent")
+}
+
+test "a readied action that a hidden action set off is missed until it would have lapsed" {
+  var fight = skirmish()
+  fight.run("remove dwarf; add imp 1 horde hidden; next; ready elf shoot when enemy any; hide elf")
+  fight.run("add hawk 40 horde; next; end orc; next")
+  fight.run("act imp hiss; react h1 elf shoot; resolve h2; resolve h1; end imp")
+  expect fight.take_turns(1) == "hawk:2"
+  expect fight.send("gm", "reveal elf") == "error would_tell"
+  fight.run("next; reveal elf")
+}
+
+test "passing on a hidden action leaves no trace" {
+  var fight = stalked()
+  fight.run("pass h1 elf; resolve h1; reveal elf")
+  expect fight.look("ann").contains("readied elf shoot") and not fight.look("ann").contains("spent")
+}
+
+test "the game master can reveal a creature anyway, and it gets no second reaction" {
+  var fight = stalked()
+  fight.run("react h1 elf dodge; resolve h2; resolve h1; end ghost; reveal elf anyway")
+  expect fight.take_turns(1) == "elf:2"
+  fight.run("next")
+  expect fight.send("gm", "act orc move") == "declared 1 orc move; ruling 1"
 }

@@ -30,7 +30,8 @@ fn setup(edit rng: Rng) -> Text {
     10 | 11 => "assign {name} {pick(edit rng, ["ann", "bob", "gm"])}"
     12 => "untrigger {name} {pick(edit rng, kinds)}"
     13 => "{pick(edit rng, ["remove", "hide"])} {name}"
-    else => "{pick(edit rng, ["hide", "reveal", "reveal"])} {name}"
+    else =>
+      pick(edit rng, ["hide {name}", "reveal {name}", "reveal {name}", "reveal {name} anyway"])
   }
 }
 
@@ -88,7 +89,8 @@ fn stray_line(edit rng: Rng, view: [Text]) -> Text {
 
 // Returns a sender and a line. `view` is what `look` shows the game master.
 pub fn next_line(edit rng: Rng, step: Int, view: [Text]) -> (Text, Text) {
-  if step < 40 or rng.below(6) == 0 { return ("gm", setup(edit rng)) }
+  is_setup = if step < 40 { rng.below(8) != 0 } else { rng.below(6) == 0 }
+  if is_setup { return ("gm", setup(edit rng)) }
   line = if rng.below(5) == 0 { stray_line(edit rng, view) } else { expected_line(edit rng, view) }
   (pick(edit rng, ["gm", "gm", "ann", "bob"]), line)
 }

@@ -19,6 +19,9 @@ data Figure {
   turn_rounds: Set<Int> = Set(),
   reaction_rounds: Set<Int> = Set(),
   passed_on: Set<Text> = Set(),
+  // What it would have if it had never reacted to a hidden action.
+  cover_readied: List<Text>? = none,
+  cover_reaction_rounds: Set<Int> = Set(),
 }
 
 data Pending {
@@ -137,6 +140,13 @@ fn Referee.objections_to_move(self, name: Str, figure: Figure, words: [Text]) ->
   ])
 }
 
+// Whether its player could tell, once it's revealed, that it had reacted to a hidden action.
+fn Referee.would_tell(self, figure: Figure) -> Bool {
+  figure.readied != figure.cover_readied
+    or figure.reaction_rounds.difference(figure.cover_reaction_rounds)
+      .any(round => round >= @shown_round_with(figure))
+}
+
 fn Referee.objections_to_change(self, figure: Figure, words: [Text]) -> List<Text> {
   verb = words[0]
   is_acting = @pending.any(action => action.actor.0 == words[1])
@@ -147,6 +157,7 @@ fn Referee.objections_to_change(self, figure: Figure, words: [Text]) -> List<Tex
     ("action_pending", is_public and @is_hidden_action_pending()),
     ("already_hidden", verb == "hide" and figure.is_hidden),
     ("not_hidden", verb == "reveal" and not figure.is_hidden),
+    ("would_tell", words is ["reveal", _] and @would_tell(figure)),
     ("unknown_creature", verb == "trigger" and not @can_watch_for(words[2..], figure.is_hidden)),
     ("too_many_triggers", is_new_trigger and figure.triggers.size == 16),
     ("unknown_trigger", verb == "untrigger" and figure.triggers.all(known => known[0] != words[2])),
@@ -202,6 +213,7 @@ fn Referee.begin_turn(edit self, name: Str, round: Int) {
   expect @figure(name).joined_in < round and @figure(name).turn_rounds.add(round)
   if not @figure(name).is_hidden { @shown_round = round }
   @figure(name).readied = none
+  @figure(name).cover_readied = none
   @round = round
   @turn = name
 }
@@ -220,10 +232,13 @@ fn Referee.declare(edit self, words: [Text]) {
     round = @round
     edit figure = @figure(name)
     expect figure.reaction_rounds.add(round)
+    is_public = not interrupted.id.starts_with("h")
+    if is_public { figure.cover_reaction_rounds.add(round) }
     if figure.readied is some(readied)
         and readied[0] == kind
         and fires(readied, interrupted, watcher) {
       figure.readied = none
+      if is_public { figure.cover_readied = none }
     } else {
       expect figure.triggers.any(
         trigger => trigger[0] == kind and fires(trigger, interrupted, watcher)
@@ -260,7 +275,7 @@ fn Referee.hear_command(edit self, words: [Text]) {
     }
     ["end" | "ready", ..] => @turn = none
     ["hide", name] => @figure(name).is_hidden = true
-    ["reveal", name] => {
+    ["reveal", name, ..] => {
       @figure(name).is_hidden = false
       @shown_round = @shown_round_with(@figure(name))
     }
@@ -276,11 +291,17 @@ fn Referee.hear_event(edit self, words: [Text], command: Str) {
     ["assigned", name, controller] => @figure(name).controller = controller
     ["trigger", name, ..] => _ = @figure(name).triggers.push_unique(copy words[2..])
     ["untriggered", name, kind] => @figure(name).triggers.retain(trigger => trigger[0] != kind)
-    ["readied", name, ..] => @figure(name).readied = copy words[2..]
+    ["readied", name, ..] => {
+      @figure(name).readied = copy words[2..]
+      @figure(name).cover_readied = copy words[2..]
+    }
     ["dropped", name, ..] => {
       edit figure = @figure(name)
       figure.triggers.retain(trigger => trigger != words[2..])
-      if figure.readied is some(readied) and readied == words[2..] { figure.readied = none }
+      if figure.readied is some(readied) and readied == words[2..] {
+        figure.readied = none
+        figure.cover_readied = none
+      }
     }
     ["declared", ..] => @declare(words)
     ["suspended", id] => @set_suspended(id, true)

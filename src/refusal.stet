@@ -20,4 +20,5 @@ pub table Refusal    | explanation: Str {
   not_a_reaction     | "that action interrupts nothing"
   already_hidden     | "that creature is already hidden"
   not_hidden         | "that creature isn't hidden"
+  would_tell         | "it would show that it reacted to a hidden action, so wait or add anyway"
 }

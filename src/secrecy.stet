@@ -41,7 +41,7 @@ fn cover_story(fight: Fight, command: Command) -> Command {
 // Players aren't told of a command that's refused. One that's accepted either shows them nothing,
 // or shows them what the game master could have done with nothing hidden.
 pub proof fn gm_commands_have_a_cover_story(fight: Fight, command: Command) {
-  require command is not :unhide(_)
+  require command is not :unhide(_, _)
 
   claim if seen(fight, :gm, command) is :accepted(shown, open) {
     (shown.is_empty() and open == fight.open)
@@ -51,13 +51,13 @@ pub proof fn gm_commands_have_a_cover_story(fight: Fight, command: Command) {
 }
 
 // What a reveal shows depends on the revealed creature, and on no other hidden one.
-pub proof fn revealing_shows_one_creature(a: Fight, b: Fight, name: Name) {
+pub proof fn revealing_shows_one_creature(a: Fight, b: Fight, name: Name, is_forced: Bool) {
   require a.open == b.open and (a.hidden.turn == name) == (b.hidden.turn == name)
   require a.hidden.creatures.first_where(creature => creature.name == name)
     == b.hidden.creatures.first_where(creature => creature.name == name)
 
-  spec in_a = seen(a, :gm, :unhide(name))
-  spec in_b = seen(b, :gm, :unhide(name))
+  spec in_a = seen(a, :gm, :unhide(name, is_forced))
+  spec in_b = seen(b, :gm, :unhide(name, is_forced))
 
   claim in_a is :refused(_) or in_b is :refused(_) or in_a == in_b
 }
