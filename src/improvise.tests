@@ -94,3 +94,20 @@ pub fn next_line(edit rng: Rng, step: Int, view: [Text]) -> (Text, Text) {
   line = if rng.below(5) == 0 { stray_line(edit rng, view) } else { expected_line(edit rng, view) }
   (pick(edit rng, ["gm", "gm", "ann", "bob"]), line)
 }
+
+// As `next_line`, but no creature is revealed except the scout, which often comes and goes.
+pub fn next_line_with_scout(edit rng: Rng, step: Int, view: [Text], scout: Str) -> (Text, Text) {
+  if rng.below(8) == 0 {
+    lines: List<Text> = [
+      "hide {scout}",
+      "hide {scout}",
+      "reveal {scout}",
+      "assign {scout} ann",
+      "trigger {scout} {reaction(edit rng)}",
+    ]
+    return ("gm", pick(edit rng, lines))
+  }
+
+  (sender, line) = next_line(edit rng, step, view)
+  (sender, if line.starts_with("reveal") { "reveal {scout}" } else { line })
+}

@@ -57,12 +57,28 @@ fn without_hidden(line: Str, view: [Text], reply: Str) -> Text? {
   }
 }
 
+// Lets time pass in both rooms, and compares all that the players have been sent, or could look at.
+fn expect_alike(edit haunted: Room, edit plain: Room) {
+  var tx = Tx.for_test()
+  _ = tasks.sleep(10s)
+  haunted.pass_if_overdue(edit tx)
+  plain.pass_if_overdue(edit tx)
+  _ = haunted.output("gm")
+  expect haunted.deadline() == plain.deadline()
+  for player in ["ann", "bob"] {
+    expect haunted.submit(player, "look") and plain.submit(player, "look")
+    expect haunted.output(player) == plain.output(player)
+  }
+}
+
+fn Room.view(self) -> List<Text> { @fight.describe().lines_for(:gm) }
+
 test "players are sent the same bytes whether or not there are hidden creatures" (seed: u64) {
-  var rng = random.new(seed), haunted = seated_room(), plain = seated_room(), tx = Tx.for_test()
+  var rng = random.new(seed), haunted = seated_room(), plain = seated_room()
   for step in 0..250 {
-    view = haunted.fight.describe().lines_for(:gm)
+    view = haunted.view()
     (sender, line) = improvise.next_line(edit rng, step, view)
-    if line.starts_with("reveal") { continue }
+    if line.starts_with("reveal") { continue }  // The next test has these.
 
     is_accepted = haunted.submit(sender, line)
     reply = haunted.output("gm")
@@ -72,14 +88,92 @@ test "players are sent the same bytes whether or not there are hidden creatures"
       expect plain.submit("gm", plain_line)
     }
 
-    _ = tasks.sleep(10s)
-    haunted.pass_if_overdue(edit tx)
-    plain.pass_if_overdue(edit tx)
-    _ = haunted.output("gm")
-    expect haunted.deadline() == plain.deadline()
-    for player in ["ann", "bob"] {
-      expect haunted.submit(player, "look") and plain.submit(player, "look")
-      expect haunted.output(player) == plain.output(player)
+    expect_alike(edit haunted, edit plain)
+  }
+}
+
+// ## Reveals
+// One creature, the scout, is hidden and revealed again and again. The plain fight has the scout
+// too, but no other hidden creature, so nothing that the scout meets while it's away may show.
+
+// The id in the game master's view that follows `start`, as in "hidden offer ID …".
+fn id_after(start: Str, view: [Text]) -> Text? {
+  line = try view.first_where(seen => seen.starts_with(start))
+  words_of(line)[1]
+}
+
+// A hidden creature other than the scout that the line names in a trigger.
+fn watched_secret(line: Str, view: [Text], scout: Str) -> Text? {
+  words = words_of(line)
+  if words[0] is not "trigger" | "ready" { return none }
+  words[2..].first_where(
+    name => name != scout and view.any(seen => seen.starts_with("hidden creature {name} "))
+  )
+}
+
+// Does to the plain room what the game master's accepted line did to the haunted one, which looked
+// like `view` and gave `reply`.
+fn Room.mirror(edit self, line: Str, view: [Text], reply: Str, scout: Str) {
+  is_away = view.any(seen => seen.starts_with("hidden creature {scout} "))
+  watches_secret = watched_secret(line, view, scout) is not none
+  match words_of(line) {
+    ["next"] if reply.contains("hidden turn {scout} ") => expect @submit("gm", line)
+    ["add" | "hide", name, ..] if name == scout => expect @submit("gm", line)
+    ["react" | "pass", id, ..] if id.starts_with("h") => {}
+    ["react", id, name, kind, ..] if name == scout and is_away => {
+      expect @submit("gm", "react {id} {scout} {kind}")
+      expect @submit("gm", "cancel {id_after("hidden pending ", @view()) else panic("no action")}")
+    }
+    ["pass", _, name] if name == scout => expect @submit("gm", line)
+    [verb, name, ..] if name == scout and is_away => match verb {
+      "act" => {}
+      "trigger" if watches_secret => {}
+      "ready" if watches_secret => expect @submit("gm", "end {scout}")
+      "untrigger" => _ = @submit("gm", line)  // It may only have had those that were left out.
+      else => expect @submit("gm", line)
+    }
+    words => {
+      // The scout is still on offer here if it spent its reaction on a hidden action there.
+      if words[0] is "resolve" | "counter"
+          and not words[1].starts_with("h")
+          and id_after("hidden offer ", @view()) is some(id) {
+        expect @submit("gm", "pass {id} {scout}")
+      }
+
+      if without_hidden(line, view, reply) is some(plain_line) { expect @submit("gm", plain_line) }
     }
   }
+}
+
+// Returns how often a reveal was refused for what it would tell.
+fn play_with_scout(seed: u64, scout: Str) -> Int {
+  var rng = random.new(seed), haunted = seated_room(), plain = seated_room(), refused_count = 0
+  for step in 0..250 {
+    view = haunted.view()
+    (sender, line) = improvise.next_line_with_scout(edit rng, step, view, scout)
+
+    // The scout may show that it watched for a creature that has since come into the open.
+    if watched_secret(line, view, scout) is some(name) and name is not "ghost" | "wisp" { continue }
+
+    is_accepted = haunted.submit(sender, line)
+    reply = haunted.output("gm")
+    if reply.contains("error would_tell") { refused_count += 1 }
+    if sender != "gm" {
+      expect plain.submit(sender, line) == is_accepted
+    } else if is_accepted {
+      plain.mirror(line, view, reply, scout)
+    }
+
+    expect_alike(edit haunted, edit plain)
+  }
+
+  refused_count
+}
+
+test "a revealed creature shows nothing of the other hidden ones" (seed: u64) {
+  _ = play_with_scout(seed, each("elf", "wisp"))
+}
+
+test "the scout often reacts to a hidden action before it's to be revealed" {
+  expect List.filled_by(20, seed => play_with_scout(u64(seed), "elf")).count(n => n > 0) >= 5
 }
