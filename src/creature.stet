@@ -44,6 +44,13 @@ pub fn Creature.is_due_before(self, other: Creature) -> Bool {
   @next_round < other.next_round or (@next_round == other.next_round and @outranks(other))
 }
 
+// The two are one creature, in the same hands and at the same point in the order of turns.
+pub spec fn Creature.has_place_of(self, other: Creature) -> Bool {
+  @entrant() == other.entrant()
+    and @controller == other.controller
+    and @next_round == other.next_round
+}
+
 pub fn Creature.obeys(self, seat: Seat) -> Bool { seat is :gm or seat == @controller }
 
 // A creature's triggers and offers are no business of the other players.

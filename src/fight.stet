@@ -4,9 +4,9 @@
 //
 // That leaves time. Hidden creatures only act where the players would be waiting for the game
 // master anyway, which is between turns and before a ruling.
-part secrecy
+part rules, secrecy
 
-import ./action { ActionId }
+import ./action { Action, ActionId }
 import ./command { Change, Command, Entrant, Move, Ruling }
 import ./creature { Creature }
 import ./event { Notice }
@@ -19,6 +19,11 @@ import ./words { Name, Seat }
 const max_creatures = 200
 
 pub type Fight { open: Scene = Scene(is_hidden: false), hidden: Scene = Scene(is_hidden: true) }
+  claim not @open.stack.is_hidden and @hidden.stack.is_hidden
+  claim share_no_name(@open, @hidden)
+  claim share_rounds(@open, @hidden)
+  claim share_one_turn(@open, @hidden)
+  claim share_one_stack(@open, @hidden)
 
 pub fn Fight.new() -> Fight { Fight {} }
 
@@ -40,7 +45,7 @@ pub fn Fight.apply(edit self, seat: Seat, command: Command) -> Report fails Refu
     @obey_gm(command, edit report)
   } else {
     :play(name, move) = command else fail Refusal.gm_only
-    report.show(@open.play(seat, name, move))
+    @play_in_open(seat, name, move, edit report)
   }
 
   report.show(offer.announce(open_offer, @open.offer(), command.answers_offer()))
@@ -128,6 +133,8 @@ fn Fight.unhide(edit self, name: Name, is_forced: Bool, edit report: Report) {
 // ## Turns and actions
 
 fn Fight.begin_turn(edit self, edit report: Report) {
+  claim if succeeds { (old self).pending().is_empty() }
+
   if @open.turn is not none or @hidden.turn is not none { fail Refusal.turn_in_progress }
 
   // Hidden creatures can't go through rounds alone, or the players' round numbers would skip.
@@ -143,11 +150,19 @@ fn Fight.play(edit self, name: Name, move: Move, edit report: Report) {
   if @hidden.has(name) {
     report.whisper(@hidden.play(:gm, name, move, @open.as_backdrop()))
   } else {
-    report.show(@open.play(:gm, name, move))
+    @play_in_open(:gm, name, move, edit report)
   }
 }
 
+fn Fight.play_in_open(edit self, seat: Seat, name: Name, move: Move, edit report: Report) {
+  claim if succeeds { (old self).hidden.stack.is_empty() }
+
+  report.show(@open.play(seat, name, move))
+}
+
 fn Fight.rule(edit self, ruling: Ruling, edit report: Report) {
+  claim if succeeds { (old self).pending().last()?.id == ruling.id }
+
   if ruling.id.is_hidden { return @rule_on_hidden(ruling, edit report) }
   if not @hidden.stack.is_empty() { fail Refusal.not_innermost }
   if ruling.verdict is not :cancel and @hidden_offer() is not none { fail Refusal.window_open }

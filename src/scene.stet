@@ -19,6 +19,9 @@ pub type Scene {
   claim every later in 0..@creatures.size {
     every earlier in 0..later { @creatures[earlier].score >= @creatures[later].score }
   }
+  claim every later in 0..@creatures.size {
+    every earlier in 0..later { @creatures[earlier].name != @creatures[later].name }
+  }
 
 // What the hidden scene can see of the open one. The open scene's own backdrop is always empty.
 pub data Backdrop {
@@ -53,6 +56,8 @@ pub fn Scene.creature(self, name: Name) -> Creature { @creatures[@position_of(na
 // A creature that comes from the other scene may be in the middle of its turn, and may have begun
 // a round that this scene has yet to see.
 pub fn Scene.admit(edit self, take creature: Creature, has_turn: Bool = false) -> List<Notice> {
+  proved require not @has(creature.name)
+
   var notices: List<Notice> = [Notice { event: :entered(creature.entrant(), creature.controller) }]
   @round = max(@round, creature.next_round - 1)
   if has_turn {
@@ -177,10 +182,25 @@ pub fn Scene.play(
   move: Move,
   backdrop: Backdrop = Backdrop {},
 ) -> List<Notice> {
+  claim if fails { self == old self }
   claim if succeeds {
     any creature in old @creatures {
       creature.name == name and (seat is :gm or seat == creature.controller)
     }
+  }
+
+  // A move changes no other creature, and only `ready` and `end` affect whose turn it is.
+  claim @round == old @round and @creatures.size == old @creatures.size
+  claim every at, was in old @creatures {
+    @creatures[at] == was or (was.name == name and @creatures[at].has_place_of(was))
+  }
+
+  claim if succeeds {
+    @turn == if move is :ready(_) | :end_turn { none } else { old @turn }
+  }
+
+  claim if succeeds and move is :act(_, _) | :ready(_) | :end_turn {
+    old @turn == name and (old @stack.actions).is_empty()
   }
 
   // A reaction has to be on offer, and uses up the creature's one for the action's round.

@@ -4,7 +4,14 @@ import ./action { Action, ActionId, Deed }
 import ./command { Ruling }
 import ./event { Event }
 
-pub type Stack { pub readonly actions: List<Action> = [], is_hidden: Bool, declared_count: Int = 0 }
+pub type Stack {
+  pub readonly actions: List<Action> = [],
+  pub readonly is_hidden: Bool,
+  pub readonly declared_count: Int = 0,
+}
+  claim every action in @actions {
+    action.id.is_hidden == @is_hidden and action.id.number <= @declared_count
+  }
   claim every at in 1..@actions.size { @actions[at].interrupts == @actions[at - 1].id }
   claim every at in 1..@actions.size { @actions[at].round == @actions[at - 1].round }
 
