@@ -13,7 +13,7 @@ import ./event { Notice }
 import ./offer { Offer }
 import ./refusal { Refusal }
 import ./report { Report }
-import ./scene { Scene }
+import ./scene { Scene, may_go_before }
 import ./words { Name, Seat }
 
 const max_creatures = 200
@@ -36,6 +36,8 @@ pub fn Fight.apply(edit self, seat: Seat, command: Command) -> Report fails Refu
     }
   }
 
+  claim if succeeds { follows_rules(old self, self, command) }
+
   open_offer = @open.offer()
   hidden_offer = @hidden_offer()
   ruling_due = @ruling_due()
@@ -55,6 +57,8 @@ pub fn Fight.apply(edit self, seat: Seat, command: Command) -> Report fails Refu
 }
 
 fn Fight.obey_gm(edit self, command: Command, edit report: Report) {
+  claim if succeeds { follows_rules(old self, self, command) }
+
   match command {
     :play(name, move) => @play(name, move, edit report)
     :add(entrant) => {
@@ -90,12 +94,16 @@ fn Fight.newcomer(self, entrant: Entrant) -> Creature {
 }
 
 fn Fight.remove(edit self, name: Name, edit report: Report) {
+  claim if succeeds { follows_rules(old self, self, :remove(name)) }
+
   if @hidden.has(name) { return report.whisper(@hidden.remove(name)) }
   @check_nothing_hidden_is_pending()
   report.show(@open.remove(name))
 }
 
 fn Fight.change(edit self, name: Name, change: Change, edit report: Report) {
+  claim if succeeds { follows_rules(old self, self, :change(name, change)) }
+
   if @hidden.has(name) {
     return report.whisper(@hidden.change(name, change, @open.as_backdrop()))
   }
@@ -106,6 +114,8 @@ fn Fight.change(edit self, name: Name, change: Change, edit report: Report) {
 
 // To the players, this is just like a removal.
 fn Fight.hide(edit self, name: Name, edit report: Report) {
+  claim if succeeds { follows_rules(old self, self, :hide(name)) }
+
   if @hidden.has(name) { fail Refusal.already_hidden }
   @check_nothing_hidden_is_pending()
   creature = @open.creature(name)
@@ -115,6 +125,8 @@ fn Fight.hide(edit self, name: Name, edit report: Report) {
 }
 
 fn Fight.unhide(edit self, name: Name, is_forced: Bool, edit report: Report) {
+  claim if succeeds { follows_rules(old self, self, :unhide(name, is_forced)) }
+
   if @open.has(name) { fail Refusal.not_hidden }
   @check_nothing_hidden_is_pending()
   var creature = @hidden.creature(name)
@@ -133,6 +145,7 @@ fn Fight.unhide(edit self, name: Name, is_forced: Bool, edit report: Report) {
 // ## Turns and actions
 
 fn Fight.begin_turn(edit self, edit report: Report) {
+  claim if succeeds { follows_rules(old self, self, :next_turn) }
   claim if succeeds { (old self).pending().is_empty() }
 
   if @open.turn is not none or @hidden.turn is not none { fail Refusal.turn_in_progress }
@@ -147,6 +160,8 @@ fn Fight.begin_turn(edit self, edit report: Report) {
 }
 
 fn Fight.play(edit self, name: Name, move: Move, edit report: Report) {
+  claim if succeeds { follows_rules(old self, self, :play(name, move)) }
+
   if @hidden.has(name) {
     report.whisper(@hidden.play(:gm, name, move, @open.as_backdrop()))
   } else {
@@ -155,12 +170,14 @@ fn Fight.play(edit self, name: Name, move: Move, edit report: Report) {
 }
 
 fn Fight.play_in_open(edit self, seat: Seat, name: Name, move: Move, edit report: Report) {
+  claim if succeeds { follows_rules(old self, self, :play(name, move)) }
   claim if succeeds { (old self).hidden.stack.is_empty() }
 
   report.show(@open.play(seat, name, move))
 }
 
 fn Fight.rule(edit self, ruling: Ruling, edit report: Report) {
+  claim if succeeds { follows_rules(old self, self, :rule(ruling)) }
   claim if succeeds { (old self).pending().last()?.id == ruling.id }
 
   if ruling.id.is_hidden { return @rule_on_hidden(ruling, edit report) }

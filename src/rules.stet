@@ -61,3 +61,66 @@ spec fn share_one_stack(open: Scene, hidden: Scene) -> Bool {
 // ## The fight as a whole
 
 spec fn Fight.pending(self) -> [Action] { @open.stack.actions + @hidden.stack.actions }
+
+spec fn Fight.everyone(self) -> [Creature] { @open.creatures + @hidden.creatures }
+
+spec fn Fight.round(self) -> Int { max(@open.round, @hidden.round) }
+
+spec fn Fight.turn(self) -> Name? { @open.turn else @hidden.turn }
+
+// ## Turns and reactions
+
+// Only `next` starts a turn or a round. It picks the creature that's due first, hidden or not.
+spec fn keeps_turn_order(before: Fight, after: Fight, command: Command) -> Bool {
+  if command is :next_turn {
+    before.turn() is none
+      and before.round() <= after.round() <= before.round() + 1
+      and any creature in before.everyone() {
+        after.turn() == creature.name
+          and after.round() == creature.next_round
+          and every other in before.everyone() { may_go_before(creature, other) }
+      }
+  } else {
+    ends_turn =
+      command is :play(name, :ready(_) | :end_turn) | :remove(name) and before.turn() == name
+    after.round() == before.round() and after.turn() == if ends_turn { none } else { before.turn() }
+  }
+}
+
+// A creature's turn and reaction are used up by taking them, and nothing else changes them.
+spec fn carries_over(was: Creature, now: Creature, after: Fight, command: Command) -> Bool {
+  has_begun_turn = command is :next_turn and after.turn() == was.name
+  has_reacted = command is :play(name, :react(_, _, _)) and name == was.name
+  now.entrant() == was.entrant()
+    and now.next_round == was.next_round + if has_begun_turn { 1 } else { 0 }
+    and if has_reacted {
+      was.reacted_in < after.round() and now.reacted_in == after.round()
+    } else {
+      now.reacted_in == was.reacted_in
+    }
+}
+
+// That holds in whichever scene the creature ends up, and only `remove` takes it out of both.
+spec fn keeps_creatures(before: Fight, after: Fight, command: Command) -> Bool {
+  every was in before.everyone() {
+    command == :remove(was.name)
+      or any now in after.everyone() { carries_over(was, now, after, command) }
+  }
+}
+
+// Only `add` brings a creature in. It has its reaction, and waits for the players' next round.
+spec fn admits_only_entrants(before: Fight, after: Fight, command: Command) -> Bool {
+  every now in after.everyone() {
+    (any was in before.everyone() { was.name == now.name })
+      or (command is :add(entrant) | :add_hidden(entrant)
+        and now.entrant() == entrant
+        and now.next_round == before.open.round + 1
+        and now.reacted_in == 0)
+  }
+}
+
+spec fn follows_rules(before: Fight, after: Fight, command: Command) -> Bool {
+  keeps_turn_order(before, after, command)
+    and keeps_creatures(before, after, command)
+    and admits_only_entrants(before, after, command)
+}

@@ -116,9 +116,12 @@ fn Scene.check_names(self, trigger: Trigger, backdrop: Backdrop) {
 // ## Turns
 
 // Nobody is left behind in an earlier round, or passed over for a lower score in the same one.
+// Names settle a tie.
 pub spec fn may_go_before(creature: Creature, other: Creature) -> Bool {
   other.next_round > creature.next_round
-    or (other.next_round == creature.next_round and other.score <= creature.score)
+    or (other.next_round == creature.next_round
+      and (other.score < creature.score
+        or (other.score == creature.score and other.name >= creature.name)))
 }
 
 // The position of the creature whose turn comes next.
