@@ -83,3 +83,12 @@ pub fn Notice.is_for(self, player: Name) -> Bool {
 }
 
 pub fn for_everyone(events: [Event]) -> List<Notice> { events.map(event => Notice { event }) }
+
+// The events that start, suspend, resume or end an action.
+pub spec fn flow_of(notices: [Notice]) -> [Event] {
+  notices.map(notice => notice.event).filter(event => event.is_flow())
+}
+
+pub spec fn Event.is_flow(self) -> Bool {
+  self is :declared(_) | :suspended(_) | :resumed(_) | :resolved(_, _) | :canceled(_, _)
+}

@@ -9,7 +9,7 @@ part rules, secrecy
 import ./action { Action, ActionId }
 import ./command { Change, Command, Entrant, Move, Ruling }
 import ./creature { Creature }
-import ./event { Notice }
+import ./event { Event, Notice }
 import ./offer { Offer }
 import ./refusal { Refusal }
 import ./report { Report }
@@ -37,6 +37,7 @@ pub fn Fight.apply(edit self, seat: Seat, command: Command) -> Report fails Refu
   }
 
   claim if succeeds { follows_rules(old self, self, command) }
+  claim if succeeds { result.flow() == expected_flow(old self, self, command) }
 
   open_offer = @open.offer()
   hidden_offer = @hidden_offer()
@@ -58,6 +59,9 @@ pub fn Fight.apply(edit self, seat: Seat, command: Command) -> Report fails Refu
 
 fn Fight.obey_gm(edit self, command: Command, edit report: Report) {
   claim if succeeds { follows_rules(old self, self, command) }
+  claim if succeeds {
+    report.flow() == (old report).flow() + expected_flow(old self, self, command)
+  }
 
   match command {
     :play(name, move) => @play(name, move, edit report)
@@ -95,6 +99,9 @@ fn Fight.newcomer(self, entrant: Entrant) -> Creature {
 
 fn Fight.remove(edit self, name: Name, edit report: Report) {
   claim if succeeds { follows_rules(old self, self, :remove(name)) }
+  claim if succeeds {
+    report.flow() == (old report).flow() + expected_flow(old self, self, :remove(name))
+  }
 
   if @hidden.has(name) { return report.whisper(@hidden.remove(name)) }
   @check_nothing_hidden_is_pending()
@@ -103,6 +110,9 @@ fn Fight.remove(edit self, name: Name, edit report: Report) {
 
 fn Fight.change(edit self, name: Name, change: Change, edit report: Report) {
   claim if succeeds { follows_rules(old self, self, :change(name, change)) }
+  claim if succeeds {
+    report.flow() == (old report).flow() + expected_flow(old self, self, :change(name, change))
+  }
 
   if @hidden.has(name) {
     return report.whisper(@hidden.change(name, change, @open.as_backdrop()))
@@ -115,6 +125,9 @@ fn Fight.change(edit self, name: Name, change: Change, edit report: Report) {
 // To the players, this is just like a removal.
 fn Fight.hide(edit self, name: Name, edit report: Report) {
   claim if succeeds { follows_rules(old self, self, :hide(name)) }
+  claim if succeeds {
+    report.flow() == (old report).flow() + expected_flow(old self, self, :hide(name))
+  }
 
   if @hidden.has(name) { fail Refusal.already_hidden }
   @check_nothing_hidden_is_pending()
@@ -126,6 +139,9 @@ fn Fight.hide(edit self, name: Name, edit report: Report) {
 
 fn Fight.unhide(edit self, name: Name, is_forced: Bool, edit report: Report) {
   claim if succeeds { follows_rules(old self, self, :unhide(name, is_forced)) }
+  claim if succeeds {
+    report.flow() == (old report).flow() + expected_flow(old self, self, :unhide(name, is_forced))
+  }
 
   if @open.has(name) { fail Refusal.not_hidden }
   @check_nothing_hidden_is_pending()
@@ -146,7 +162,9 @@ fn Fight.unhide(edit self, name: Name, is_forced: Bool, edit report: Report) {
 
 fn Fight.begin_turn(edit self, edit report: Report) {
   claim if succeeds { follows_rules(old self, self, :next_turn) }
-  claim if succeeds { (old self).pending().is_empty() }
+  claim if succeeds {
+    report.flow() == (old report).flow() + expected_flow(old self, self, :next_turn)
+  }
 
   if @open.turn is not none or @hidden.turn is not none { fail Refusal.turn_in_progress }
 
@@ -161,6 +179,9 @@ fn Fight.begin_turn(edit self, edit report: Report) {
 
 fn Fight.play(edit self, name: Name, move: Move, edit report: Report) {
   claim if succeeds { follows_rules(old self, self, :play(name, move)) }
+  claim if succeeds {
+    report.flow() == (old report).flow() + expected_flow(old self, self, :play(name, move))
+  }
 
   if @hidden.has(name) {
     report.whisper(@hidden.play(:gm, name, move, @open.as_backdrop()))
@@ -171,6 +192,10 @@ fn Fight.play(edit self, name: Name, move: Move, edit report: Report) {
 
 fn Fight.play_in_open(edit self, seat: Seat, name: Name, move: Move, edit report: Report) {
   claim if succeeds { follows_rules(old self, self, :play(name, move)) }
+  claim if succeeds {
+    report.flow() == (old report).flow() + expected_flow(old self, self, :play(name, move))
+  }
+
   claim if succeeds { (old self).hidden.stack.is_empty() }
 
   report.show(@open.play(seat, name, move))
@@ -178,7 +203,9 @@ fn Fight.play_in_open(edit self, seat: Seat, name: Name, move: Move, edit report
 
 fn Fight.rule(edit self, ruling: Ruling, edit report: Report) {
   claim if succeeds { follows_rules(old self, self, :rule(ruling)) }
-  claim if succeeds { (old self).pending().last()?.id == ruling.id }
+  claim if succeeds {
+    report.flow() == (old report).flow() + expected_flow(old self, self, :rule(ruling))
+  }
 
   if ruling.id.is_hidden { return @rule_on_hidden(ruling, edit report) }
   if not @hidden.stack.is_empty() { fail Refusal.not_innermost }

@@ -1,6 +1,6 @@
 // Collects what one command has to tell the table, and works out each seat's lines.
 import ./action { ActionId }
-import ./event { Event, Notice }
+import ./event { Event, Notice, flow_of }
 import ./words { Name, Seat }
 
 data Entry { event: Event, is_hidden: Bool }
@@ -10,19 +10,31 @@ pub type Report { pub readonly shown: List<Notice> = [], log: List<Entry> = [] }
 
 pub fn Report.new() -> Report { Report {} }
 
+// What the game master is told about the pending actions, in order.
+pub spec fn Report.flow(self) -> [Event] {
+  opaque
+  @log.map(entry => entry.event).filter(event => event.is_flow())
+}
+
 // Adds notices from the open scene.
 pub fn Report.show(edit self, notices: [Notice]) {
+  claim @flow() == (old self).flow() + flow_of(notices)
+
   @shown.extend(notices)
   @log.append(notices.map(notice => Entry { event: notice.event, is_hidden: false }))
 }
 
 // Adds notices from the hidden scene. No player gets them, whatever their audience says.
 pub fn Report.whisper(edit self, notices: [Notice]) {
+  claim @flow() == (old self).flow() + flow_of(notices)
+
   @log.append(notices.map(notice => Entry { event: notice.event, is_hidden: true }))
 }
 
 // Players mustn't learn when a window closes, since hidden creatures can keep it open.
 pub fn Report.ask_for_ruling(edit self, id: ActionId) {
+  claim @flow() == (old self).flow()
+
   @log.push(Entry { event: :ruling_due(id), is_hidden: id.is_hidden })
 }
 

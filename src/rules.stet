@@ -119,8 +119,65 @@ spec fn admits_only_entrants(before: Fight, after: Fight, command: Command) -> B
   }
 }
 
+// ## Interruptions
+
+// How many of the pending actions a ruling ends.
+spec fn ended_by(ruling: Ruling) -> Int {
+  if ruling.verdict is :counter { 2 } else { 1 }
+}
+
+// A new action goes on top of the pending ones, and a ruling takes the innermost off.
+spec fn nests_actions(before: Fight, after: Fight, command: Command) -> Bool {
+  was = before.pending()
+  now = after.pending()
+  match command {
+    :play(name, :act(_, _)) => was.is_empty()
+      and before.turn() == name
+      and now is [action]
+      and action.deed.actor.name == name
+    :play(name, :react(id, _, _)) => was.last()?.id == id
+      and now.size == was.size + 1
+      and now[..was.size] == was
+      and now[was.size].interrupts == id
+      and now[was.size].deed.actor.name == name
+    :rule(ruling) => was.last()?.id == ruling.id
+      and was.size >= ended_by(ruling)
+      and now == was[..was.size - ended_by(ruling)]
+    else => now == was
+  }
+}
+
+// All that a command says about the pending actions. So an action is suspended once for each
+// interruption, and resumes once when that ends, unless it's countered.
+spec fn expected_flow(before: Fight, after: Fight, command: Command) -> [Event] {
+  innermost = after.pending().last()
+  match command {
+    :play(_, :act(_, _)) if innermost is some(action) => [:declared(action)]
+    :play(_, :react(id, _, _)) if innermost is some(action) => [:suspended(id), :declared(action)]
+    :rule(ruling) => {
+      ending: Event = if ruling.verdict is :cancel {
+        :canceled(ruling.id, ruling.outcome)
+      } else {
+        :resolved(ruling.id, ruling.outcome)
+      }
+
+      countered: [Event] = if ruling.verdict is :counter
+          and before.pending().last()?.interrupts is some(id) {
+        [:canceled(id, "")]
+      } else {
+        []
+      }
+
+      resumed: [Event] = if innermost is some(action) { [:resumed(action.id)] } else { [] }
+      [ending] + countered + resumed
+    }
+    else => []
+  }
+}
+
 spec fn follows_rules(before: Fight, after: Fight, command: Command) -> Bool {
   keeps_turn_order(before, after, command)
     and keeps_creatures(before, after, command)
     and admits_only_entrants(before, after, command)
+    and nests_actions(before, after, command)
 }

@@ -47,6 +47,8 @@ pub proof fn gm_commands_have_a_cover_story(fight: Fight, command: Command) {
     (shown.is_empty() and open == fight.open)
       or seen(fight, :gm, command)
         == seen(with_nothing_hidden(fight), :gm, cover_story(fight, command))
+  } by {
+    cases command
   }
 }
 
