@@ -103,8 +103,9 @@ spec fn carries_over(was: Creature, now: Creature, after: Fight, command: Comman
 // That holds in whichever scene the creature ends up, and only `remove` takes it out of both.
 spec fn keeps_creatures(before: Fight, after: Fight, command: Command) -> Bool {
   every was in before.everyone() {
-    command == :remove(was.name)
-      or any now in after.everyone() { carries_over(was, now, after, command) }
+    command == :remove(was.name) or any now in after.everyone() {
+      carries_over(was, now, after, command) and remembers_passes(was, now, before, command)
+    }
   }
 }
 
@@ -175,9 +176,64 @@ spec fn expected_flow(before: Fight, after: Fight, command: Command) -> [Event] 
   }
 }
 
+// ## Offers
+
+// The creatures that can see the action.
+spec fn Fight.witnesses(self, action: Action) -> [Creature] {
+  if action.id.is_hidden { @hidden.creatures } else { @everyone() }
+}
+
+spec fn Fight.is_window_open(self) -> Bool {
+  @pending().last() is some(action)
+    and any creature in @witnesses(action) { creature.is_eligible(action) }
+}
+
+// There's one offer while any creature could react to the innermost action, and otherwise none. It
+// goes to such a creature, and lists just the kinds that the action sets off.
+pub proof fn offers_go_to_the_eligible(fight: Fight) {
+  spec standing = fight.open.offer() else fight.hidden_offer()
+
+  claim fight.open.offer() is none or fight.hidden_offer() is none
+  claim (standing is not none) == fight.is_window_open()
+  claim if standing is some(offer) {
+    fight.pending().last() is some(action)
+      and offer.id == action.id
+      and any creature in fight.witnesses(action) {
+        creature.name == offer.creature
+          and creature.is_eligible(action)
+          and every kind: Name { offer.kinds.has(kind) == creature.is_set_off(action, kind) }
+      }
+  }
+}
+
+// Only an eligible creature reacts, and no action is resolved over the head of one.
+spec fn respects_window(before: Fight, command: Command) -> Bool {
+  match command {
+    :play(name, :react(_, kind, _)) => before.pending().last() is some(action)
+      and any creature in before.witnesses(action) {
+        creature.name == name and creature.is_eligible(action) and creature.is_set_off(action, kind)
+      }
+    :rule(ruling) => ruling.verdict is :cancel or not before.is_window_open()
+    else => true
+  }
+}
+
+// An action resumes where it stopped: those who have passed on it, and only they, count as having
+// done so for as long as it's pending.
+spec fn remembers_passes(was: Creature, now: Creature, before: Fight, command: Command) -> Bool {
+  every action in before.pending() {
+    now.passed_on.has(action.id)
+      == (was.passed_on.has(action.id)
+        or (command is :play(name, :pass(id) | :time_out(id))
+          and name == was.name
+          and id == action.id))
+  }
+}
+
 spec fn follows_rules(before: Fight, after: Fight, command: Command) -> Bool {
   keeps_turn_order(before, after, command)
     and keeps_creatures(before, after, command)
     and admits_only_entrants(before, after, command)
     and nests_actions(before, after, command)
+    and respects_window(before, command)
 }

@@ -178,6 +178,12 @@ fn Scene.end_turn(edit self, name: Name) -> List<Notice> {
 
 // ## Moves
 
+// The creature counts as having passed on the action if it had before, or if that's this move.
+spec fn keeps_pass(was: Creature, now: Creature, id: ActionId, mover: Name, move: Move) -> Bool {
+  is_passing = was.name == mover and move is :pass(passed) | :time_out(passed) and passed == id
+  now.passed_on.has(id) == (was.passed_on.has(id) or is_passing)
+}
+
 pub fn Scene.play(
   edit self,
   seat: Seat,
@@ -204,6 +210,28 @@ pub fn Scene.play(
 
   claim if succeeds and move is :act(_, _) | :ready(_) | :end_turn {
     old @turn == name and (old @stack.actions).is_empty()
+  }
+
+  // Only `act` and `react` add an action, and only a pass is remembered as one.
+  claim if succeeds {
+    match move {
+      :act(_, _) => @stack.actions is [action] and action.deed.actor.name == name
+      :react(id, _, _) => @stack.actions.last() is some(action)
+        and action.deed.actor.name == name
+        and action.interrupts == id
+        and @stack.actions == old @stack.actions + [action]
+      else => @stack == old @stack
+    }
+  }
+
+  claim if succeeds {
+    every at, was in old @creatures {
+      (move is :react(_, _, _) or @creatures[at].reacted_in == was.reacted_in)
+        and (every id in backdrop.unsettled { keeps_pass(was, @creatures[at], id, name, move) })
+        and every action in old @stack.actions {
+          keeps_pass(was, @creatures[at], action.id, name, move)
+        }
+    }
   }
 
   // A reaction has to be on offer, and uses up the creature's one for the action's round.
@@ -275,7 +303,7 @@ pub fn Scene.offer(self, backdrop: Backdrop = Backdrop {}) -> Offer? {
       creature.name == offer.creature
         and creature.controller == offer.controller
         and creature.is_eligible(action)
-        and (every kind in offer.kinds { creature.is_set_off(action, kind) })
+        and (every kind: Name { offer.kinds.has(kind) == creature.is_set_off(action, kind) })
         and every other in @creatures {
           other.score <= creature.score or not other.is_eligible(action)
         }
