@@ -82,6 +82,22 @@ pub fn Notice.is_for(self, player: Name) -> Bool {
   }
 }
 
+// Who an event is the business of, whatever audience its notice was given.
+pub spec type Concern = table_wide | gm_only | player_of(Name)
+
+pub spec fn Event.concern(self) -> Concern {
+  match self {
+    :trigger(name, _) | :untriggered(name, _) | :readied(name, _) | :lapsed(name) | :spent(name) =>
+      :player_of(name)
+    :offer(_, name, _) | :passed(_, name) | :timed_out(_, name) | :withdrawn(_, name) =>
+      :player_of(name)
+    :dropped(_, _) | :ruling_due(_) => :gm_only
+    :entered(_, _) | :left(_) | :assigned(_, _) | :creature(_, _) => :table_wide
+    :round(_) | :turn(_, _) | :ended(_) | :pending(_) => :table_wide
+    :declared(_) | :suspended(_) | :resumed(_) | :resolved(_, _) | :canceled(_, _) => :table_wide
+  }
+}
+
 pub fn for_everyone(events: [Event]) -> List<Notice> { events.map(event => Notice { event }) }
 
 // The events that start, suspend, resume or end an action.

@@ -39,6 +39,18 @@ pub fn Fight.apply(edit self, seat: Seat, command: Command) -> Report fails Refu
   claim if succeeds { follows_rules(old self, self, command) }
   claim if succeeds { result.flow() == expected_flow(old self, self, command) }
 
+  // A player is only told of their own creatures' triggers, readied actions and offers. An offer is
+  // withdrawn from the player who had the creature until now.
+  claim if succeeds {
+    every notice in result.shown {
+      if notice.event is :withdrawn(_, _) {
+        (old @open).is_rightly_addressed(notice)
+      } else {
+        @open.is_rightly_addressed(notice)
+      }
+    }
+  }
+
   open_offer = @open.offer()
   hidden_offer = @hidden_offer()
   ruling_due = @ruling_due()
@@ -59,9 +71,7 @@ pub fn Fight.apply(edit self, seat: Seat, command: Command) -> Report fails Refu
 
 fn Fight.obey_gm(edit self, command: Command, edit report: Report) {
   claim if succeeds { follows_rules(old self, self, command) }
-  claim if succeeds {
-    report.flow() == (old report).flow() + expected_flow(old self, self, command)
-  }
+  claim if succeeds { reports(old self, self, command, old report, report) }
 
   match command {
     :play(name, move) => @play(name, move, edit report)
@@ -99,9 +109,7 @@ fn Fight.newcomer(self, entrant: Entrant) -> Creature {
 
 fn Fight.remove(edit self, name: Name, edit report: Report) {
   claim if succeeds { follows_rules(old self, self, :remove(name)) }
-  claim if succeeds {
-    report.flow() == (old report).flow() + expected_flow(old self, self, :remove(name))
-  }
+  claim if succeeds { reports(old self, self, :remove(name), old report, report) }
 
   if @hidden.has(name) { return report.whisper(@hidden.remove(name)) }
   @check_nothing_hidden_is_pending()
@@ -111,7 +119,7 @@ fn Fight.remove(edit self, name: Name, edit report: Report) {
 fn Fight.change(edit self, name: Name, change: Change, edit report: Report) {
   claim if succeeds { follows_rules(old self, self, :change(name, change)) }
   claim if succeeds {
-    report.flow() == (old report).flow() + expected_flow(old self, self, :change(name, change))
+    reports(old self, self, :change(name, change), old report, report)
   }
 
   if @hidden.has(name) {
@@ -125,9 +133,7 @@ fn Fight.change(edit self, name: Name, change: Change, edit report: Report) {
 // To the players, this is just like a removal.
 fn Fight.hide(edit self, name: Name, edit report: Report) {
   claim if succeeds { follows_rules(old self, self, :hide(name)) }
-  claim if succeeds {
-    report.flow() == (old report).flow() + expected_flow(old self, self, :hide(name))
-  }
+  claim if succeeds { reports(old self, self, :hide(name), old report, report) }
 
   if @hidden.has(name) { fail Refusal.already_hidden }
   @check_nothing_hidden_is_pending()
@@ -140,7 +146,7 @@ fn Fight.hide(edit self, name: Name, edit report: Report) {
 fn Fight.unhide(edit self, name: Name, is_forced: Bool, edit report: Report) {
   claim if succeeds { follows_rules(old self, self, :unhide(name, is_forced)) }
   claim if succeeds {
-    report.flow() == (old report).flow() + expected_flow(old self, self, :unhide(name, is_forced))
+    reports(old self, self, :unhide(name, is_forced), old report, report)
   }
 
   if @open.has(name) { fail Refusal.not_hidden }
@@ -162,9 +168,7 @@ fn Fight.unhide(edit self, name: Name, is_forced: Bool, edit report: Report) {
 
 fn Fight.begin_turn(edit self, edit report: Report) {
   claim if succeeds { follows_rules(old self, self, :next_turn) }
-  claim if succeeds {
-    report.flow() == (old report).flow() + expected_flow(old self, self, :next_turn)
-  }
+  claim if succeeds { reports(old self, self, :next_turn, old report, report) }
 
   if @open.turn is not none or @hidden.turn is not none { fail Refusal.turn_in_progress }
 
@@ -180,7 +184,7 @@ fn Fight.begin_turn(edit self, edit report: Report) {
 fn Fight.play(edit self, name: Name, move: Move, edit report: Report) {
   claim if succeeds { follows_rules(old self, self, :play(name, move)) }
   claim if succeeds {
-    report.flow() == (old report).flow() + expected_flow(old self, self, :play(name, move))
+    reports(old self, self, :play(name, move), old report, report)
   }
 
   if @hidden.has(name) {
@@ -193,7 +197,7 @@ fn Fight.play(edit self, name: Name, move: Move, edit report: Report) {
 fn Fight.play_in_open(edit self, seat: Seat, name: Name, move: Move, edit report: Report) {
   claim if succeeds { follows_rules(old self, self, :play(name, move)) }
   claim if succeeds {
-    report.flow() == (old report).flow() + expected_flow(old self, self, :play(name, move))
+    reports(old self, self, :play(name, move), old report, report)
   }
 
   claim if succeeds { (old self).hidden.stack.is_empty() }
@@ -203,9 +207,7 @@ fn Fight.play_in_open(edit self, seat: Seat, name: Name, move: Move, edit report
 
 fn Fight.rule(edit self, ruling: Ruling, edit report: Report) {
   claim if succeeds { follows_rules(old self, self, :rule(ruling)) }
-  claim if succeeds {
-    report.flow() == (old report).flow() + expected_flow(old self, self, :rule(ruling))
-  }
+  claim if succeeds { reports(old self, self, :rule(ruling), old report, report) }
 
   if ruling.id.is_hidden { return @rule_on_hidden(ruling, edit report) }
   if not @hidden.stack.is_empty() { fail Refusal.not_innermost }
@@ -235,6 +237,8 @@ fn Fight.hidden_offer(self) -> Offer? { @hidden.offer(@open.as_backdrop()) }
 fn Fight.ruling_due(self) -> ActionId? { @hidden.unopposed_action(@open.as_backdrop())?.id }
 
 pub fn Fight.describe(self) -> Report {
+  claim every notice in result.shown { @open.is_rightly_addressed(notice) }
+
   var report = Report()
   report.show([Notice { event: :round(@open.round) }])
   report.show(@open.describe())

@@ -199,6 +199,19 @@ test "a dropped player can come back to an offer, but gains no time" with scenar
   })
 }
 
+test "a player hears nothing of another's triggers and offers, even on coming back" with scenarios {
+  with_server(() => {
+    _ = open_window()
+    var heard = receive("bob")
+    heard.add(send("bob", "look\n"))
+    heard.add(send("laptop", "join {invite("bob")}\n"))
+    wait(30s)
+    heard.add(receive("laptop"))
+    expect heard.count(" trigger dwarf ") == 3 and heard.ends_with(" offer 1 dwarf hit\n")
+    expect not heard.contains(each("trigger elf", "offer 1 elf", "timeout"))
+  })
+}
+
 test "the game master can answer for a player, and has no time limit" with scenarios {
   with_server(() => {
     _ = open_window()

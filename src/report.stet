@@ -51,3 +51,11 @@ pub proof fn players_get_only_what_is_shown(a: Report, b: Report, player: Name) 
 
   claim a.lines_for(:player(player)) == b.lines_for(:player(player))
 }
+
+// A player gets the line of each shown notice that's for everyone or for them, and no other.
+pub proof fn players_get_what_is_addressed_to_them(report: Report, player: Name) {
+  claim report.lines_for(:player(player))
+    == report.shown
+      .filter(notice => notice.audience is :everyone or notice.audience == :only(:player(player)))
+      .map(notice => notice.event.line())
+}

@@ -237,3 +237,9 @@ spec fn follows_rules(before: Fight, after: Fight, command: Command) -> Bool {
     and nests_actions(before, after, command)
     and respects_window(before, command)
 }
+
+// What carrying out a command adds to a report, before any change of offer is announced.
+spec fn reports(before: Fight, after: Fight, command: Command, was: Report, now: Report) -> Bool {
+  now.flow() == was.flow() + expected_flow(before, after, command)
+    and (not was.shown.is_empty() or after.open.may_send(now.shown))
+}

@@ -3,7 +3,7 @@
 import ./action { Action, ActionId, Deed, Party }
 import ./command { Change, Move, Ruling }
 import ./creature { Creature }
-import ./event { Event, Notice, for_everyone }
+import ./event { Event, Notice, flow_of, for_everyone }
 import ./offer { Offer }
 import ./refusal { Refusal }
 import ./stack { Stack }
@@ -58,6 +58,9 @@ pub fn Scene.creature(self, name: Name) -> Creature { @creatures[@position_of(na
 pub fn Scene.admit(edit self, take creature: Creature, has_turn: Bool = false) -> List<Notice> {
   proved require not @has(creature.name)
 
+  claim @may_send(result) and flow_of(result).is_empty()
+  claim @creatures.has(creature) and every other in old @creatures { @creatures.has(other) }
+
   var notices: List<Notice> = [Notice { event: :entered(creature.entrant(), creature.controller) }]
   @round = max(@round, creature.next_round - 1)
   if has_turn {
@@ -71,6 +74,9 @@ pub fn Scene.admit(edit self, take creature: Creature, has_turn: Bool = false) -
 }
 
 pub fn Scene.remove(edit self, name: Name) -> List<Notice> {
+  claim if succeeds { @may_send(result) and flow_of(result).is_empty() }
+  claim every other in old @creatures { other.name == name or @creatures.has(other) }
+
   at = @position_of(name)
   if @stack.has_actor(name) { fail Refusal.action_pending }
   var notices = if @turn == name { @end_turn(name) } else { [] }
@@ -85,6 +91,8 @@ pub fn Scene.change(
   change: Change,
   backdrop: Backdrop = Backdrop {},
 ) -> List<Notice> {
+  claim if succeeds { @may_send(result) }
+
   at = @position_of(name)
   if change is :add_trigger(reaction) { @check_names(reaction.trigger, backdrop) }
   edit creature = @creatures[at]
@@ -143,6 +151,7 @@ pub fn Scene.next_due(self) -> Int? {
 pub fn Scene.begin_turn(edit self) -> List<Notice> {
   require @turn is none
 
+  claim if succeeds { @may_send(result) }
   claim succeeds == not (old @creatures).is_empty()
   claim if succeeds {
     any at in 0..@creatures.size {
@@ -191,6 +200,7 @@ pub fn Scene.play(
   move: Move,
   backdrop: Backdrop = Backdrop {},
 ) -> List<Notice> {
+  claim if succeeds { @may_send(result) }
   claim if fails { self == old self }
   claim if succeeds {
     any creature in old @creatures {
@@ -335,6 +345,7 @@ pub fn Scene.unopposed_action(self, backdrop: Backdrop = Backdrop {}) -> Action?
 
 // The game master may cancel an action at any time, but can't resolve it while its window is open.
 pub fn Scene.rule(edit self, ruling: Ruling) -> List<Notice> {
+  claim if succeeds { @may_send(result) }
   claim if succeeds { (old @stack.actions).last()?.id == ruling.id }
   claim if succeeds and ruling.verdict is not :cancel { (old @offer()) is none }
 
@@ -345,9 +356,31 @@ pub fn Scene.rule(edit self, ruling: Ruling) -> List<Notice> {
   for_everyone(@stack.settle(ruling))
 }
 
+// ## Who is told
+
+// What concerns one creature is addressed to whoever controls it in this scene, and nobody else.
+pub spec fn Scene.is_rightly_addressed(self, notice: Notice) -> Bool {
+  match notice.event.concern() {
+    :table_wide => notice.audience is :everyone
+    :gm_only => false
+    :player_of(name) => any creature in @creatures {
+      creature.name == name and notice.audience == :only(creature.controller)
+    }
+  }
+}
+
+// A scene doesn't store its offer, so it's never the one to withdraw it.
+pub spec fn Scene.may_send(self, notices: [Notice]) -> Bool {
+  every notice in notices {
+    notice.event is not :withdrawn(_, _) and @is_rightly_addressed(notice)
+  }
+}
+
 // ## Looking
 
 pub fn Scene.describe(self, backdrop: Backdrop = Backdrop {}) -> List<Notice> {
+  claim @may_send(result)
+
   var notices = @creatures.flat_map(creature => creature.describe(max(@round, backdrop.round)))
   if @turn is some(name) { notices.push(Notice { event: :turn(name, @round) }) }
   for action in @stack.actions { notices.push(Notice { event: :pending(action) }) }
