@@ -1,6 +1,6 @@
 // One creature, and what it has used up in the current round.
 import ./action { Action, ActionId, Party }
-import ./command { Entrant }
+import ./command { Entrant, Move }
 import ./event { Event, Notice }
 import ./refusal { Refusal }
 import ./trigger { Reaction }
@@ -165,6 +165,22 @@ pub fn Creature.react(edit self, action: Action, kind: Name) {
   if @readied_for(action) == kind {
     @readied = none
     if action.id.is_hidden { @lost_readied_to_hidden = true }
+  }
+}
+
+pub spec fn Creature.has_marks_of(self, other: Creature) -> Bool {
+  @reacted_to_hidden_in == other.reacted_to_hidden_in
+    and @lost_readied_to_hidden == other.lost_readied_to_hidden
+}
+
+// What its own move may do to it. If that answers a hidden action, all that it costs is marked.
+pub spec fn Creature.marks_move(self, was: Creature, move: Move) -> Bool {
+  @controller == was.controller and @reactions == was.reactions and match move {
+    :react(id, _, _) if id.is_hidden => @reacted_to_hidden_in == @reacted_in
+      and @lost_readied_to_hidden == (was.lost_readied_to_hidden or @readied != was.readied)
+    :react(_, _, _) | :ready(_) => @has_marks_of(was)
+    :act(_, _) | :end_turn | :pass(_) | :time_out(_) =>
+      @has_marks_of(was) and @readied == was.readied
   }
 }
 

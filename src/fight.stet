@@ -14,6 +14,7 @@ import ./offer { Offer }
 import ./refusal { Refusal }
 import ./report { Report }
 import ./scene { Scene, may_go_before }
+import ./trigger { Reaction, Who }
 import ./words { Name, Seat }
 
 const max_creatures = 200
@@ -155,13 +156,32 @@ fn Fight.unhide(edit self, name: Name, is_forced: Bool, edit report: Report) {
   if creature.bears_hidden_trace(@open.round) and not is_forced { fail Refusal.would_tell }
   has_turn = @hidden.turn == name
 
-  // Its player is shown its triggers, so they mustn't name a creature that's still hidden.
-  dropped = creature.drop_reactions(
-    reaction => not reaction.trigger.names().all(other => other == name or @open.has(other))
-  )
+  dropped = drop_unseen(edit creature, @open)
   report.whisper(dropped.map(reaction => Notice { event: :dropped(name, reaction) }))
   report.whisper(@hidden.remove(name))
+  spec revealed = creature
   report.show(@open.admit(creature, has_turn))
+
+  // The rules that follow the creature into the open scene are too much for one search.
+  spec command = Command.unhide(name, is_forced)
+  prove @open.creatures.has(revealed) and revealed.name == name
+  prove reveals_no_trace(old self, self, command)
+  prove keeps_turn_order(old self, self, command)
+  prove keeps_creatures(old self, self, command)
+  prove admits_only_entrants(old self, self, command)
+}
+
+// A revealed creature's player is shown its triggers, so they mustn't name one that's still hidden.
+fn drop_unseen(edit creature: Creature, open: Scene) -> List<Reaction> {
+  claim watches_only_visible(creature, open)
+  claim creature.has_place_of(old creature) and creature.has_marks_of(old creature)
+  claim creature.reacted_in == old creature.reacted_in
+    and creature.passed_on == old creature.passed_on
+
+  name = creature.name
+  creature.drop_reactions(
+    reaction => not reaction.trigger.names().all(other => other == name or open.has(other))
+  )
 }
 
 // ## Turns and actions
@@ -203,6 +223,7 @@ fn Fight.play_in_open(edit self, seat: Seat, name: Name, move: Move, edit report
   claim if succeeds { (old self).hidden.stack.is_empty() }
 
   report.show(@open.play(seat, name, move))
+  prove keeps_creatures(old self, self, :play(name, move))  // This shortens the search.
 }
 
 fn Fight.rule(edit self, ruling: Ruling, edit report: Report) {

@@ -104,7 +104,9 @@ spec fn carries_over(was: Creature, now: Creature, after: Fight, command: Comman
 spec fn keeps_creatures(before: Fight, after: Fight, command: Command) -> Bool {
   every was in before.everyone() {
     command == :remove(was.name) or any now in after.everyone() {
-      carries_over(was, now, after, command) and remembers_passes(was, now, before, command)
+      carries_over(was, now, after, command)
+        and remembers_passes(was, now, before, command)
+        and marks_traces(was, now, after, command)
     }
   }
 }
@@ -236,6 +238,7 @@ spec fn follows_rules(before: Fight, after: Fight, command: Command) -> Bool {
     and admits_only_entrants(before, after, command)
     and nests_actions(before, after, command)
     and respects_window(before, command)
+    and reveals_no_trace(before, after, command)
 }
 
 // What carrying out a command adds to a report, before any change of offer is announced.

@@ -60,6 +60,9 @@ pub fn Scene.admit(edit self, take creature: Creature, has_turn: Bool = false) -
 
   claim @may_send(result) and flow_of(result).is_empty()
   claim @creatures.has(creature) and every other in old @creatures { @creatures.has(other) }
+  claim every other in @creatures { other == creature or (old @creatures).has(other) }
+  claim @round == max(old @round, creature.next_round - 1)
+  claim @turn == if has_turn { some(creature.name) } else { old @turn }
 
   var notices: List<Notice> = [Notice { event: :entered(creature.entrant(), creature.controller) }]
   @round = max(@round, creature.next_round - 1)
@@ -76,6 +79,10 @@ pub fn Scene.admit(edit self, take creature: Creature, has_turn: Bool = false) -
 pub fn Scene.remove(edit self, name: Name) -> List<Notice> {
   claim if succeeds { @may_send(result) and flow_of(result).is_empty() }
   claim every other in old @creatures { other.name == name or @creatures.has(other) }
+  claim if succeeds {
+    (every other in @creatures { other.name != name and (old @creatures).has(other) })
+      and @turn == if old @turn == name { none } else { old @turn }
+  }
 
   at = @position_of(name)
   if @stack.has_actor(name) { fail Refusal.action_pending }
@@ -220,6 +227,10 @@ pub fn Scene.play(
 
   claim if succeeds and move is :act(_, _) | :ready(_) | :end_turn {
     old @turn == name and (old @stack.actions).is_empty()
+  }
+
+  claim if succeeds {
+    every at, was in old @creatures { was.name != name or @creatures[at].marks_move(was, move) }
   }
 
   // Only `act` and `react` add an action, and only a pass is remembered as one.

@@ -52,6 +52,56 @@ pub proof fn gm_commands_have_a_cover_story(fight: Fight, command: Command) {
   }
 }
 
+// ## Reveals
+// A reveal shows one creature's state. `Fight.apply` claims these rules of every command, to say
+// that no other hidden creature has had a hand in that state.
+
+// Only its own turn and the commands that name it change a creature. What a hidden action costs it
+// is marked, and a lost readied action stays marked until it would have lapsed.
+spec fn marks_traces(was: Creature, now: Creature, after: Fight, command: Command) -> Bool {
+  match command {
+    :next_turn if after.turn() == was.name => now.controller == was.controller
+      and now.reactions == was.reactions
+      and now.readied is none
+      and now.reacted_to_hidden_in == was.reacted_to_hidden_in
+    :play(name, move) if name == was.name => now.marks_move(was, move)
+    :change(name, _) | :unhide(name, _) if name == was.name => now.has_marks_of(was)
+    else => now == was
+  }
+}
+
+// A revealed creature watches for no hidden one. Unless the game master forced it, it misses
+// nothing because of a hidden action: any reaction to one was in a round that's over.
+spec fn reveals_no_trace(before: Fight, after: Fight, command: Command) -> Bool {
+  :unhide(name, is_forced) = command else return true
+  any creature in after.open.creatures {
+    creature.name == name
+      and watches_only_visible(creature, before.open)
+      and (is_forced or misses_nothing(creature, after.open.round))
+  }
+}
+
+spec fn misses_nothing(creature: Creature, round: Int) -> Bool {
+  not creature.lost_readied_to_hidden
+    and not (creature.reacted_to_hidden_in is some(spent_in) and spent_in >= round)
+}
+
+spec fn watches_only_visible(creature: Creature, open: Scene) -> Bool {
+  (every reaction in creature.reactions { names_only_visible(reaction, creature.name, open) })
+    and not (creature.readied is some(reaction)
+      and not names_only_visible(reaction, creature.name, open))
+}
+
+spec fn names_only_visible(reaction: Reaction, watcher: Name, open: Scene) -> Bool {
+  is_in_view(reaction.trigger.actor, watcher, open)
+    and is_in_view(reaction.trigger.target, watcher, open)
+}
+
+spec fn is_in_view(who: Who, watcher: Name, open: Scene) -> Bool {
+  :named(name) = who else return true
+  name == watcher or open.has(name)
+}
+
 // What a reveal shows depends on the revealed creature, and on no other hidden one.
 pub proof fn revealing_shows_one_creature(a: Fight, b: Fight, name: Name, is_forced: Bool) {
   require a.open == b.open and (a.hidden.turn == name) == (b.hidden.turn == name)

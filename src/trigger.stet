@@ -42,6 +42,10 @@ pub fn Trigger.matches(self, deed: Deed, watcher: Party) -> Bool {
 
 // The creatures that it mentions by name.
 pub fn Trigger.names(self) -> List<Name> {
+  claim every name: Name {
+    result.has(name) == (@actor == :named(name) or @target == :named(name))
+  }
+
   var names = List<Name>()
   if @actor is :named(name) { names.push(name) }
   if @target is :named(name) { names.push(name) }
