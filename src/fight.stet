@@ -38,6 +38,7 @@ pub fn Fight.apply(edit self, seat: Seat, command: Command) -> Report fails Refu
   }
 
   claim if succeeds { follows_rules(old self, self, command) }
+  claim if seat is :gm and moves_fight_on(old self, command) { succeeds }
   claim if succeeds { result.flow() == expected_flow(old self, self, command) }
 
   // A player is only told of their own creatures' triggers, readied actions and offers. An offer is
@@ -71,6 +72,7 @@ pub fn Fight.apply(edit self, seat: Seat, command: Command) -> Report fails Refu
 }
 
 fn Fight.obey_gm(edit self, command: Command, edit report: Report) {
+  claim if moves_fight_on(old self, command) { succeeds }
   claim if succeeds { follows_rules(old self, self, command) }
   claim if succeeds { reports(old self, self, command, old report, report) }
 
@@ -187,6 +189,7 @@ fn drop_unseen(edit creature: Creature, open: Scene) -> List<Reaction> {
 // ## Turns and actions
 
 fn Fight.begin_turn(edit self, edit report: Report) {
+  claim if moves_fight_on(old self, :next_turn) { succeeds }
   claim if succeeds { follows_rules(old self, self, :next_turn) }
   claim if succeeds { reports(old self, self, :next_turn, old report, report) }
 
@@ -202,6 +205,7 @@ fn Fight.begin_turn(edit self, edit report: Report) {
 }
 
 fn Fight.play(edit self, name: Name, move: Move, edit report: Report) {
+  claim if moves_fight_on(old self, :play(name, move)) { succeeds }
   claim if succeeds { follows_rules(old self, self, :play(name, move)) }
   claim if succeeds {
     reports(old self, self, :play(name, move), old report, report)
@@ -227,6 +231,7 @@ fn Fight.play_in_open(edit self, seat: Seat, name: Name, move: Move, edit report
 }
 
 fn Fight.rule(edit self, ruling: Ruling, edit report: Report) {
+  claim if moves_fight_on(old self, :rule(ruling)) { succeeds }
   claim if succeeds { follows_rules(old self, self, :rule(ruling)) }
   claim if succeeds { reports(old self, self, :rule(ruling), old report, report) }
 

@@ -232,6 +232,23 @@ spec fn remembers_passes(was: Creature, now: Creature, before: Fight, command: C
   }
 }
 
+// ## Moving on
+
+// The game master can always do these, so the fight never needs a player in order to go on.
+spec fn moves_fight_on(fight: Fight, command: Command) -> Bool {
+  match command {
+    :play(name, :pass(id) | :time_out(id)) =>
+      fight.open.offer() is some(offer) and offer.creature == name and offer.id == id
+    :play(name, :end_turn) => fight.turn() == name and fight.pending().is_empty()
+    :next_turn => fight.turn() is none and not fight.open.creatures.is_empty()
+    :rule(ruling) => fight.pending().last()?.id == ruling.id
+      and (ruling.verdict is :cancel or (ruling.verdict is :resolve and not fight.is_window_open()))
+    else => false
+  }
+}
+
+// ## All of the rules
+
 spec fn follows_rules(before: Fight, after: Fight, command: Command) -> Bool {
   keeps_turn_order(before, after, command)
     and keeps_creatures(before, after, command)
