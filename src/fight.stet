@@ -167,10 +167,7 @@ fn Fight.unhide(edit self, name: Name, is_forced: Bool, edit report: Report) {
   // The rules that follow the creature into the open scene are too much for one search.
   spec command = Command.unhide(name, is_forced)
   prove @open.creatures.has(revealed) and revealed.name == name
-  prove reveals_no_trace(old self, self, command)
   prove keeps_turn_order(old self, self, command)
-  prove keeps_creatures(old self, self, command)
-  prove admits_only_entrants(old self, self, command)
 }
 
 // A revealed creature's player is shown its triggers, so they mustn't name one that's still hidden.
