@@ -1,4 +1,4 @@
-// Plays each random fight twice, once with hidden creatures and once without. The players have to
+// Most of these play a random fight twice, with hidden creatures and without. The players have to
 // be sent the same bytes at the same times in both.
 import random
 import ./improvise { words_of }
@@ -34,6 +34,19 @@ fn Room.submit(edit self, sender: Str, line: Str) -> Bool {
 }
 
 fn Room.output(edit self, sender: Str) -> Text { @take_output(id_of(sender)).0 }
+
+test "a line that was on its way when its player was kicked does nothing" {
+  var room = seated_room()
+  for line in ["add elf 1 party", "assign elf ann", "next", "kick ann"] {
+    expect room.submit("gm", line)
+  }
+
+  _ = room.output("gm")
+  _ = room.submit("ann", each("end elf", "say hello"))
+  expect room.output("gm") == ""
+}
+
+// ## Twin fights
 
 // What the game master would have sent in the fight with nothing hidden, if anything.
 fn without_hidden(line: Str, view: [Text], reply: Str) -> Text? {
