@@ -14,6 +14,7 @@
 5. The innermost interruption settles first. What it interrupted then resumes exactly once, where it stopped, unless it was canceled.
 6. Only the game master and I can act for my creature, and only the game master can set up the fight or rule on it.
 7. A player who is silent or gone can't hold up the fight.
+8. No other player is told my creature's triggers, readied action or offers.
 
 ## Other rules
 Turns
@@ -34,7 +35,7 @@ Hidden creatures
 - Only hidden creatures can target a hidden creature, name it in a new trigger or react to its action. To let visible ones react to an ambush, reveal the creature first, which works in the middle of its turn or its offer.
 - A visible creature can't be added, removed, changed or hidden, and none can be revealed, while a hidden action is pending.
 - After a creature reacts to a hidden action, it takes `anyway` to reveal it until the players have seen a later round begin, or it has had a turn in one. If it used its readied action, that also lasts until its next turn.
-- A revealed creature drops any trigger or readied action that names a creature that isn't visible, and the game master is told.
+- A revealed creature drops any trigger or readied action that names a creature that isn't visible, and the game master is told. It keeps one that names a visible creature, even if that was hidden when the trigger was given.
 
 Connections
 - A player who doesn't answer an offer in time passes, whether or not they're connected. The game master has no time limit, and the fight waits for one who is away.

@@ -71,20 +71,23 @@ Each line from the server begins with a number, which counts from 1 on each conn
 | Whoever signs in or sends `look` | `round`, `creature`, `spent` and `pending`, with the triggers, turn and offer that they may see |
 
 ## What's proved
-These are about the fight's own functions, for the calls that don't panic.
-- **Secrecy** (src/secrecy.stet). A player's command has the same result or error as it would with nothing hidden, and so does `look`. Apart from `reveal`, each of the game master's commands shows the players either nothing, or what some command would show with nothing hidden. What `reveal` shows doesn't depend on any other hidden creature, given the state of the revealed one.
-- **Turns.** Among the visible creatures, and among the hidden ones, a turn goes to one that's due in the earliest round and has the highest score there. That creature isn't due again until the next round.
-- **Offers.** In each of those groups, an offer goes to a highest-scoring creature whose trigger matches, that has its reaction for the action's round, and that hasn't passed on it. There's an offer whenever there's such a creature.
-- **Reactions.** A creature reacts only when it has the offer, and doing so spends its reaction for that round.
+These hold for the whole fight, with its visible and hidden creatures together, and for every command. They start from a parsed command and its sender's seat, and stop at the events that it causes. They cover the calls that don't panic. src/rules.stet and src/secrecy.stet state them.
+- **Secrecy.** A player's command has the same result or error as it would with nothing hidden, and so does `look`. Apart from `reveal`, each of the game master's commands shows the players either nothing, or what some command would show with nothing hidden.
+- **Reveals.** What `reveal` shows depends on no hidden creature but the revealed one. That creature is only changed by its own turn, its own moves and the game master's changes to it, and it comes back with no trigger that names a hidden creature. Without `anyway`, it isn't missing a reaction or a readied action because of a hidden action. That nothing else in its past shows later is only tested.
+- **Privacy.** A creature's triggers, readied action, spent reaction and offers are addressed to whoever controls it, and a withdrawn offer to whoever did until then. A player's lines are just those addressed to them or to everyone. The same holds for `look`.
+- **Turns.** Only `next` starts a turn. It goes to the creature with the highest score that's still due in the round, with ties in order of name, and a new round begins only when none is. Nobody is due twice in a round, even if they're hidden or revealed during it.
+- **Offers.** There's one offer whenever a creature can see the innermost action, has a trigger that matches, has its reaction and hasn't passed on that action. Otherwise there's none. It goes to such a creature, the highest-scoring among the visible ones or else among the hidden ones, and lists exactly the kinds that match. Announcing it is only tested.
+- **Reactions.** A creature reacts only when it has the offer, and at most once in a round, even if it's hidden or revealed in between.
+- **Interruptions.** A reaction goes on top of the pending actions, and only the innermost can be ruled on. It can't be resolved while there's an offer. It ends as the verdict says, and a counter also cancels the action that it interrupted. The action that's then innermost resumes once, with its passes remembered. No other command ends or resumes an action. This is proved of the game master's events, and the players' share of them is only tested.
 - **Control.** All that a player can do to the fight is move a visible creature that's assigned to them.
-- **Interruptions.** In each group, only the innermost action can be ruled on, and it can't be resolved while that group has an offer. The action that then becomes innermost is resumed once.
+- **Moving on.** A pass for a visible creature's offer is always accepted from the game master or the timer. The game master can always cancel the innermost action, resolve it once there's no offer, end a turn that has nothing pending, and start the next if there's a visible creature.
 
 ## What's only tested
-- How the two groups fit together: their shared turn order and rounds, hidden reactions to visible actions, and what a creature keeps when it's hidden or revealed. Ties, readied actions' lifetimes and passes being remembered are only tested too. An independent referee checks all of these on random fights.
-- The bytes that players receive, with their numbers and timeouts. Random fights are played with and without hidden creatures, and have to give each player the same bytes. Those runs leave out `reveal`, which has examples.
-- Parsing, signing in, who may invite and kick, and silent, slow or dropped players. test/run.stet runs the largest fight on the built server.
+- That every other valid command is accepted, and that a refusal gives a true reason. Also when a readied action is used up, how actions are numbered, which events announce an offer or a turn, and what `look` lists. An independent referee checks these, each player's share of the lines and the rules for turns, offers and interruptions on random fights. The limits on creatures and triggers have examples.
+- The bytes that players receive, with their numbers and timeouts. Random fights are played with and without hidden creatures, and have to give each player the same bytes. In other such pairs, one creature is hidden and revealed again and again, with and without other hidden creatures to meet. Those leave out `anyway`, and a hidden creature's triggers that name another hidden one that could come into the open.
+- Parsing and wording lines, signing in, giving each connection its own seat's lines, discarding a refused command's changes, who may invite and kick, and silent, slow or dropped players. test/run.stet runs the largest fight on the built server.
 
-The server can't keep the game master from giving a secret away, by naming a creature in a ruling or a `say`, or by a telling pause.
+The server can't keep the game master from giving a secret away, by `reveal CREATURE anyway`, by naming a creature in a ruling or a `say`, or by a telling pause.
 
 ## The code
-src/fight.stet joins an open and a hidden scene (scene.stet), each with its creatures (creature.stet, trigger.stet) and unsettled actions (stack.stet). None of that waits or does I/O. parse.stet reads lines, and event.stet and report.stet word the messages and choose who gets them. room.stet is the shared state, talk.stet runs a connection, and timer.stet passes for silent players.
+src/fight.stet joins an open and a hidden scene (scene.stet), each with its creatures (creature.stet, trigger.stet) and unsettled actions (stack.stet). None of that waits or does I/O. rules.stet and secrecy.stet have only what's proved of it. parse.stet reads lines, and event.stet and report.stet word the messages and choose who gets them. room.stet is the shared state, talk.stet runs a connection, and timer.stet passes for silent players.
