@@ -46,6 +46,13 @@ test "a line that was on its way when its player was kicked does nothing" {
   expect room.output("gm") == ""
 }
 
+test "a hidden creature isn't announced when the game master forgets its side" {
+  var room = seated_room()
+  _ = room.output("ann")
+  expect not room.submit("gm", "add ghost 5 hidden")
+  expect room.output("ann") == ""
+}
+
 // ## Twin fights
 
 // What the game master would have sent in the fight with nothing hidden, if anything.
