@@ -30,6 +30,9 @@ pub fn request(line: [u8]) -> Request? {
 }
 
 fn fight_command(words: [Str]) -> Command? {
+  // However the game master garbles a line, one that says `hidden` never adds a visible creature.
+  claim if words.has("hidden") { result is not some(:add(_)) }
+
   match words {
     ["add", name, score, side] => :add(try entrant(name, score, side))
     ["add", name, score, side, "hidden"] => :add_hidden(try entrant(name, score, side))
