@@ -35,7 +35,7 @@ Ann connects and sends `join TOKEN`. She's shown the fight in messages 1 to 7, a
 | GM | `resolve 1 she reaches the door` | `19 resolved 1 she reaches the door` |
 
 ## Commands
-A connection begins with `gm TOKEN` or `join TOKEN`. Creatures, players, sides and kinds of action have names that you make up: a lower-case letter, then letters, digits, `-` or `_`, up to 32 in all. A name can't be `gm`, `any`, `ally`, `enemy` or `when`.
+A connection begins with `gm TOKEN` or `join TOKEN`. Creatures, players, sides and kinds of action have names that you make up: a lower-case letter, then letters, digits, `-` or `_`, up to 32 in all. A name can't be `gm`, `any`, `ally`, `enemy`, `when` or `hidden`.
 
 | A creature's player, or the game master | |
 |-|-|
