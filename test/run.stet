@@ -1,6 +1,6 @@
 // Runs the largest fight that the limits allow on the built server: 32 players, and 200 creatures
-// with 16 triggers each, all of which interrupt one another. It runs in an empty folder, with the
-// program's path in PROGRAM and a free port in PORT.
+// with 16 triggers each, all of which interrupt one another. Then the players stop reading. It runs
+// in an empty folder, with the program's path in PROGRAM and a free port in PORT.
 import exec
 import net
 import settings
@@ -114,6 +114,27 @@ fn interrupt_and_unwind(edit gm: Client, edit players: [Client]) {
   _ = gm.expect_message("resolve 1", "resolved 1")
 }
 
+// Says more than a socket and an outbox can hold together, and returns how long that took.
+fn time_long_speech(edit gm: Client, edit listeners: [Client]) -> Duration {
+  start = Clock.monotonic()
+  for _ in 0..80 {
+    for _ in 0..100 { _ = gm.expect_message("say {"a".repeat(1000)}", "ok") }
+    for edit player in listeners { _ = player.expect_message("end nobody", "error ") }
+  }
+
+  Clock.monotonic() - start
+}
+
+// The two times are compared, so that the machine's speed doesn't matter.
+fn check_that_backlogs_slow_nobody(edit gm: Client, edit players: [Client]) {
+  all_reading = time_long_speech(edit gm, edit players)
+  none_reading = time_long_speech(edit gm, edit players[..0])
+  if none_reading > all_reading * 3 {
+    Log.line("took {all_reading} with the players reading, and {none_reading} without")
+    panic("players who don't read slow down the game master")
+  }
+}
+
 fn main() {
   program = Env.get("PROGRAM") else panic("PROGRAM isn't set")
   port = settings.port("PORT") else panic("PORT isn't set")
@@ -133,6 +154,7 @@ fn main() {
   interrupt_and_unwind(edit gm, edit players)
 
   for edit player in players { _ = player.expect_message("look", "round 1") }
+  check_that_backlogs_slow_nobody(edit gm, edit players)
 
   if exec.stop(server, :term, 10s) is not :exited(0) { panic("the server didn't stop cleanly") }
 }
