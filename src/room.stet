@@ -32,7 +32,11 @@ pub type Room {
   fight: Frozen<Fight> = Frozen.of(Fight()),   // Only a change that edits it has to copy it.
 }
 
-fn Room.visit_tables(edit self, edit visitor: Visitor) { @sessions.visit(edit visitor) }
+fn Session.visit_tables(edit self, edit visitor: Visitor) { @outbox.visit_tables(edit visitor) }
+
+fn Room.visit_tables(edit self, edit visitor: Visitor) {
+  @sessions.visit_with_rows(edit visitor, Session.visit_tables)
+}
 
 pub fn new(reaction_time: Duration) -> SharedState<Room> {
   shared_state.new(Room { reaction_time }, Room.visit_tables)
@@ -44,7 +48,7 @@ const any_output = tasks.Notify.new()
 
 pub fn output_added(id: SessionId) -> tasks.Notify { any_output.derive(id) }
 
-pub fn Room.has_output(self, id: SessionId) -> Bool { @sessions.at(id).outbox.unsent != "" }
+pub fn Room.has_output(self, id: SessionId) -> Bool { @sessions.at(id).outbox.has_unsent() }
 
 // Also returns whether the connection has to end after that text.
 pub fn Room.take_output(edit self, id: SessionId) -> (Text, Bool) {
