@@ -243,3 +243,18 @@ test "a player who stops reading holds nobody up, and is told when they've lost 
     expect reply.bytes().ends_with(" bye too_slow\n") and reply.is_closed()
   })
 }
+
+// ## Connections that have lost their seat
+
+test "a stalled connection doesn't outlast the one that replaced it" with scenarios {
+  with_server(() => {
+    sign_in_gm()
+    token = seat_player("ann")
+    for _ in 0..3 { _ = send("gm", "say {"a".repeat(1000)}\n".repeat(50)) }
+
+    expect send("laptop", "join {token}\n").starts_with("1 welcome ann\n")
+    close("laptop")
+    wait(10s)
+    expect receive("gm").ends_with(" disconnected ann\n")
+  })
+}
