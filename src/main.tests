@@ -258,3 +258,43 @@ test "a stalled connection doesn't outlast the one that replaced it" with scenar
     expect receive("gm").ends_with(" disconnected ann\n")
   })
 }
+
+// Each of these leaves the connection's task waiting in a different place.
+type Holdup = quiet | half_a_line | unread_speech | unread_echoes | unread_goodbye
+
+fn hold_up(player: Str, holdup: Holdup) {
+  speech = "say {"a".repeat(1000)}\n"
+  match holdup {
+    :quiet => {}
+    :half_a_line => _ = send(player, "say well")
+    :unread_speech => for _ in 0..3 { _ = send("gm", speech.repeat(50)) }
+    :unread_echoes => {
+      // The pace holds most of these back until the player has stopped reading.
+      _ = write_bytes(player, "look\n".repeat(120) + speech.repeat(90), 10ms)
+      _ = scenarios.write_bytes_until("gm", "", 10s, _ => false)
+    }
+    :unread_goodbye => for _ in 0..45 { _ = send("gm", speech.repeat(50)) }
+  }
+}
+
+test "a connection that loses its seat is gone within seconds, whatever it was doing"
+    with scenarios {
+  with_server(() => {
+    sign_in_gm()
+    token = seat_player("ann")
+    hold_up("ann", each(Holdup.all))
+
+    var heard = match each("join", "kick", "invite") {
+      "join" => {
+        expect send("laptop", "join {token}\nquit\n").starts_with("1 welcome ann\n")
+        ""
+      }
+      command => send("gm", "{command} ann\n")
+    }
+
+    wait(3s)
+    heard.add(receive("gm"))
+    expect heard.count(" disconnected ann\n") == 1
+    expect write_bytes("ann", "", 1s).is_closed()
+  })
+}
