@@ -41,6 +41,7 @@ Connections
 - A player who doesn't answer an offer in time passes, whether or not they're connected. The game master has no time limit, and the fight waits for one who is away.
 - A dropped player keeps their creatures, and comes back with the same token. They're shown the fight as it stands, and not the messages that they missed.
 - A seat has one connection, and a new one replaces the old. All of the game master's tokens share one seat.
+- A connection that's replaced or revoked has 2 seconds to read up to its `bye`, and is then cut off.
 - Inviting a player again replaces their token. A kicked player's creatures stay assigned to that name.
-- A player's lines are slowed to 20 a second after a burst of 100. A client that falls 2 MiB behind is disconnected.
+- A player's lines are slowed to 20 a second after a burst of 100. A client that falls 2 MiB behind, or that reads none of its backlog for 60 seconds, is disconnected.
 - The limits are 32 players, 200 creatures, 16 triggers for each, and 1,024 bytes in a line. A longer line ends the connection, and one with a control character is refused.

@@ -19,7 +19,7 @@ pub shared port Shared = SharedState<Room>
 // Stays inside the server, since it would tell a player how many connections there have been.
 pub type SessionId = Int
 
-data Session { seat: Seat, outbox: Outbox = Outbox() }
+data Session { seat: Seat, outbox: Outbox = Outbox(), has_lost_seat: Bool = false }
 
 data Countdown { offer: Offer, deadline: MonotonicTime }
 
@@ -61,6 +61,11 @@ fn Room.tell(edit self, edit tx: Tx, id: SessionId, message: Str) {
   tx.wake_all(output_added(id))
 }
 
+fn Room.say_goodbye(edit self, edit tx: Tx, id: SessionId, reason: Str) {
+  @sessions.at_to_edit(id).outbox.close(reason)
+  tx.wake_all(output_added(id))
+}
+
 fn Room.tell_everyone(edit self, edit tx: Tx, message: Str) {
   for id in @sessions.keys() { @tell(edit tx, id, message) }
 }
@@ -83,13 +88,13 @@ fn Room.invite(edit self, edit tx: Tx, player: Name) -> Text {
 
   token = codec.hex(Random.bytes(16))
   @token_digests[player] = sha256.sha256(token)
-  @disconnect(edit tx, :player(player), "revoked")
+  @unseat(edit tx, :player(player), "revoked")
   token
 }
 
 fn Room.kick(edit self, edit tx: Tx, player: Name) {
   if @token_digests.swap_remove(player) is none { fail Refusal.unknown_player }
-  @disconnect(edit tx, :player(player), "revoked")
+  @unseat(edit tx, :player(player), "revoked")
 }
 
 // Digests are compared, so the time that this takes says nothing about a token.
@@ -104,7 +109,7 @@ pub fn Room.owner_of(self, token: Str) -> Name? {
 
 // A seat has one connection. A new one replaces the old, which may have died without closing.
 pub fn Room.enter(edit self, edit tx: Tx, seat: Seat) -> SessionId {
-  @disconnect(edit tx, seat, "replaced")
+  @unseat(edit tx, seat, "replaced")
   @last_session += 1
   id = @last_session
   @sessions.put(id, Session { seat })
@@ -124,10 +129,15 @@ pub fn Room.leave(edit self, edit tx: Tx, id: SessionId) {
   }
 }
 
-fn Room.disconnect(edit self, edit tx: Tx, seat: Seat, reason: Str) {
+pub const seat_lost = tasks.Notify.new()
+
+pub fn Room.has_lost_seat(self, id: SessionId) -> Bool { @sessions.at(id).has_lost_seat }
+
+fn Room.unseat(edit self, edit tx: Tx, seat: Seat, reason: Str) {
   for id in @sessions_of(seat) {
-    @sessions.at_to_edit(id).outbox.close(reason)
-    tx.wake_all(output_added(id))
+    @say_goodbye(edit tx, id, reason)
+    @sessions.at_to_edit(id).has_lost_seat = true
+    tx.wake_all(seat_lost)
   }
 }
 
@@ -149,7 +159,7 @@ pub fn Room.handle(edit self, edit tx: Tx, id: SessionId, line: [u8]) fails Refu
     }
     :kick(player) => @kick(edit tx, player)
     :say(text) => @tell_everyone(edit tx, "said {seat.word()} {text}")
-    :quit => return @disconnect(edit tx, seat, "quit")
+    :quit => return @say_goodbye(edit tx, id, "quit")
   }
 
   @tell(edit tx, id, "ok")

@@ -15,6 +15,8 @@ const max_line_size = 1024
 // Keeps one player from filling the others' outboxes, which would disconnect them.
 const player_pace = rate.Rate { name: "player lines", n: 20, burst: 100 }
 
+const goodbye_time = 2s  // How long a connection that has lost its seat gets to read what's left.
+
 pub const options: listener.Options = listener.Options {
   shutdown_timeout: 4s,
   read_timeout: 10m,  // Someone may be typing a line by hand.
@@ -39,7 +41,17 @@ pub fn handle_connection(edit connection: listener.Connection, gm_tokens: config
 
   presence = Presence { id }
   connection.idle_timeout = forever  // A player may only listen. TCP keepalive drops a dead one.
-  converse(edit connection, seat, presence.id)
+  tasks.cancel_when(() => converse(edit connection, seat, presence.id), () => wait_for_cutoff(id))
+}
+
+// A client that doesn't read would never get to its `bye`, so without a cutoff one seat could hold
+// any number of connections, each with its backlog.
+fn wait_for_cutoff(id: SessionId) {
+  _ = room.seat_lost.wait_until(
+    forever,
+    () => shared_state.read(Shared, state => state.has_lost_seat(id)),
+  )
+  _ = tasks.sleep(goodbye_time)
 }
 
 fn sign_in(socket: net.Conn, line: Str, gm_tokens: config.Tokens) -> Outcome<(Seat, SessionId)> {
@@ -72,10 +84,15 @@ fn wait_for_pace(edit connection: listener.Connection, player: Name) {
 }
 
 fn converse(edit connection: listener.Connection, seat: Seat, id: SessionId) {
+  // It leaves nothing for the listener to send, since the cutoff wouldn't cover that wait.
+  claim after listener.Connection.send(_, _) returned _ {
+    fails or listener.Connection.flush called
+  }
+
   loop {
     (output, is_last) = shared_state.change(Shared, (state, _) => state.take_output(id))
     connection.send(output)
-    if is_last { return }
+    if is_last { return connection.flush() }
 
     connection.mark_idle()  // A shutdown doesn't wait for a connection that is between requests.
     line = connection.read_line_or(
