@@ -72,7 +72,7 @@ Each line from the server begins with a number, which counts from 1 on each conn
 
 ## What's proved
 These hold for the whole fight, with its visible and hidden creatures together, and for every command. They start from a parsed command and its sender's seat, and stop at the events that it causes. They cover the calls that don't panic. src/rules.stet and src/secrecy.stet state them.
-- **Secrecy.** A player's command has the same result or error as it would with nothing hidden, and so does `look`. Apart from `reveal`, each of the game master's commands shows the players either nothing, or what some command would show with nothing hidden.
+- **Secrecy.** A player's command has the same result or error as it would with nothing hidden, and so does `look`. Adding a hidden creature shows the players nothing. Apart from `reveal`, each of the game master's commands shows the players either nothing, or what some command would show with nothing hidden.
 - **Reveals.** What `reveal` shows depends on no hidden creature but the revealed one. That creature is only changed by its own turn, its own moves and the game master's changes to it, and it comes back with no trigger that names a hidden creature. Without `anyway`, it isn't missing a reaction or a readied action because of a hidden action. That nothing else in its past shows later is only tested.
 - **Privacy.** A creature's triggers, readied action, spent reaction and offers are addressed to whoever controls it, and a withdrawn offer to whoever did until then. A player's lines are just those addressed to them or to everyone. The same holds for `look`.
 - **Turns.** Only `next` starts a turn. It goes to the creature with the highest score that's still due in the round, with ties in order of name, and a new round begins only when none is. Nobody is due twice in a round, even if they're hidden or revealed during it.

@@ -52,6 +52,13 @@ pub proof fn gm_commands_have_a_cover_story(fight: Fight, command: Command) {
   }
 }
 
+// This command is its own cover story, so the claim above would let it announce the creature.
+pub proof fn adding_a_hidden_creature_shows_nothing(fight: Fight, entrant: Entrant) {
+  claim if seen(fight, :gm, :add_hidden(entrant)) is :accepted(shown, open) {
+    shown.is_empty() and open == fight.open
+  }
+}
+
 // ## Reveals
 // A reveal shows one creature's state. `Fight.apply` claims these rules of every command, to say
 // that no other hidden creature has had a hand in that state.
