@@ -77,9 +77,10 @@ These hold for the whole fight, with its visible and hidden creatures together, 
 - **Privacy.** A creature's triggers, readied action, spent reaction and offers are addressed to whoever controls it, and a withdrawn offer to whoever did until then. A player's lines are just those addressed to them or to everyone. The same holds for `look`.
 - **Turns.** Only `next` starts a turn. It goes to the creature with the highest score that's still due in the round, with ties in order of name, and a new round begins only when none is. Nobody is due twice in a round, even if they're hidden or revealed during it.
 - **Offers.** There's one offer whenever a creature can see the innermost action, has a trigger that matches, has its reaction and hasn't passed on that action. Otherwise there's none. It goes to such a creature, the highest-scoring among the visible ones or else among the hidden ones, and lists exactly the kinds that match. Announcing it is only tested.
+- **Triggers.** A new creature has none. `trigger`, `untrigger` and `ready` add or remove just what they name.
 - **Reactions.** A creature reacts only when it has the offer, and at most once in a round, even if it's hidden or revealed in between.
 - **Interruptions.** A reaction goes on top of the pending actions, and only the innermost can be ruled on. It can't be resolved while there's an offer. It ends as the verdict says, and a counter also cancels the action that it interrupted. The action that's then innermost resumes once, with its passes remembered. No other command ends or resumes an action. This is proved of the game master's events, and the players' share of them is only tested.
-- **Control.** All that a player can do to the fight is move a visible creature that's assigned to them.
+- **Control.** All that a player can do to the fight is move a visible creature that's assigned to them. A new creature is the game master's, and only `assign` hands it over, to the seat that it names.
 - **Moving on.** A pass for a visible creature's offer is always accepted from the game master or the timer. The game master can always cancel the innermost action, resolve it once there's no offer, end a turn that has nothing pending, and start the next if there's a visible creature.
 
 ## What's only tested

@@ -1,6 +1,6 @@
 // One creature, and what it has used up in the current round.
 import ./action { Action, ActionId, Party }
-import ./command { Entrant, Move }
+import ./command { Change, Entrant, Move }
 import ./event { Event, Notice }
 import ./refusal { Refusal }
 import ./trigger { Reaction }
@@ -178,9 +178,23 @@ pub spec fn Creature.marks_move(self, was: Creature, move: Move) -> Bool {
   @controller == was.controller and @reactions == was.reactions and match move {
     :react(id, _, _) if id.is_hidden => @reacted_to_hidden_in == @reacted_in
       and @lost_readied_to_hidden == (was.lost_readied_to_hidden or @readied != was.readied)
-    :react(_, _, _) | :ready(_) => @has_marks_of(was)
+    :react(_, _, _) => @has_marks_of(was)
+    :ready(reaction) => @has_marks_of(was) and @readied == reaction
     :act(_, _) | :end_turn | :pass(_) | :time_out(_) =>
       @has_marks_of(was) and @readied == was.readied
+  }
+}
+
+// The game master's change does what it says, and leaves the rest as it was.
+pub spec fn Creature.shows_change(self, was: Creature, change: Change) -> Bool {
+  @has_marks_of(was) and @readied == was.readied and match change {
+    :assign(seat) => @controller == seat and @reactions == was.reactions
+    :add_trigger(added) => @controller == was.controller and every reaction: Reaction {
+      @reactions.has(reaction) == (was.reactions.has(reaction) or reaction == added)
+    }
+    :remove_triggers(kind) => @controller == was.controller and every reaction: Reaction {
+      @reactions.has(reaction) == (was.reactions.has(reaction) and reaction.kind != kind)
+    }
   }
 }
 

@@ -111,12 +111,16 @@ spec fn keeps_creatures(before: Fight, after: Fight, command: Command) -> Bool {
   }
 }
 
-// Only `add` brings a creature in. It has its reaction, and waits for the players' next round.
+// Only `add` brings a creature in. It's the game master's, has its reaction and no triggers, and
+// waits for the players' next round.
 spec fn admits_only_entrants(before: Fight, after: Fight, command: Command) -> Bool {
   every now in after.everyone() {
     (any was in before.everyone() { was.name == now.name })
       or (command is :add(entrant) | :add_hidden(entrant)
         and now.entrant() == entrant
+        and now.controller is :gm
+        and now.reactions.is_empty()
+        and now.readied is none
         and now.next_round == before.open.round + 1
         and now.reacted_in == 0)
   }

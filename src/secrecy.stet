@@ -72,7 +72,9 @@ spec fn marks_traces(was: Creature, now: Creature, after: Fight, command: Comman
       and now.readied is none
       and now.reacted_to_hidden_in == was.reacted_to_hidden_in
     :play(name, move) if name == was.name => now.marks_move(was, move)
-    :change(name, _) | :unhide(name, _) if name == was.name => now.has_marks_of(was)
+    :change(name, change) if name == was.name => now.shows_change(was, change)
+    :unhide(name, _) if name == was.name =>
+      now.has_marks_of(was) and now.controller == was.controller
     else => now == was
   }
 }
