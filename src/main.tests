@@ -70,6 +70,13 @@ test "a line that's too long ends the connection" with scenarios {
   })
 }
 
+test "the server doesn't start with a bad reaction time" with scenarios {
+  scenarios.run(main, autostart: false, settings: ["GM_TOKENS=gm:{gm_token}"], () => {
+    run = scenarios.run_command("--listen 127.0.0.1:8090 --reaction-time={each("0s", "-1s", "30")}")
+    expect run.exit_code == 2 and run.stderr.contains("--reaction-time has to be")
+  })
+}
+
 test "a shutdown doesn't wait for an idle client" with scenarios {
   with_server(() => {
     sign_in_gm()
@@ -135,6 +142,19 @@ test "a player who floods the table is slowed down, and loses no line" with scen
     )
     expect reply.bytes().utf8_lossy().count("said ann spam") == 200
     expect checkpoint().at - since.at >= 4000
+  })
+}
+
+test "a player who floods the table with sign-ins is told to try later" with scenarios {
+  with_server(() => {
+    sign_in_gm()
+    token = invite("ann")
+    replies = tasks.map_index(150, number => send("ann{number}", "join {token}\n"))
+    expect replies.count(reply => reply.starts_with("1 welcome ann\n")) == 100
+    expect replies.count(reply => reply == "0 bye try_later\n") == 50
+
+    wait(1s)
+    expect send("ann", "join {token}\n").starts_with("1 welcome ann\n")
   })
 }
 
