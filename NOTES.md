@@ -3,6 +3,10 @@
 ## Open questions about the spec
 - **May a player run a hidden creature of their own?** The spec says that players can't detect a hidden creature, with no exception for its owner. So while a player's creature is hidden, the game master runs it, and its player is told no more than the others.
 - **How much may a reveal tell?** A creature that has reacted to a hidden action would show that by its spent reaction or its missing readied action, and hiding that would take a second reaction in the round. But the game master decides who is hidden. So `reveal` is refused while that would show, and `reveal CREATURE anyway` goes ahead, as the game master's choice to give it away.
+- **May a reveal show that a creature in plain sight was once hidden?** A revealed creature keeps a trigger that names a visible creature, even if that was hidden when the trigger was given, and its player can see it. The alternative is to drop those too, which would cost the game master more triggers. Those that name a creature that's still hidden are already dropped for good, so two ambushers who guard each other can't both keep their triggers.
+- **Does the time that a reply takes count as something that a player is sent?** It's taken not to. A player's move or `look` takes about 0.01 ms longer with 20 hidden creatures, and up to 0.8 ms longer at the limits, which a program on a nearby machine could measure. The alternative is to send players' messages on a fixed beat, which would delay every reply.
+- **Should a visible creature get to react when a hidden one attacks it?** The offer would give the attacker away, so it gets none unless the game master reveals the attacker first. The alternative is to reveal a creature whenever it sets off a visible one's trigger.
+- **Should turns go on when every creature is hidden?** `next` is refused then, since the players' round numbers would skip and tell of it. The game master has to reveal or add a creature. The alternative is to count hidden rounds apart from the players'.
 - **Where does an action "stop"?** The spec gives an action no steps, and the game master rules on its outcome. So it stops in its reaction window, and resumes with the creatures that haven't answered yet. An action that's interrupted twice resumes once after each interruption.
 - **Must a fight survive a restart?** The spec doesn't ask for that, so a server holds one fight, in memory.
 
@@ -35,7 +39,7 @@ Hidden creatures
 - Only hidden creatures can target a hidden creature, name it in a new trigger or react to its action. To let visible ones react to an ambush, reveal the creature first, which works in the middle of its turn or its offer.
 - A visible creature can't be added, removed, changed or hidden, and none can be revealed, while a hidden action is pending.
 - After a creature reacts to a hidden action, it takes `anyway` to reveal it until the players have seen a later round begin, or it has had a turn in one. If it used its readied action, that also lasts until its next turn.
-- A revealed creature drops any trigger or readied action that names a creature that isn't visible, and the game master is told. It keeps one that names a visible creature, even if that was hidden when the trigger was given.
+- A revealed creature drops any trigger or readied action that names a creature that isn't visible, and the game master is told.
 
 Connections
 - A player who doesn't answer an offer in time passes, whether or not they're connected. The game master has no time limit, and the fight waits for one who is away.

@@ -51,7 +51,7 @@ A connection begins with `gm TOKEN` or `join TOKEN`. Creatures, players, sides a
 | `add CREATURE SCORE SIDE [hidden]`, `remove CREATURE` | Adds or removes a creature |
 | `assign CREATURE PLAYER` | Hands it to a player, or back to `gm` |
 | `trigger CREATURE KIND when TRIGGER`, `untrigger CREATURE KIND` | Gives it a lasting reaction, or removes those of a kind |
-| `hide CREATURE`, `reveal CREATURE [anyway]` | To players, these look like `remove` and `add`. Without `anyway`, a reveal is refused if it would show that the creature reacted to a hidden action |
+| `hide CREATURE`, `reveal CREATURE [anyway]` | To players, hiding looks like `remove`. A revealed creature enters with its player, and with its turn if it's in the middle of one. Without `anyway`, a reveal is refused if it would show that the creature reacted to a hidden action |
 | `next` | Starts the next turn, once the last has ended |
 | `resolve ID [TEXT]`, `cancel ID [TEXT]` | Rules on the innermost action. Only `cancel` works while its window is open |
 | `counter ID [TEXT]` | Resolves a reaction, and cancels the action that it interrupted |
@@ -84,11 +84,11 @@ These hold for the whole fight, with its visible and hidden creatures together, 
 - **Moving on.** A pass for a visible creature's offer is always accepted from the game master or the timer. The game master can always cancel the innermost action, resolve it once there's no offer, end a turn that has nothing pending, and start the next if there's a visible creature.
 
 ## What's only tested
-- That every other valid command is accepted, and that a refusal gives a true reason. Also when a readied action is used up, how actions are numbered, which events announce an offer or a turn, and what `look` lists. An independent referee checks these, each player's share of the lines and the rules for turns, offers and interruptions on random fights. The limits on creatures and triggers have examples.
+- That every other valid command is accepted, and that a refusal gives a true reason. Also that `add` and `remove` take effect, that an action has the kind and target that it was given, when a readied action is used up, how actions are numbered, which events announce an offer or a turn, and what `look` lists. An independent referee checks these, each player's share of the lines and the rules for turns, offers and interruptions on random fights. The limits on creatures and triggers have examples.
 - The bytes that players receive, with their numbers and timeouts. Random fights are played with and without hidden creatures, and have to give each player the same bytes. In other such pairs, one creature is hidden and revealed again and again, with and without other hidden creatures to meet. Those leave out `anyway`, and a hidden creature's triggers that name another hidden one that could come into the open.
-- Parsing and wording lines, signing in, giving each connection its own seat's lines, discarding a refused command's changes, who may invite and kick, and silent, slow or dropped players. test/run.stet runs the largest fight on the built server.
+- Parsing and wording lines, though it's proved that a line with the word `hidden` never adds a visible creature. Also signing in, giving each connection its own seat's lines, discarding a refused command's changes, who may invite and kick, and silent, slow or dropped players. test/run.stet runs the largest fight on the built server, and checks that players who stop reading don't slow it down.
 
-The server can't keep the game master from giving a secret away, by `reveal CREATURE anyway`, by naming a creature in a ruling or a `say`, or by a telling pause.
+The server can't keep the game master from giving a secret away, by `reveal CREATURE anyway`, by naming a creature in a ruling or a `say`, or by a telling pause. Nor does it even out its own response times, which are up to a millisecond longer with many hidden creatures.
 
 ## The code
 src/fight.stet joins an open and a hidden scene (scene.stet), each with its creatures (creature.stet, trigger.stet) and unsettled actions (stack.stet). None of that waits or does I/O. rules.stet and secrecy.stet have only what's proved of it. parse.stet reads lines, and event.stet and report.stet word the messages and choose who gets them. room.stet is the shared state, talk.stet runs a connection, and timer.stet passes for silent players.
