@@ -210,6 +210,13 @@ fn Fight.play(edit self, name: Name, move: Move, edit report: Report) {
 
   if @hidden.has(name) {
     report.whisper(@hidden.play(:gm, name, move, @open.as_backdrop()))
+
+    // Each creature stays in its place, which saves a long search for it.
+    prove every at, was in (old self).hidden.creatures {
+      carries_over(was, @hidden.creatures[at], self, :play(name, move))
+        and remembers_passes(was, @hidden.creatures[at], old self, :play(name, move))
+        and marks_traces(was, @hidden.creatures[at], self, :play(name, move))
+    }
   } else {
     @play_in_open(:gm, name, move, edit report)
   }
