@@ -236,10 +236,14 @@ pub fn Scene.play(
   // Only `act` and `react` add an action, and only a pass is remembered as one.
   claim if succeeds {
     match move {
-      :act(_, _) => @stack.actions is [action] and action.deed.actor.name == name
+      :act(_, _) => @stack.actions is [action]
+        and action.deed.actor.name == name
+        and action.round == @round
+        and action.interrupts is none
       :react(id, _, _) => @stack.actions.last() is some(action)
         and action.deed.actor.name == name
         and action.interrupts == id
+        and (old @current_action(backdrop))?.round == action.round
         and @stack.actions == old @stack.actions + [action]
       else => @stack == old @stack
     }
