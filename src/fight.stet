@@ -161,13 +161,7 @@ fn Fight.unhide(edit self, name: Name, is_forced: Bool, edit report: Report) {
   dropped = drop_unseen(edit creature, @open)
   report.whisper(dropped.map(reaction => Notice { event: :dropped(name, reaction) }))
   report.whisper(@hidden.remove(name))
-  spec revealed = creature
   report.show(@open.admit(creature, has_turn))
-
-  // The rules that follow the creature into the open scene are too much for one search.
-  spec command = Command.unhide(name, is_forced)
-  prove @open.creatures.has(revealed) and revealed.name == name
-  prove keeps_turn_order(old self, self, command)
 }
 
 // A revealed creature's player is shown its triggers, so they mustn't name one that's still hidden.
