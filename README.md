@@ -50,6 +50,7 @@ A connection begins with `gm TOKEN` or `join TOKEN`. Creatures, players, sides a
 | `invite PLAYER`, `kick PLAYER` | Makes or revokes a player's token |
 | `add CREATURE SCORE SIDE [hidden]`, `remove CREATURE` | Adds or removes a creature |
 | `assign CREATURE PLAYER` | Hands it to a player, or back to `gm` |
+| `place CREATURE X Y` | Puts it on a square, which it keeps when it's hidden or revealed |
 | `trigger CREATURE KIND when TRIGGER`, `untrigger CREATURE KIND` | Gives it a lasting reaction, or removes those of a kind |
 | `hide CREATURE`, `reveal CREATURE [anyway]` | To players, hiding looks like `remove`. A revealed creature enters with its player, and with its turn if it's in the middle of one. Without `anyway`, a reveal is refused if it would show that the creature reacted to a hidden action |
 | `next` | Starts the next turn, once the last has ended |
@@ -60,12 +61,15 @@ Anyone can send `look` to see the fight as it stands, `say TEXT` to talk to the 
 
 A TRIGGER is `WHO KIND [WHO]`, for who acts, what they do, and to whom. WHO is `any`, `ally`, `enemy` or a creature's name, and KIND may be `any`. For example, `enemy move`, `orc any` or `any attack ally`.
 
+## Squares
+X and Y run from 0 to 999. A new creature has no square, and squares may be shared. If a creature has one, `at` follows its `entered` and `creature` lines.
+
 ## Messages
 Each line from the server begins with a number, which counts from 1 on each connection. A command's reply ends with `ok`, or is `error CODE EXPLANATION` (src/refusal.stet lists them), in which case nothing changed. `bye REASON` ends the connection, and has the number 0 if it comes from outside a session, as at a shutdown or for a wrong token.
 
 | Sent to | Messages |
 |-|-|
-| Everyone | `entered CREATURE SCORE SIDE PLAYER`, `left`, `assigned`, `turn CREATURE round N`, `ended`, `declared ID CREATURE KIND [TARGET] [interrupting ID]`, `suspended`, `resumed`, `resolved`, `canceled`, `said` |
+| Everyone | `entered CREATURE SCORE SIDE PLAYER`, `left`, `assigned`, `at CREATURE X Y`, `turn CREATURE round N`, `ended`, `declared ID CREATURE KIND [TARGET] [interrupting ID]`, `suspended`, `resumed`, `resolved`, `canceled`, `said` |
 | The creature's player and the game master | `offer ID CREATURE KIND…`, `passed`, `timeout`, `withdrawn`, `trigger`, `untriggered`, `readied`, `lapsed` |
 | The game master | `ruling ID` when a window has closed, `token`, `connected`, `disconnected`, `dropped`, and all that hidden creatures do. Those lines begin with `hidden`, and their actions are numbered h1, h2 and so on |
 | Whoever signs in or sends `look` | `round`, `creature`, `spent` and `pending`, with the triggers, turn and offer that they may see |

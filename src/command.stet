@@ -1,5 +1,6 @@
 // What can be asked of a fight.
 import ./action { ActionId }
+import ./square { Square }
 import ./trigger { Reaction }
 import ./words { Name, Seat }
 
@@ -13,7 +14,7 @@ pub type Move =
   | time_out(ActionId)  // The server passes for a player who hasn't answered.
 
 // What the game master changes about a creature.
-pub type Change = assign(Seat) | add_trigger(Reaction) | remove_triggers(kind: Name)
+pub type Change = assign(Seat) | add_trigger(Reaction) | remove_triggers(kind: Name) | place(Square)
 
 pub data Entrant { name: Name, score: Int, side: Name }
 

@@ -3,6 +3,7 @@ import ./action { Action, ActionId, Party }
 import ./command { Change, Entrant, Move }
 import ./event { Event, Notice }
 import ./refusal { Refusal }
+import ./square { Square }
 import ./trigger { Reaction }
 import ./words { Name, Seat }
 
@@ -13,6 +14,7 @@ pub type Creature {
   pub readonly score: Int,
   pub readonly side: Name,
   pub controller: Seat = :gm,
+  pub square: Square? = none,
   pub readonly next_round: Int,                 // The round in which it next takes a turn.
   pub readonly reactions: List<Reaction> = [],  // The game master supplies these, and they last.
   pub readonly readied: Reaction? = none,       // Lasts until it's used, or until the next turn.
@@ -60,6 +62,7 @@ pub fn Creature.private_notice(self, event: Event) -> Notice {
 
 pub fn Creature.describe(self, round: Int) -> List<Notice> {
   var notices: List<Notice> = [Notice { event: :creature(@entrant(), @controller) }]
+  if @square is some(square) { notices.push(Notice { event: :at(@name, square) }) }
   for reaction in @reactions { notices.push(@private_notice(:trigger(@name, reaction))) }
 
   if @readied is some(reaction) { notices.push(@private_notice(:readied(@name, reaction))) }
@@ -189,6 +192,8 @@ pub spec fn Creature.marks_move(self, was: Creature, move: Move) -> Bool {
 pub spec fn Creature.shows_change(self, was: Creature, change: Change) -> Bool {
   @has_marks_of(was) and @readied == was.readied and match change {
     :assign(seat) => @controller == seat and @reactions == was.reactions
+    :place(square) =>
+      @square == square and @controller == was.controller and @reactions == was.reactions
     :add_trigger(added) => @controller == was.controller and every reaction: Reaction {
       @reactions.has(reaction) == (was.reactions.has(reaction) or reaction == added)
     }

@@ -1,6 +1,7 @@
 // What the server tells its clients about the fight, and how each thing is worded.
 import ./action { Action, ActionId }
 import ./command { Entrant }
+import ./square { Square }
 import ./trigger { Reaction }
 import ./words { Name, Seat }
 
@@ -8,6 +9,7 @@ pub type Event =
   | entered(Entrant, Seat)
   | left(Name)
   | assigned(Name, Seat)
+  | at(Name, Square)
   | trigger(Name, Reaction)
   | untriggered(Name, kind: Name)
   | dropped(Name, Reaction)
@@ -36,6 +38,7 @@ pub fn Event.line(self) -> Text {
     :entered(entrant, seat) => "entered {describe_creature(entrant, seat)}"
     :left(name) => "left {name}"
     :assigned(name, seat) => "assigned {name} {seat.word()}"
+    :at(name, square) => "at {name} {square.words()}"
     :trigger(name, reaction) => "trigger {name} {reaction.words()}"
     :untriggered(name, kind) => "untriggered {name} {kind}"
     :dropped(name, reaction) => "dropped {name} {reaction.words()}"
@@ -92,7 +95,7 @@ pub spec fn Event.concern(self) -> Concern {
     :offer(_, name, _) | :passed(_, name) | :timed_out(_, name) | :withdrawn(_, name) =>
       :player_of(name)
     :dropped(_, _) | :ruling_due(_) => :gm_only
-    :entered(_, _) | :left(_) | :assigned(_, _) | :creature(_, _) => :table_wide
+    :entered(_, _) | :left(_) | :assigned(_, _) | :creature(_, _) | :at(_, _) => :table_wide
     :round(_) | :turn(_, _) | :ended(_) | :pending(_) => :table_wide
     :declared(_) | :suspended(_) | :resumed(_) | :resolved(_, _) | :canceled(_, _) => :table_wide
   }

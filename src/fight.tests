@@ -430,3 +430,42 @@ test "the game master can reveal a creature anyway, and it gets no second reacti
   fight.run("next")
   expect fight.send("gm", "act orc move") == "declared 1 orc move; ruling 1"
 }
+
+// ## Squares
+
+// It's the turn of Ann's elf, which is three squares from Bob's orc.
+fn duel() -> Fight {
+  var fight = Fight()
+  fight.run("add elf 18 party; add orc 12 horde; assign elf ann; assign orc bob")
+  fight.run("place elf 0 0; place orc 3 1; next")
+  fight
+}
+
+test "the game master places creatures, and they may share a square" {
+  var fight = duel()
+  expect fight.send("ann", "place elf 1 1") == "error gm_only"
+  expect fight.send("gm", "place imp 1 1") == "error unknown_creature"
+  expect fight.send("gm", "add imp 1 horde") == "entered imp 1 horde gm"
+  expect fight.send("gm", "place elf 3 1", each("gm", "ann", "bob")) == "at elf 3 1"
+  fight.run("trigger orc swipe when enemy move")
+  expect fight.look("bob")
+    == "round 1; creature elf 18 party ann; at elf 3 1; creature orc 12 horde bob; at orc 3 1; "
+      + "trigger orc swipe when enemy move; creature imp 1 horde gm; turn elf round 1"
+}
+
+test "a creature keeps its square when it's hidden or revealed" {
+  var fight = duel()
+  expect fight.send("gm", "hide elf")
+    == "ended elf; left elf; hidden entered elf 18 party ann; hidden at elf 0 0; "
+      + "hidden turn elf round 1"
+  expect fight.send("gm", "place elf 7 8", "ann") == ""
+  expect fight.send("gm", "reveal elf", "bob")
+    == "entered elf 18 party ann; at elf 7 8; turn elf round 1"
+}
+
+test "only a hidden creature can be placed while a hidden action is pending" {
+  var fight = duel()
+  fight.run("hide elf; act elf sneak")
+  expect fight.send("gm", "place orc 1 1") == "error action_pending"
+  expect fight.send("gm", "place elf 1 1") == "hidden at elf 1 1"
+}

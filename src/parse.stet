@@ -1,6 +1,7 @@
 // Reads a client's line. What it accepts doesn't depend on the state of the fight.
 import ./action { ActionId }
 import ./command { Command, Entrant, Ruling, Verdict }
+import ./square { Coordinate, Square }
 import ./trigger { Reaction, Trigger, Who }
 import ./words { Name, Seat }
 
@@ -43,6 +44,7 @@ fn fight_command(words: [Str]) -> Command? {
     ["assign", name, controller] => :change(try Name.of(name), :assign(try seat(controller)))
     ["trigger", name, ..] => :change(try Name.of(name), :add_trigger(try reaction(words[2..])))
     ["untrigger", name, kind] => :change(try Name.of(name), :remove_triggers(try Name.of(kind)))
+    ["place", name, x, y] => :change(try Name.of(name), :place(try square_at(x, y)))
     ["next"] => :next_turn
     ["ready", name, ..] => :play(try Name.of(name), :ready(try reaction(words[2..])))
     ["end", name] => :play(try Name.of(name), :end_turn)
@@ -62,6 +64,10 @@ fn fight_command(words: [Str]) -> Command? {
 
 fn entrant(name: Str, score: Str, side: Str) -> Entrant? {
   Entrant { name: try Name.of(name), score: try score.to_int(), side: try Name.of(side) }
+}
+
+fn square_at(x: Str, y: Str) -> Square? {
+  Square { x: try Coordinate.of(try x.to_int()), y: try Coordinate.of(try y.to_int()) }
 }
 
 // KIND when WHO KIND [WHO]
@@ -115,3 +121,6 @@ expect request(each("act orc", "act orc hit elf dwarf", "resolve", "resolve x", 
 
 expect request(each("trigger orc", "trigger orc hit if any any", "trigger orc hit when any"))
   is none
+
+expect request("place elf 0 999") == :fight(:change("elf", :place(Square { x: 0, y: 999 })))
+expect request("place elf {each("-1 0", "0 1000", "1", "1 2 3", "a 1")}") is none

@@ -14,6 +14,7 @@ data Figure {
   is_hidden: Bool,
   joined_in: Int,
   controller: Text = "gm",
+  square: (Int, Int)? = none,
   triggers: List<List<Text>> = [],  // Each is KIND when WHO KIND [WHO].
   readied: List<Text>? = none,
   turn_rounds: Set<Int> = Set(),
@@ -274,6 +275,7 @@ fn Referee.hear_command(edit self, words: [Text]) {
       if @turn == name { @turn = none }
     }
     ["end" | "ready", ..] => @turn = none
+    ["place", name, x, y] => @figure(name).square = (number(x), number(y))
     ["hide", name] => @figure(name).is_hidden = true
     ["reveal", name, ..] => {
       @figure(name).is_hidden = false
@@ -395,6 +397,7 @@ fn Referee.expected_view(self) -> List<Text> {
   var lines: List<Text> = ["round {@shown_round}"]
   for name, figure in @figures {
     var own: List<Text> = ["creature {name} {figure.score} {figure.side} {figure.controller}"]
+    if figure.square is some((x, y)) { own.push("at {name} {x} {y}") }
     for trigger in figure.triggers { own.push("trigger {name} {trigger.join(" ")}") }
     if figure.readied is some(readied) { own.push("readied {name} {readied.join(" ")}") }
     known_round = if figure.is_hidden { @round } else { @shown_round }

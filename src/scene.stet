@@ -65,6 +65,7 @@ pub fn Scene.admit(edit self, take creature: Creature, has_turn: Bool = false) -
   claim @turn == if has_turn { some(creature.name) } else { old @turn }
 
   var notices: List<Notice> = [Notice { event: :entered(creature.entrant(), creature.controller) }]
+  if creature.square is some(square) { notices.push(Notice { event: :at(creature.name, square) }) }
   @round = max(@round, creature.next_round - 1)
   if has_turn {
     @turn = creature.name
@@ -115,6 +116,10 @@ pub fn Scene.change(
     :remove_triggers(kind) => {
       creature.remove_triggers(kind)
       [creature.private_notice(:untriggered(name, kind))]
+    }
+    :place(square) => {
+      creature.square = square
+      [Notice { event: :at(name, square) }]
     }
   }
 }
