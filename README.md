@@ -35,7 +35,7 @@ Ann connects and sends `join TOKEN`. She's shown the fight in messages 1 to 7, a
 | GM | `resolve 1 she reaches the door` | `19 resolved 1 she reaches the door` |
 
 ## Commands
-A connection begins with `gm TOKEN` or `join TOKEN`. Creatures, players, sides and kinds of action have names that you make up: a lower-case letter, then letters, digits, `-` or `_`, up to 32 in all. A name can't be `gm`, `any`, `ally`, `enemy`, `when` or `hidden`.
+A connection begins with `gm TOKEN` or `join TOKEN`. Creatures, players, sides and kinds of action have names that you make up: a lower-case letter, then letters, digits, `-` or `_`, up to 32 in all. A name can't be `gm`, `any`, `ally`, `enemy`, `when`, `hidden` or `within`.
 
 | A creature's player, or the game master | |
 |-|-|
@@ -61,8 +61,11 @@ Anyone can send `look` to see the fight as it stands, `say TEXT` to talk to the 
 
 A TRIGGER is `WHO KIND [WHO]`, for who acts, what they do, and to whom. WHO is `any`, `ally`, `enemy` or a creature's name, and KIND may be `any`. For example, `enemy move`, `orc any` or `any attack ally`.
 
+It may end with a reach, where N is from 0 to 999. That only matches if both creatures have squares.
+- `within N`: the acting creature is now at most N from the reacting one.
+
 ## Squares
-X and Y run from 0 to 999. A new creature has no square, and squares may be shared. If a creature has one, `at` follows its `entered` and `creature` lines.
+X and Y run from 0 to 999. A new creature has no square, and squares may be shared. Distance is the larger of the differences in X and Y. If a creature has one, `at` follows its `entered` and `creature` lines.
 
 ## Messages
 Each line from the server begins with a number, which counts from 1 on each connection. A command's reply ends with `ok`, or is `error CODE EXPLANATION` (src/refusal.stet lists them), in which case nothing changed. `bye REASON` ends the connection, and has the number 0 if it comes from outside a session, as at a shutdown or for a wrong token.

@@ -1,6 +1,7 @@
 // One creature, and what it has used up in the current round.
-import ./action { Action, ActionId, Party }
+import ./action { ActionId, Party }
 import ./command { Change, Entrant, Move }
+import ./cue { Cue }
 import ./event { Event, Notice }
 import ./refusal { Refusal }
 import ./square { Square }
@@ -112,62 +113,62 @@ pub fn Creature.ready(edit self, reaction: Reaction) { @readied = reaction }
 
 pub fn Creature.has_reaction_left(self, round: Int) -> Bool { @reacted_in < round }
 
-// The kind of its readied action, if `action` sets that off.
-fn Creature.readied_for(self, action: Action) -> Name? {
+fn Creature.is_cue_for(self, reaction: Reaction, cue: Cue) -> Bool {
+  reaction.trigger.matches(cue, @party(), @square)
+}
+
+// The kind of its readied action, if the action sets that off.
+fn Creature.readied_for(self, cue: Cue) -> Name? {
   reaction = try @readied
-  if reaction.trigger.matches(action.deed, @party()) { reaction.kind } else { none }
+  if @is_cue_for(reaction, cue) { reaction.kind } else { none }
 }
 
 // Whether the action sets off one of its triggers for a reaction of this kind.
-pub spec fn Creature.is_set_off(self, action: Action, kind: Name) -> Bool {
-  (@readied is some(readied)
-      and readied.kind == kind
-      and readied.trigger.matches(action.deed, @party()))
-    or any reaction in @reactions {
-      reaction.kind == kind and reaction.trigger.matches(action.deed, @party())
-    }
+pub spec fn Creature.is_set_off(self, cue: Cue, kind: Name) -> Bool {
+  (@readied is some(readied) and readied.kind == kind and @is_cue_for(readied, cue))
+    or any reaction in @reactions { reaction.kind == kind and @is_cue_for(reaction, cue) }
 }
 
-pub spec fn Creature.is_eligible(self, action: Action) -> Bool {
-  @reacted_in < action.round
-    and not @passed_on.has(action.id)
-    and ((@readied is some(readied) and readied.trigger.matches(action.deed, @party()))
-      or any reaction in @reactions { reaction.trigger.matches(action.deed, @party()) })
+pub spec fn Creature.is_eligible(self, cue: Cue) -> Bool {
+  @reacted_in < cue.action.round
+    and not @passed_on.has(cue.action.id)
+    and ((@readied is some(readied) and @is_cue_for(readied, cue))
+      or any reaction in @reactions { @is_cue_for(reaction, cue) })
 }
 
 // The kinds of reaction whose triggers the action sets off.
-pub fn Creature.kinds_for(self, action: Action) -> List<Name> {
-  claim every kind: Name { result.has(kind) == @is_set_off(action, kind) }
+pub fn Creature.kinds_for(self, cue: Cue) -> List<Name> {
+  claim every kind: Name { result.has(kind) == @is_set_off(cue, kind) }
 
   var kinds = List<Name>()
-  if @readied_for(action) is some(kind) { kinds.push(kind) }
+  if @readied_for(cue) is some(kind) { kinds.push(kind) }
   for reaction in @reactions {
-    if reaction.trigger.matches(action.deed, @party()) { kinds.push_unique(reaction.kind) }
+    if @is_cue_for(reaction, cue) { kinds.push_unique(reaction.kind) }
   }
 
   kinds
 }
 
-pub fn Creature.may_react_to(self, action: Action) -> Bool {
-  claim result == @is_eligible(action)
+pub fn Creature.may_react_to(self, cue: Cue) -> Bool {
+  claim result == @is_eligible(cue)
 
-  @has_reaction_left(action.round)
-    and not @passed_on.has(action.id)
-    and not @kinds_for(action).is_empty()
+  @has_reaction_left(cue.action.round)
+    and not @passed_on.has(cue.action.id)
+    and not @kinds_for(cue).is_empty()
 }
 
-pub fn Creature.react(edit self, action: Action, kind: Name) {
-  claim succeeds == (old @is_eligible(action) and old @is_set_off(action, kind))
+pub fn Creature.react(edit self, cue: Cue, kind: Name) {
+  claim succeeds == (old @is_eligible(cue) and old @is_set_off(cue, kind))
   claim if succeeds {
-    old @reacted_in < action.round and @reacted_in == action.round
+    old @reacted_in < cue.action.round and @reacted_in == cue.action.round
   }
 
-  if not @may_react_to(action) or not @kinds_for(action).has(kind) { fail Refusal.not_offered }
-  @reacted_in = action.round
-  if action.id.is_hidden { @reacted_to_hidden_in = action.round }
-  if @readied_for(action) == kind {
+  if not @may_react_to(cue) or not @kinds_for(cue).has(kind) { fail Refusal.not_offered }
+  @reacted_in = cue.action.round
+  if cue.action.id.is_hidden { @reacted_to_hidden_in = cue.action.round }
+  if @readied_for(cue) == kind {
     @readied = none
-    if action.id.is_hidden { @lost_readied_to_hidden = true }
+    if cue.action.id.is_hidden { @lost_readied_to_hidden = true }
   }
 }
 

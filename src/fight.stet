@@ -9,6 +9,7 @@ part rules, secrecy
 import ./action { Action, ActionId }
 import ./command { Change, Command, Entrant, Move, Ruling }
 import ./creature { Creature }
+import ./cue { Cue }
 import ./event { Event, Notice }
 import ./offer { Offer }
 import ./refusal { Refusal }
@@ -258,7 +259,7 @@ pub fn Fight.offer_to_player(self) -> Offer? {
 
 fn Fight.hidden_offer(self) -> Offer? { @hidden.offer(@open.as_backdrop()) }
 
-fn Fight.ruling_due(self) -> ActionId? { @hidden.unopposed_action(@open.as_backdrop())?.id }
+fn Fight.ruling_due(self) -> ActionId? { @hidden.unopposed_cue(@open.as_backdrop())?.action.id }
 
 pub fn Fight.describe(self) -> Report {
   claim every notice in result.shown { @open.is_rightly_addressed(notice) }

@@ -469,3 +469,37 @@ test "only a hidden creature can be placed while a hidden action is pending" {
   expect fight.send("gm", "place orc 1 1") == "error action_pending"
   expect fight.send("gm", "place elf 1 1") == "hidden at elf 1 1"
 }
+
+// ## Reach
+
+test "a trigger with a reach needs both creatures to have squares, and to be that near" {
+  var fight = duel()
+  fight.run("add imp 1 horde; trigger imp jeer when enemy cast within 999")
+  fight.run("trigger orc spit when enemy cast within 2")
+  expect fight.send("gm", "trigger orc jeer when enemy cast within 3", "bob")
+    == "trigger orc jeer when enemy cast within 3"
+  expect fight.send("ann", "act elf cast", "bob") == "declared 1 elf cast; offer 1 orc jeer"
+  expect fight.send("bob", "react 1 orc spit") == "error not_offered"
+  expect fight.send("bob", "pass 1 orc") == "passed 1 orc; ruling 1"
+
+  fight.run("resolve 1; trigger elf shoot when imp any within 999; remove orc")
+  fight.run("end elf; next; end elf; next")
+  expect fight.send("gm", "act imp move") == "declared 2 imp move; ruling 2"
+}
+
+test "reach goes by where the two creatures are now" {
+  var fight = duel()
+  expect fight.send("gm", "trigger orc bite when any hit orc within 0")
+    == "trigger orc bite when any hit orc within 0"
+  expect fight.send("ann", "act elf hit orc") == "declared 1 elf hit orc; ruling 1"
+  expect fight.send("gm", "place elf 3 1") == "at elf 3 1; offer 1 orc bite"
+  expect fight.send("gm", "place orc 3 2") == "at orc 3 2; withdrawn 1 orc; ruling 1"
+  expect fight.send("gm", "place elf 2 2") == "at elf 2 2"
+}
+
+test "a readied action that's out of reach isn't used up by a trigger of its kind" {
+  var fight = duel()
+  fight.run("trigger elf shoot when orc any; ready elf shoot when orc any within 2; next")
+  fight.run("act orc shout; react 1 elf shoot")
+  expect fight.look("ann").contains("readied elf shoot when orc any within 2")
+}

@@ -21,19 +21,21 @@ fn square(edit rng: Rng) -> Text { "{rng.below(7)} {rng.below(4)}" }
 
 fn reaction(edit rng: Rng) -> Text {
   aimed_at = if rng.below(4) == 0 { who(edit rng) } else { "any" }
-  "{pick(edit rng, kinds)} when {who(edit rng)} {pick(edit rng, ["any", "any", "move", "hit"])} {aimed_at}"
+  reach = if rng.below(3) == 0 { "within {rng.below(4)}" } else { "" }
+  kind = pick(edit rng, ["any", "any", "move", "hit"])
+  "{pick(edit rng, kinds)} when {who(edit rng)} {kind} {aimed_at} {reach}"
 }
 
 fn setup(edit rng: Rng) -> Text {
   name = pick(edit rng, creatures)
   is_hidden = name is "ghost" | "wisp"
-  match rng.below(20) {
+  match rng.below(22) {
     0..=4 => "add {name} {rng.below(4)} {pick(edit rng, ["red", "blue"])} {if is_hidden { "hidden" } else { "" }}"
-    5..=9 => "trigger {name} {reaction(edit rng)}"
-    10 | 11 => "assign {name} {pick(edit rng, ["ann", "bob", "gm"])}"
-    12 => "untrigger {name} {pick(edit rng, kinds)}"
-    13 => "{pick(edit rng, ["remove", "hide"])} {name}"
-    14..=17 => "place {name} {square(edit rng)}"
+    5..=11 => "trigger {name} {reaction(edit rng)}"
+    12 | 13 => "assign {name} {pick(edit rng, ["ann", "bob", "gm"])}"
+    14 => "untrigger {name} {pick(edit rng, kinds)}"
+    15 => "{pick(edit rng, ["remove", "hide"])} {name}"
+    16..=19 => "place {name} {square(edit rng)}"
     else =>
       pick(edit rng, ["hide {name}", "reveal {name}", "reveal {name}", "reveal {name} anyway"])
   }
@@ -87,13 +89,16 @@ fn stray_line(edit rng: Rng, view: [Text]) -> Text {
     0 => on_turn(edit rng, name)
     1 => answer(edit rng, id, name, pick(edit rng, kinds))
     2 => "next"
+    // Chance alone seldom reveals a creature just after it has reacted.
+    3 if view.first_where(line => line.starts_with("hidden spent ")) is some(spent) =>
+      "reveal {words_of(spent)[1]}"
     else => ruling(edit rng, id)
   }
 }
 
 // Returns a sender and a line. `view` is what `look` shows the game master.
 pub fn next_line(edit rng: Rng, step: Int, view: [Text]) -> (Text, Text) {
-  is_setup = if step < 50 { rng.below(8) != 0 } else { rng.below(6) == 0 }
+  is_setup = if step < 55 { rng.below(8) != 0 } else { rng.below(6) == 0 }
   if is_setup { return ("gm", setup(edit rng)) }
   line = if rng.below(5) == 0 { stray_line(edit rng, view) } else { expected_line(edit rng, view) }
   (pick(edit rng, ["gm", "gm", "ann", "bob"]), line)

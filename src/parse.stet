@@ -1,8 +1,8 @@
 // Reads a client's line. What it accepts doesn't depend on the state of the fight.
 import ./action { ActionId }
 import ./command { Command, Entrant, Ruling, Verdict }
-import ./square { Coordinate, Square }
-import ./trigger { Reaction, Trigger, Who }
+import ./square { Coordinate, Distance, Square }
+import ./trigger { Reach, Reaction, Trigger, Who }
 import ./words { Name, Seat }
 
 pub type Request = fight(Command) | look | invite(Name) | kick(Name) | say(Text) | quit
@@ -70,9 +70,15 @@ fn square_at(x: Str, y: Str) -> Square? {
   Square { x: try Coordinate.of(try x.to_int()), y: try Coordinate.of(try y.to_int()) }
 }
 
-// KIND when WHO KIND [WHO]
+// KIND when WHO KIND [WHO] [within N]
 fn reaction(words: [Str]) -> Reaction? {
-  (response, actor, kind, aimed_at) = match words {
+  reach: Reach = match words.last_items(2) {
+    ["within", distance] => :within(try Distance.of(try distance.to_int()))
+    else => :anywhere
+  }
+
+  rest = if reach is :anywhere { words } else { words[..words.size - 2] }
+  (response, actor, kind, aimed_at) = match rest {
     [response, "when", actor, kind] => (response, actor, kind, "any")
     [response, "when", actor, kind, aimed_at] => (response, actor, kind, aimed_at)
     else => return none
@@ -82,6 +88,7 @@ fn reaction(words: [Str]) -> Reaction? {
     actor: try who(actor),
     kind: if kind == "any" { none } else { try Name.of(kind) },
     target: try who(aimed_at),
+    reach,
   }
 
   Reaction { kind: try Name.of(response), trigger }
@@ -124,3 +131,6 @@ expect request(each("trigger orc", "trigger orc hit if any any", "trigger orc hi
 
 expect request("place elf 0 999") == :fight(:change("elf", :place(Square { x: 0, y: 999 })))
 expect request("place elf {each("-1 0", "0 1000", "1", "1 2 3", "a 1")}") is none
+
+expect request("ready orc hit when any any within {each("", "-1", "1000", "x", "1 elf")}") is none
+expect request(each("trigger orc hit when enemy within 1", "add within 1 horde")) is none

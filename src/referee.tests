@@ -15,7 +15,7 @@ data Figure {
   joined_in: Int,
   controller: Text = "gm",
   square: (Int, Int)? = none,
-  triggers: List<List<Text>> = [],  // Each is KIND when WHO KIND [WHO].
+  triggers: List<List<Text>> = [],  // Each is KIND when WHO KIND [WHO] [REACH N].
   readied: List<Text>? = none,
   turn_rounds: Set<Int> = Set(),
   reaction_rounds: Set<Int> = Set(),
@@ -68,11 +68,29 @@ fn fits(who: Str, subject: (Text, Text)?, watcher: (Text, Text)) -> Bool {
     or (who == "ally" and side == watcher.1 and name != watcher.0)
 }
 
-fn fires(trigger: [Text], action: Pending, watcher: (Text, Text)) -> Bool {
+fn aimed_at(trigger: [Text]) -> Str {
+  if trigger.size is 5 | 7 { trigger[4] } else { "any" }
+}
+
+fn Referee.square_of(self, name: Str) -> (Int, Int)? {
+  (@figures.get(name) else panic("no such creature")).square
+}
+
+fn gap(a: (Int, Int), b: (Int, Int)) -> Int { max((a.0 - b.0).abs(), (a.1 - b.1).abs()) }
+
+fn Referee.is_in_reach(self, trigger: [Text], action: Pending, watcher: Str) -> Bool {
+  if trigger.size < 6 { return true }
+  post = @square_of(watcher) else return false
+  here = @square_of(action.actor.0) else return false
+  gap(post, here) <= number(trigger[trigger.size - 1])
+}
+
+fn Referee.fires(self, trigger: [Text], action: Pending, watcher: (Text, Text)) -> Bool {
   action.actor.0 != watcher.0
     and fits(trigger[2], action.actor, watcher)
     and (trigger[3] == "any" or trigger[3] == action.kind)
-    and fits(trigger.get(4) else "any", action.target, watcher)
+    and fits(aimed_at(trigger), action.target, watcher)
+    and @is_in_reach(trigger, action, watcher.0)
 }
 
 // The kinds of reaction that the action sets off for a creature, whether or not it's spent.
@@ -80,7 +98,7 @@ fn Referee.kinds_set_off(self, name: Str, action: Pending) -> Set<Text> {
   figure = @figures.get(name) else panic("no such creature")
   var triggers = copy figure.triggers
   if figure.readied is some(readied) { triggers.push(readied) }
-  fired = triggers.filter(trigger => fires(trigger, action, (name, figure.side)))
+  fired = triggers.filter(trigger => @fires(trigger, action, (name, figure.side)))
   Set.of(fired.map(trigger => trigger[0]))
 }
 
@@ -107,16 +125,16 @@ fn Referee.can_name(self, word: Str, is_hidden: Bool) -> Bool {
 }
 
 fn Referee.can_watch_for(self, trigger: [Text], is_hidden: Bool) -> Bool {
-  @can_name(trigger[2], is_hidden) and @can_name(trigger.get(4) else "any", is_hidden)
+  @can_name(trigger[2], is_hidden) and @can_name(aimed_at(trigger), is_hidden)
 }
 
 fn Referee.is_hidden_action_pending(self) -> Bool {
   @pending.any(action => action.id.starts_with("h"))
 }
 
-// The server leaves out a trigger's last word if that's `any`.
+// The server leaves out a trigger's target if that's `any`.
 fn trigger_of(words: [Text]) -> List<Text> {
-  if words is [_, _, _, _, "any"] { copy words[..4] } else { copy words }
+  if words is [_, _, _, _, "any", ..] { words[..4] + words[5..] } else { copy words }
 }
 
 fn codes_that_apply(checks: List<(Str, Bool)>) -> List<Text> {
@@ -230,20 +248,23 @@ fn Referee.declare(edit self, words: [Text]) {
     @offer = none
 
     watcher = @with_side(name)
+    reactor = @figures.get(name) else panic("no such creature")
+    uses_readied = reactor.readied is some(readied)
+      and readied[0] == kind
+      and @fires(readied, interrupted, watcher)
+    expect uses_readied
+      or reactor.triggers.any(
+        trigger => trigger[0] == kind and @fires(trigger, interrupted, watcher)
+      )
+
     round = @round
     edit figure = @figure(name)
     expect figure.reaction_rounds.add(round)
     is_public = not interrupted.id.starts_with("h")
     if is_public { figure.cover_reaction_rounds.add(round) }
-    if figure.readied is some(readied)
-        and readied[0] == kind
-        and fires(readied, interrupted, watcher) {
+    if uses_readied {
       figure.readied = none
       if is_public { figure.cover_readied = none }
-    } else {
-      expect figure.triggers.any(
-        trigger => trigger[0] == kind and fires(trigger, interrupted, watcher)
-      )
     }
   } else {
     expect @pending.is_empty()

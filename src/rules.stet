@@ -52,7 +52,7 @@ spec fn share_one_stack(open: Scene, hidden: Scene) -> Bool {
     and if open.stack.actions.last() is some(below)
         and hidden.stack.actions.first() is some(above) {
           above.interrupts == below.id
-            and every creature in open.creatures { not creature.is_eligible(below) }
+            and every creature in open.creatures { not creature.is_eligible(open.cue_for(below)) }
         } else {
           starts_from_turn(hidden)
         }
@@ -184,14 +184,19 @@ spec fn expected_flow(before: Fight, after: Fight, command: Command) -> [Event] 
 
 // ## Offers
 
+// The innermost action, with where its actor is now.
+spec fn Fight.cue(self) -> Cue? {
+  if @hidden.stack.actions.last() is some(action) { return @hidden.cue_for(action) }
+  @open.cue_for(try @open.stack.actions.last())
+}
+
 // The creatures that can see the action.
 spec fn Fight.witnesses(self, action: Action) -> [Creature] {
   if action.id.is_hidden { @hidden.creatures } else { @everyone() }
 }
 
 spec fn Fight.is_window_open(self) -> Bool {
-  @pending().last() is some(action)
-    and any creature in @witnesses(action) { creature.is_eligible(action) }
+  @cue() is some(cue) and any creature in @witnesses(cue.action) { creature.is_eligible(cue) }
 }
 
 // There's one offer while any creature could react to the innermost action, and otherwise none. It
@@ -202,12 +207,12 @@ pub proof fn offers_go_to_the_eligible(fight: Fight) {
   claim fight.open.offer() is none or fight.hidden_offer() is none
   claim (standing is not none) == fight.is_window_open()
   claim if standing is some(offer) {
-    fight.pending().last() is some(action)
-      and offer.id == action.id
-      and any creature in fight.witnesses(action) {
+    fight.cue() is some(cue)
+      and offer.id == cue.action.id
+      and any creature in fight.witnesses(cue.action) {
         creature.name == offer.creature
-          and creature.is_eligible(action)
-          and every kind: Name { offer.kinds.has(kind) == creature.is_set_off(action, kind) }
+          and creature.is_eligible(cue)
+          and every kind: Name { offer.kinds.has(kind) == creature.is_set_off(cue, kind) }
       }
   }
 }
@@ -215,9 +220,9 @@ pub proof fn offers_go_to_the_eligible(fight: Fight) {
 // Only an eligible creature reacts, and no action is resolved over the head of one.
 spec fn respects_window(before: Fight, command: Command) -> Bool {
   match command {
-    :play(name, :react(_, kind, _)) => before.pending().last() is some(action)
-      and any creature in before.witnesses(action) {
-        creature.name == name and creature.is_eligible(action) and creature.is_set_off(action, kind)
+    :play(name, :react(_, kind, _)) => before.cue() is some(cue)
+      and any creature in before.witnesses(cue.action) {
+        creature.name == name and creature.is_eligible(cue) and creature.is_set_off(cue, kind)
       }
     :rule(ruling) => ruling.verdict is :cancel or not before.is_window_open()
     else => true

@@ -3,9 +3,11 @@
 import ./action { Action, ActionId, Deed, Party }
 import ./command { Change, Move, Ruling }
 import ./creature { Creature }
+import ./cue { Cue }
 import ./event { Event, Notice, flow_of, for_everyone }
 import ./offer { Offer }
 import ./refusal { Refusal }
+import ./square { Square }
 import ./stack { Stack }
 import ./trigger { Trigger }
 import ./words { Name, Seat }
@@ -29,7 +31,7 @@ pub data Backdrop {
   parties: List<Party> = [],
   unsettled: List<ActionId> = [],
   // Hidden creatures are asked last, so that a player's offer never waits behind one of theirs.
-  unopposed: Action? = none,
+  unopposed: Cue? = none,
 }
 
 pub fn Scene.as_backdrop(self) -> Backdrop {
@@ -37,7 +39,7 @@ pub fn Scene.as_backdrop(self) -> Backdrop {
     round: @round,
     parties: @creatures.map(creature => creature.party()),
     unsettled: @stack.ids(),
-    unopposed: @unopposed_action(),
+    unopposed: @unopposed_cue(),
   }
 }
 
@@ -52,6 +54,10 @@ fn Scene.position_of(self, name: Name) -> Int {
 }
 
 pub fn Scene.creature(self, name: Name) -> Creature { @creatures[@position_of(name)] }
+
+pub fn Scene.square_of(self, name: Name) -> Square? {
+  (try @creatures.first_where(creature => creature.name == name)).square
+}
 
 // A creature that comes from the other scene may be in the middle of its turn, and may have begun
 // a round that this scene has yet to see.
@@ -248,7 +254,7 @@ pub fn Scene.play(
       :react(id, _, _) => @stack.actions.last() is some(action)
         and action.deed.actor.name == name
         and action.interrupts == id
-        and (old @current_action(backdrop))?.round == action.round
+        and (old @cue(backdrop))?.action.round == action.round
         and @stack.actions == old @stack.actions + [action]
       else => @stack == old @stack
     }
@@ -269,11 +275,11 @@ pub fn Scene.play(
     (old @offer(backdrop)) is some(offer)
       and offer.creature == name
       and offer.id == id
-      and (old @current_action(backdrop)) is some(action)
+      and (old @cue(backdrop)) is some(cue)
       and any at in 0..@creatures.size {
         @creatures[at].name == name
-          and (old @creatures)[at].reacted_in < action.round
-          and @creatures[at].reacted_in == action.round
+          and (old @creatures)[at].reacted_in < cue.action.round
+          and @creatures[at].reacted_in == cue.action.round
       }
   }
 
@@ -295,13 +301,13 @@ pub fn Scene.play(
       @end_turn(name)
     }
     :react(id, kind, target) => {
-      action = @action_offered_to(name, id, backdrop)
-      deed = @deed(at, kind, target else action.deed.actor.name, backdrop)
-      @creatures[at].react(action, kind)
-      for_everyone(@stack.interrupt(action, deed))
+      cue = @cue_offered_to(name, id, backdrop)
+      deed = @deed(at, kind, target else cue.action.deed.actor.name, backdrop)
+      @creatures[at].react(cue, kind)
+      for_everyone(@stack.interrupt(cue.action, deed))
     }
     :pass(id) | :time_out(id) => {
-      _ = @action_offered_to(name, id, backdrop)
+      _ = @cue_offered_to(name, id, backdrop)
       @creatures[at].pass(id, backdrop.unsettled + @stack.ids())
       event: Event = if move is :pass(_) { :passed(id, name) } else { :timed_out(id, name) }
       [@creatures[at].private_notice(event)]
@@ -318,49 +324,53 @@ fn Scene.deed(self, at: Int, kind: Name, target: Name?, backdrop: Backdrop) -> D
 // ## Reaction windows
 
 // The action that this scene's creatures would react to.
-fn Scene.current_action(self, backdrop: Backdrop) -> Action? {
-  if @stack.innermost() is some(action) { action } else { backdrop.unopposed }
+fn Scene.cue(self, backdrop: Backdrop) -> Cue? {
+  action = @stack.innermost() else return backdrop.unopposed
+  @cue_for(action)
+}
+
+pub fn Scene.cue_for(self, action: Action) -> Cue {
+  Cue { action, square: @square_of(action.deed.actor.name) }
 }
 
 // The offer is worked out and not stored, so it can't go stale when the game master changes
 // something in the middle of a window.
 pub fn Scene.offer(self, backdrop: Backdrop = Backdrop {}) -> Offer? {
   claim (result is not none)
-    == (@current_action(backdrop) is some(action)
-      and any creature in @creatures { creature.is_eligible(action) })
-  claim if result is some(offer) and @current_action(backdrop) is some(action) {
-    offer.id == action.id and any creature in @creatures {
+    == (@cue(backdrop) is some(cue) and any creature in @creatures { creature.is_eligible(cue) })
+  claim if result is some(offer) and @cue(backdrop) is some(cue) {
+    offer.id == cue.action.id and any creature in @creatures {
       creature.name == offer.creature
         and creature.controller == offer.controller
-        and creature.is_eligible(action)
-        and (every kind: Name { offer.kinds.has(kind) == creature.is_set_off(action, kind) })
+        and creature.is_eligible(cue)
+        and (every kind: Name { offer.kinds.has(kind) == creature.is_set_off(cue, kind) })
         and every other in @creatures {
-          other.score <= creature.score or not other.is_eligible(action)
+          other.score <= creature.score or not other.is_eligible(cue)
         }
     }
   }
 
-  action = try @current_action(backdrop)
-  creature = try @creatures.first_where(creature => creature.may_react_to(action))
+  cue = try @cue(backdrop)
+  creature = try @creatures.first_where(creature => creature.may_react_to(cue))
   Offer {
-    id: action.id,
+    id: cue.action.id,
     creature: creature.name,
     controller: creature.controller,
-    kinds: creature.kinds_for(action),
+    kinds: creature.kinds_for(cue),
   }
 }
 
 // An answer names its action, so one that comes late can't be taken for an answer to the next
 // offer.
-fn Scene.action_offered_to(self, name: Name, id: ActionId, backdrop: Backdrop) -> Action {
+fn Scene.cue_offered_to(self, name: Name, id: ActionId, backdrop: Backdrop) -> Cue {
   offer = @offer(backdrop) else fail Refusal.not_offered
   if offer.creature != name or offer.id != id { fail Refusal.not_offered }
-  @current_action(backdrop) else panic("an offer is about an action")
+  @cue(backdrop) else panic("an offer is about an action")
 }
 
 // The innermost action, once every creature here has had its chance to react.
-pub fn Scene.unopposed_action(self, backdrop: Backdrop = Backdrop {}) -> Action? {
-  if @offer(backdrop) is none { @current_action(backdrop) } else { none }
+pub fn Scene.unopposed_cue(self, backdrop: Backdrop = Backdrop {}) -> Cue? {
+  if @offer(backdrop) is none { @cue(backdrop) } else { none }
 }
 
 // The game master may cancel an action at any time, but can't resolve it while its window is open.

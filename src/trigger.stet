@@ -1,12 +1,17 @@
 // What a creature is watching for, and what it would do about it.
 import ./action { Deed, Party }
+import ./cue { Cue }
+import ./square { Distance, Square }
 import ./words { Name }
 
 // An ally is another creature on the watcher's side, and an enemy is one on any other side.
 pub type Who = anyone | ally | enemy | named(Name)
 
+// How near to the watcher the actor has to be.
+pub type Reach = anywhere | within(Distance)
+
 // With no `kind`, any kind of action matches.
-pub data Trigger { actor: Who, kind: Name?, target: Who }
+pub data Trigger { actor: Who, kind: Name?, target: Who, reach: Reach }
 
 pub data Reaction { kind: Name, trigger: Trigger }
 
@@ -27,7 +32,7 @@ spec fn describes(who: Who, party: Party?, watcher: Party) -> Bool {
     or (who is :ally and other.side == watcher.side and other != watcher)
 }
 
-pub fn Trigger.matches(self, deed: Deed, watcher: Party) -> Bool {
+fn Trigger.watches_for(self, deed: Deed, watcher: Party) -> Bool {
   claim result
     == (deed.actor.name != watcher.name
       and describes(@actor, deed.actor, watcher)
@@ -38,6 +43,27 @@ pub fn Trigger.matches(self, deed: Deed, watcher: Party) -> Bool {
   if @kind is some(kind) and kind != deed.kind { return false }
   target = deed.target else return @target is :anyone
   @target.includes(target, watcher)
+}
+
+fn are_within(distance: Distance, a: Square?, b: Square?) -> Bool {
+  claim result
+    == (a is some(from)
+      and b is some(to)
+      and from.x - distance <= to.x <= from.x + distance
+      and from.y - distance <= to.y <= from.y + distance)
+
+  a is some(from) and b is some(to) and from.distance_to(to) <= distance
+}
+
+fn Reach.covers(self, cue: Cue, watcher_square: Square?) -> Bool {
+  match self {
+    :anywhere => true
+    :within(distance) => are_within(distance, watcher_square, cue.square)
+  }
+}
+
+pub fn Trigger.matches(self, cue: Cue, watcher: Party, watcher_square: Square?) -> Bool {
+  @reach.covers(cue, watcher_square) and @watches_for(cue.action.deed, watcher)
 }
 
 // The creatures that it mentions by name.
@@ -65,5 +91,10 @@ fn Who.word(self) -> Text {
 pub fn Reaction.words(self) -> Text {
   var text = "{@kind} when {@trigger.actor.word()} {@trigger.kind else "any"}"
   if @trigger.target is not :anyone { text.add(" {@trigger.target.word()}") }
+  match @trigger.reach {
+    :anywhere => {}
+    :within(distance) => text.add(" within {distance}")
+  }
+
   text
 }

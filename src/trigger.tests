@@ -1,3 +1,4 @@
+import ./action { Action, ActionId }
 import ./parse
 
 const elf = Party { name: "elf", side: "party" }
@@ -9,7 +10,9 @@ fn fires(trigger: Str, actor: Party, kind: Name, target: Party? = none) -> Bool 
   some(:fight(:change(_, :add_trigger(reaction)))) =
     parse.request("trigger elf dodge when {trigger}") else panic("not a trigger")
   expect reaction.words() == "dodge when {trigger}"
-  reaction.trigger.matches(Deed { actor, kind, target }, elf)
+  id = ActionId { number: 1, is_hidden: false }
+  action = Action { id, deed: Deed { actor, kind, target }, round: 1, interrupts: none }
+  reaction.trigger.matches(Cue { action, square: none }, elf, none)
 }
 
 test "a trigger goes by who acts and what they do" {

@@ -3,7 +3,7 @@
 const max_name_size = 32
 
 // Commands give these words a meaning of their own.
-const reserved_words: List<Text> = ["gm", "any", "ally", "enemy", "when", "hidden"]
+const reserved_words: List<Text> = ["gm", "any", "ally", "enemy", "when", "hidden", "within"]
 
 fn is_name(word: Str) -> Bool {
   1 <= word.size <= max_name_size
