@@ -40,6 +40,7 @@ A connection begins with `gm TOKEN` or `join TOKEN`. Creatures, players, sides a
 | A creature's player, or the game master | |
 |-|-|
 | `act CREATURE KIND [TARGET]` | Declares an action on the creature's turn, which opens a reaction window |
+| `walk CREATURE X Y [X Y]…` | Declares a `move` that heads for each of those squares in turn |
 | `ready CREATURE KIND when TRIGGER` | Saves an action until the trigger occurs, and ends the turn |
 | `end CREATURE` | Ends its turn |
 | `react ID CREATURE KIND [TARGET]` | Takes an offer, and interrupts action ID. By default the target is that action's creature |
@@ -54,6 +55,7 @@ A connection begins with `gm TOKEN` or `join TOKEN`. Creatures, players, sides a
 | `trigger CREATURE KIND when TRIGGER`, `untrigger CREATURE KIND` | Gives it a lasting reaction, or removes those of a kind |
 | `hide CREATURE`, `reveal CREATURE [anyway]` | To players, hiding looks like `remove`. A revealed creature enters with its player, and with its turn if it's in the middle of one. Without `anyway`, a reveal is refused if it would show that the creature reacted to a hidden action |
 | `next` | Starts the next turn, once the last has ended |
+| `advance ID [STEPS]` | Takes a walk's steps, once its window has closed |
 | `resolve ID [TEXT]`, `cancel ID [TEXT]` | Rules on the innermost action. Only `cancel` works while its window is open |
 | `counter ID [TEXT]` | Resolves a reaction, and cancels the action that it interrupted |
 
@@ -64,8 +66,14 @@ A TRIGGER is `WHO KIND [WHO]`, for who acts, what they do, and to whom. WHO is `
 It may end with a reach, where N is from 0 to 999. That only matches if both creatures have squares.
 - `within N`: the acting creature is now at most N from the reacting one.
 
-## Squares
+## Squares and walks
 X and Y run from 0 to 999. A new creature has no square, and squares may be shared. Distance is the larger of the differences in X and Y. If a creature has one, `at` follows its `entered` and `creature` lines.
+
+A walk has from 1 to 100 steps, and each brings X and Y one closer to the next square of its path, where they differ. Its window opens on the starting square. `advance` then takes steps up to the first square where a creature is due an offer, for at most STEPS, or to the path's end. A pass holds for the whole walk. A walk can only be resolved at its end, and one that's canceled or countered leaves the walker where it got to. The walker can't be placed until then. `act CREATURE move` moves nobody.
+
+- `path ID X Y…` follows a walk's `declared` and `pending` lines.
+- `reached ID X Y` comes just before each `offer` or `ruling` for it, and goes to the same people.
+- `at CREATURE X Y` comes just before each `suspended`, `resolved` or `canceled` of it, and goes to the same people. `look` gives a visible walker's square as it was last announced to everyone.
 
 ## Messages
 Each line from the server begins with a number, which counts from 1 on each connection. A command's reply ends with `ok`, or is `error CODE EXPLANATION` (src/refusal.stet lists them), in which case nothing changed. `bye REASON` ends the connection, and has the number 0 if it comes from outside a session, as at a shutdown or for a wrong token.

@@ -2,11 +2,13 @@
 import ./action { ActionId }
 import ./square { Square }
 import ./trigger { Reaction }
+import ./walk { StepCount }
 import ./words { Name, Seat }
 
 // What a creature does. Its player or the game master may ask for these.
 pub type Move =
   | act(kind: Name, target: Name?)
+  | walk(path: List<Square>)
   | ready(Reaction)
   | end_turn
   | react(ActionId, kind: Name, target: Name?)
@@ -34,6 +36,7 @@ pub type Command =
   | unhide(Name, is_forced: Bool)  // A forced one goes ahead even if it gives a secret away.
   | change(Name, Change)
   | next_turn
+  | advance(ActionId, limit: StepCount)
   | rule(Ruling)
 
 pub fn Command.answers_offer(self) -> Bool {

@@ -61,9 +61,9 @@ pub fn Creature.private_notice(self, event: Event) -> Notice {
   Notice { event, audience: :only(@controller) }
 }
 
-pub fn Creature.describe(self, round: Int) -> List<Notice> {
+pub fn Creature.describe(self, round: Int, announced_square: Square?) -> List<Notice> {
   var notices: List<Notice> = [Notice { event: :creature(@entrant(), @controller) }]
-  if @square is some(square) { notices.push(Notice { event: :at(@name, square) }) }
+  if announced_square is some(square) { notices.push(Notice { event: :at(@name, square) }) }
   for reaction in @reactions { notices.push(@private_notice(:trigger(@name, reaction))) }
 
   if @readied is some(reaction) { notices.push(@private_notice(:readied(@name, reaction))) }
@@ -184,7 +184,7 @@ pub spec fn Creature.marks_move(self, was: Creature, move: Move) -> Bool {
       and @lost_readied_to_hidden == (was.lost_readied_to_hidden or @readied != was.readied)
     :react(_, _, _) => @has_marks_of(was)
     :ready(reaction) => @has_marks_of(was) and @readied == reaction
-    :act(_, _) | :end_turn | :pass(_) | :time_out(_) =>
+    :act(_, _) | :walk(_) | :end_turn | :pass(_) | :time_out(_) =>
       @has_marks_of(was) and @readied == was.readied
   }
 }

@@ -18,6 +18,8 @@ pub type Event =
   | lapsed(Name)
   | ended(Name)
   | declared(Action)
+  | path(ActionId, List<Square>)
+  | reached(ActionId, Square)
   | offer(ActionId, Name, kinds: List<Name>)
   | passed(ActionId, Name)
   | timed_out(ActionId, Name)
@@ -47,6 +49,8 @@ pub fn Event.line(self) -> Text {
     :lapsed(name) => "lapsed {name}"
     :ended(name) => "ended {name}"
     :declared(action) => "declared {describe_action(action)}"
+    :path(id, path) => "path {id.word()} {path.map(square => square.words()).join(" ")}"
+    :reached(id, square) => "reached {id.word()} {square.words()}"
     :offer(id, name, kinds) => "offer {id.word()} {name} {kinds.join(" ")}"
     :passed(id, name) => "passed {id.word()} {name}"
     :timed_out(id, name) => "timeout {id.word()} {name}"
@@ -86,7 +90,7 @@ pub fn Notice.is_for(self, player: Name) -> Bool {
 }
 
 // Who an event is the business of, whatever audience its notice was given.
-pub spec type Concern = table_wide | gm_only | player_of(Name)
+pub spec type Concern = table_wide | gm_only | player_of(Name) | player_asked
 
 pub spec fn Event.concern(self) -> Concern {
   match self {
@@ -94,9 +98,10 @@ pub spec fn Event.concern(self) -> Concern {
       :player_of(name)
     :offer(_, name, _) | :passed(_, name) | :timed_out(_, name) | :withdrawn(_, name) =>
       :player_of(name)
+    :reached(_, _) => :player_asked
     :dropped(_, _) | :ruling_due(_) => :gm_only
     :entered(_, _) | :left(_) | :assigned(_, _) | :creature(_, _) | :at(_, _) => :table_wide
-    :round(_) | :turn(_, _) | :ended(_) | :pending(_) => :table_wide
+    :round(_) | :turn(_, _) | :ended(_) | :pending(_) | :path(_, _) => :table_wide
     :declared(_) | :suspended(_) | :resumed(_) | :resolved(_, _) | :canceled(_, _) => :table_wide
   }
 }

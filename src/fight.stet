@@ -16,6 +16,7 @@ import ./refusal { Refusal }
 import ./report { Report }
 import ./scene { Scene, may_go_before }
 import ./trigger { Reaction, Who }
+import ./walk { StepCount }
 import ./words { Name, Seat }
 
 const max_creatures = 200
@@ -56,7 +57,7 @@ pub fn Fight.apply(edit self, seat: Seat, command: Command) -> Report fails Refu
 
   open_offer = @open.offer()
   hidden_offer = @hidden_offer()
-  ruling_due = @ruling_due()
+  ruling_due = @ruling_due()?.action.id
 
   var report = Report()
   if seat is :gm {
@@ -68,7 +69,10 @@ pub fn Fight.apply(edit self, seat: Seat, command: Command) -> Report fails Refu
 
   report.show(offer.announce(open_offer, @open.offer(), command.answers_offer()))
   report.whisper(offer.announce(hidden_offer, @hidden_offer(), command.answers_offer()))
-  if @ruling_due() is some(id) and id != ruling_due { report.ask_for_ruling(id) }
+  if @ruling_due() is some(cue) and (cue.action.id != ruling_due or command is :advance(_, _)) {
+    report.ask_for_ruling(cue.action.id, cue.reached())
+  }
+
   report
 }
 
@@ -89,6 +93,7 @@ fn Fight.obey_gm(edit self, command: Command, edit report: Report) {
     :hide(name) => @hide(name, edit report)
     :unhide(name, is_forced) => @unhide(name, is_forced, edit report)
     :next_turn => @begin_turn(edit report)
+    :advance(id, limit) => @advance(id, limit)
     :rule(ruling) => @rule(ruling, edit report)
   }
 }
@@ -229,6 +234,21 @@ fn Fight.play_in_open(edit self, seat: Seat, name: Name, move: Move, edit report
   prove keeps_creatures(old self, self, :play(name, move))  // This shortens the search.
 }
 
+fn Fight.advance(edit self, id: ActionId, limit: StepCount) {
+  innermost = @hidden.stack.innermost() else @open.stack.innermost()
+  if innermost?.id != id { fail Refusal.not_innermost }
+  cue = @ruling_due() else fail Refusal.window_open
+  if cue.steps_left.is_empty() { fail Refusal.no_steps }
+
+  // To the open scene, a stop for a hidden creature is the game master asking for fewer steps.
+  count = @hidden.steps_to_offer(cue, min(limit, cue.steps_left.size))
+  if id.is_hidden {
+    @hidden.take_steps(count)
+  } else {
+    @open.take_steps(@open.steps_to_offer(cue, count))
+  }
+}
+
 fn Fight.rule(edit self, ruling: Ruling, edit report: Report) {
   claim if moves_fight_on(old self, :rule(ruling)) { succeeds }
   claim if succeeds { follows_rules(old self, self, :rule(ruling)) }
@@ -259,7 +279,7 @@ pub fn Fight.offer_to_player(self) -> Offer? {
 
 fn Fight.hidden_offer(self) -> Offer? { @hidden.offer(@open.as_backdrop()) }
 
-fn Fight.ruling_due(self) -> ActionId? { @hidden.unopposed_cue(@open.as_backdrop())?.action.id }
+fn Fight.ruling_due(self) -> Cue? { @hidden.unopposed_cue(@open.as_backdrop()) }
 
 pub fn Fight.describe(self) -> Report {
   claim every notice in result.shown { @open.is_rightly_addressed(notice) }
@@ -268,6 +288,6 @@ pub fn Fight.describe(self) -> Report {
   report.show([Notice { event: :round(@open.round) }])
   report.show(@open.describe())
   report.whisper(@hidden.describe(@open.as_backdrop()))
-  if @ruling_due() is some(id) { report.ask_for_ruling(id) }
+  if @ruling_due() is some(cue) { report.ask_for_ruling(cue.action.id, cue.reached()) }
   report
 }

@@ -503,3 +503,134 @@ test "a readied action that's out of reach isn't used up by a trigger of its kin
   fight.run("act orc shout; react 1 elf shoot")
   expect fight.look("ann").contains("readied elf shoot when orc any within 2")
 }
+
+// ## Walks
+
+// Carries out a line, and returns what the game master, Ann and Bob are each told.
+fn Fight.tell_all(edit self, sender: Str, line: Str) -> (Text, Text, Text) {
+  var for_ann = copy self, for_bob = copy self
+  (@send(sender, line), for_ann.send(sender, line, "ann"), for_bob.send(sender, line, "bob"))
+}
+
+// What Ann sees of her walk to 6 0 until its progress is announced.
+const walk_as_declared = "round 1; creature elf 18 party ann; at elf 0 0; "
+  + "creature orc 12 horde bob; at orc 3 1; turn elf round 1; pending 1 elf move; path 1 6 0"
+
+test "a walk turns its corners, and a canceled one ends where it got to" {
+  var fight = duel()
+  declared = "declared 1 elf move; path 1 2 5 0 5"
+  expect fight.tell_all("ann", "walk elf 2 5 0 5")
+    == ("{declared}; reached 1 0 0; ruling 1", declared, declared)
+  expect fight.tell_all("gm", "advance 1 3") == ("reached 1 2 3; ruling 1", "", "")
+  expect fight.send("gm", each("place elf 9 9", "hide elf", "remove elf")) == "error action_pending"
+  expect fight.send("gm", "advance 1 3") == "reached 1 1 5; ruling 1"
+  expect fight.look("gm").contains("at elf 0 0")
+  expect fight.look("gm").ends_with("path 1 2 5 0 5; reached 1 1 5; ruling 1")
+  expect fight.send("gm", "cancel 1 a pit", each("gm", "ann", "bob"))
+    == "at elf 1 5; canceled 1 a pit"
+  expect fight.look("bob").contains("at elf 1 5")
+}
+
+test "a pass holds for one walk" {
+  var fight = duel()
+  fight.run("trigger orc swipe when enemy move within 1; walk elf 6 0")
+  offered = "reached 1 2 0; offer 1 orc swipe"
+  expect fight.tell_all("gm", "advance 1") == (offered, "", offered)
+  expect fight.look("bob").ends_with(offered) and fight.look("ann") == walk_as_declared
+  expect fight.send("bob", "pass 1 orc") == "passed 1 orc; reached 1 2 0; ruling 1"
+  expect fight.tell_all("gm", "advance 1") == ("reached 1 6 0; ruling 1", "", "")
+  fight.run("resolve 1; walk elf 0 0")
+  expect fight.send("gm", "advance 2", "bob") == "reached 2 4 0; offer 2 orc swipe"
+}
+
+test "a readied action is offered at the path's end" {
+  var fight = duel()
+  fight.run("end elf; next")
+  expect fight.send("bob", "ready orc stab when enemy move within 1", "bob")
+    == "readied orc stab when enemy move within 1; ended orc"
+  fight.run("next; walk elf 2 0")
+  expect fight.send("gm", "advance 1", "bob") == "reached 1 2 0; offer 1 orc stab"
+  expect fight.send("gm", each("advance 1", "resolve 1")) == "error window_open"
+  expect fight.tell_all("gm", "place orc 9 9")
+    == (
+      "at orc 9 9; withdrawn 1 orc; reached 1 2 0; ruling 1",
+      "at orc 9 9",
+      "at orc 9 9; withdrawn 1 orc",
+    )
+}
+
+test "a walker reacts from where it was stopped, and stays there if it's countered" {
+  var fight = duel()
+  fight.run("trigger orc trip when enemy move within 1; trigger elf parry when any trip within 1")
+  fight.run("walk elf 6 0; advance 1")
+  expect fight.send("bob", "react 1 orc trip", "ann")
+    == "at elf 2 0; suspended 1; declared 2 orc trip elf interrupting 1; offer 2 elf parry"
+  expect fight.send("ann", "react 2 elf parry")
+    == "suspended 2; declared 3 elf parry orc interrupting 2; ruling 3"
+  expect fight.send("gm", "advance 1") == "error not_innermost"
+  expect fight.send("gm", "advance 3") == "error no_steps"
+  expect fight.send("gm", "place elf 0 0") == "error action_pending"
+  expect fight.send("gm", "resolve 3") == "resolved 3; resumed 2; ruling 2"
+  expect fight.send("gm", "counter 2", "bob") == "resolved 2; at elf 2 0; canceled 1"
+}
+
+test "a walk needs a square and a path of 1 to 100 steps, and is resolved at its end" {
+  var fight = duel()
+  expect fight.send("ann", each("walk elf 0 0", "walk elf 101 0")) == "error bad_path"
+  expect fight.send("bob", "walk elf 0 0") == "error not_yours"
+  expect fight.send("bob", "walk orc 3 1") == "error not_its_turn"
+  expect fight.send("ann", "walk elf 50 0 0 0", "ann") == "declared 1 elf move; path 1 50 0 0 0"
+  expect fight.send("ann", "walk elf 0 0") == "error action_pending"
+  expect fight.send("gm", "resolve 1") == "error steps_left"
+  expect fight.send("gm", "counter 1") == "error not_a_reaction"
+  expect fight.send("gm", "advance 1") == "reached 1 0 0; ruling 1"
+  fight.run("resolve 1; add imp 30 horde; end elf; next; end orc; next")
+  expect fight.send("gm", "walk imp 1 1") == "error not_placed"
+}
+
+test "a move that isn't a walk has no steps" {
+  var fight = duel()
+  expect fight.send("ann", "act elf move") == "declared 1 elf move; ruling 1"
+  expect fight.send("gm", "advance 1") == "error no_steps"
+  expect fight.send("gm", "resolve 1") == "resolved 1"
+  expect fight.send("gm", "advance 1") == "error not_innermost"
+}
+
+test "an ambush looks like a walk that the game master stopped and canceled" {
+  var fight = duel(), plain = duel()
+  fight.run("add ghost 5 horde hidden")
+  expect fight.tell_all("gm", "place ghost 3 0") == ("hidden at ghost 3 0", "", "")
+  fight.run("trigger ghost grab when enemy move within 1")
+  expect fight.tell_all("ann", "walk elf 6 0") == plain.tell_all("ann", "walk elf 6 0")
+  expect fight.tell_all("gm", "advance 1")
+    == ("hidden reached 1 2 0; hidden offer 1 ghost grab", "", "")
+  expect fight.send("gm", "advance 2") == "error not_innermost"
+  expect fight.send("gm", each("advance 1", "resolve 1")) == "error window_open"
+  grabbed = "hidden at elf 2 0; hidden suspended 1; "
+    + "hidden declared h1 ghost grab elf interrupting 1; hidden ruling h1"
+  expect fight.tell_all("gm", "react 1 ghost grab") == (grabbed, "", "")
+  expect plain.tell_all("gm", "advance 1 2") == ("reached 1 2 0; ruling 1", "", "")
+
+  player = each("ann", "bob")
+  expect fight.look(player) == walk_as_declared and plain.look(player) == walk_as_declared
+  expect fight.send("gm", "counter h1", player) == "at elf 2 0; canceled 1"
+  expect plain.send("gm", "cancel 1", player) == "at elf 2 0; canceled 1"
+  expect fight.send("gm", "reveal ghost", player) == "entered ghost 5 horde gm; at ghost 3 0"
+}
+
+test "a hidden creature's walk is hidden, and only hidden creatures stop it" {
+  var fight = duel()
+  fight.run("add ghost 5 horde hidden; place ghost 5 0; hide elf")
+  fight.run("trigger ghost grab when elf move within 1; trigger orc swipe when any any within 1")
+  before = fight.look("ann")
+  for (line, told) in [
+    ("walk elf 6 0", "declared h1 elf move; path h1 6 0; reached h1 0 0; ruling h1"),
+    ("advance h1", "reached h1 4 0; offer h1 ghost grab"),
+    ("pass h1 ghost", "passed h1 ghost; reached h1 4 0; ruling h1"),
+    ("advance h1", "reached h1 6 0; ruling h1"),
+    ("resolve h1", "at elf 6 0; resolved h1"),
+  ] {
+    expect fight.tell_all("gm", line) == ("hidden {told.replace("; ", "; hidden ")}", "", "")
+    expect fight.look("ann") == before
+  }
+}

@@ -41,10 +41,16 @@ fn setup(edit rng: Rng) -> Text {
   }
 }
 
+fn path(edit rng: Rng) -> Text {
+  if rng.below(12) == 0 { return "{98 + rng.below(10)} 0" }
+  List.filled_by(1 + rng.below(3), _ => square(edit rng)).join(" ")
+}
+
 fn on_turn(edit rng: Rng, name: Str) -> Text {
-  match rng.below(5) {
+  match rng.below(7) {
     0 => "end {name}"
     1 => "ready {name} {reaction(edit rng)}"
+    2 | 3 => "walk {name} {path(edit rng)}"
     else => "act {name} {pick(edit rng, kinds)} {target(edit rng)}"
   }
 }
@@ -57,14 +63,19 @@ fn ruling(edit rng: Rng, id: Str) -> Text {
   "{pick(edit rng, ["resolve", "resolve", "cancel", "counter"])} {id}"
 }
 
+fn advance(edit rng: Rng, id: Str) -> Text { "advance {id} {pick(edit rng, ["", "", "1", "3"])}" }
+
 // A line's words, without the mark that the game master sees on a hidden one.
 pub fn words_of(line: Str) -> List<Text> {
   line.trim_prefix("hidden ").words().map(word => "{word}")
 }
 
 fn expected_line(edit rng: Rng, view: [Text]) -> Text {
+  is_walk = view.any(line => words_of(line)[0] == "reached")
+  wants_steps = rng.below(3) != 0
   for _, line in reverse view {
     match words_of(line) {
+      ["ruling", id] if is_walk and wants_steps => return advance(edit rng, id)
       ["ruling", id] => return ruling(edit rng, id)
       ["offer", id, name, ..] => {
         kind = pick(edit rng, words_of(line)[3..])
@@ -85,13 +96,14 @@ fn stray_line(edit rng: Rng, view: [Text]) -> Text {
   pending = view.map(line => words_of(line)).filter(words => words[0] == "pending")
   id = pick(edit rng, pending.map(words => words[1]) + ["1", "h1"])
   name = pick(edit rng, creatures)
-  match rng.below(5) {
+  match rng.below(6) {
     0 => on_turn(edit rng, name)
     1 => answer(edit rng, id, name, pick(edit rng, kinds))
     2 => "next"
     // Chance alone seldom reveals a creature just after it has reacted.
     3 if view.first_where(line => line.starts_with("hidden spent ")) is some(spent) =>
       "reveal {words_of(spent)[1]}"
+    4 => advance(edit rng, id)
     else => ruling(edit rng, id)
   }
 }

@@ -1,12 +1,21 @@
 // A question to one creature: does it react to this action?
 import ./action { ActionId }
 import ./event { Notice }
+import ./square { Square }
 import ./words { Name, Seat }
 
-pub data Offer { id: ActionId, creature: Name, controller: Seat, kinds: List<Name> }
+pub data Offer {
+  id: ActionId,
+  creature: Name,
+  controller: Seat,
+  kinds: List<Name>,
+  reached: Square?,
+}
 
-pub fn Offer.notice(self) -> Notice {
-  Notice { event: :offer(@id, @creature, @kinds), audience: :only(@controller) }
+pub fn Offer.notices(self) -> List<Notice> {
+  question = Notice { event: :offer(@id, @creature, @kinds), audience: :only(@controller) }
+  square = @reached else return [question]
+  [Notice { event: :reached(@id, square), audience: question.audience }, question]
 }
 
 // What to tell the table when a command changes the standing offer from `before` to `after`.
@@ -20,6 +29,6 @@ pub fn announce(before: Offer?, after: Offer?, was_answered: Bool) -> List<Notic
     })
   }
 
-  if after is some(offer) { notices.push(offer.notice()) }
+  if after is some(offer) { notices.append(offer.notices()) }
   notices
 }

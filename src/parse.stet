@@ -3,6 +3,7 @@ import ./action { ActionId }
 import ./command { Command, Entrant, Ruling, Verdict }
 import ./square { Coordinate, Distance, Square }
 import ./trigger { Reach, Reaction, Trigger, Who }
+import ./walk { StepCount, max_steps }
 import ./words { Name, Seat }
 
 pub type Request = fight(Command) | look | invite(Name) | kick(Name) | say(Text) | quit
@@ -50,6 +51,9 @@ fn fight_command(words: [Str]) -> Command? {
     ["end", name] => :play(try Name.of(name), :end_turn)
     ["act", name, kind, ..] =>
       :play(try Name.of(name), :act(try Name.of(kind), try target(words[3..])))
+    ["walk", name, _, ..] => :play(try Name.of(name), :walk(try path(words[2..])))
+    ["advance", id] => :advance(try action_id(id), max_steps)
+    ["advance", id, limit] => :advance(try action_id(id), try StepCount.of(try limit.to_int()))
     ["react", id, name, kind, ..] =>
       :play(try Name.of(name), :react(try action_id(id), try Name.of(kind), try target(words[4..])))
     ["pass", id, name] => :play(try Name.of(name), :pass(try action_id(id)))
@@ -68,6 +72,16 @@ fn entrant(name: Str, score: Str, side: Str) -> Entrant? {
 
 fn square_at(x: Str, y: Str) -> Square? {
   Square { x: try Coordinate.of(try x.to_int()), y: try Coordinate.of(try y.to_int()) }
+}
+
+fn path(words: [Str]) -> List<Square>? {
+  var squares = List<Square>()
+  for pair in words.chunks(2) {
+    [x, y] = pair else return none
+    squares.push(try square_at(x, y))
+  }
+
+  squares
 }
 
 // KIND when WHO KIND [WHO] [within N]
@@ -134,3 +148,7 @@ expect request("place elf {each("-1 0", "0 1000", "1", "1 2 3", "a 1")}") is non
 
 expect request("ready orc hit when any any within {each("", "-1", "1000", "x", "1 elf")}") is none
 expect request(each("trigger orc hit when enemy within 1", "add within 1 horde")) is none
+
+expect request("walk elf {each("", "1", "1 2 3", "1000 0", "1 1 0 -1")}") is none
+expect request("advance {each("", "x", "1 0", "1 101", "1 -1", "1 2 3")}") is none
+expect request("advance h1 100") == :fight(:advance(ActionId { number: 1, is_hidden: true }, 100))

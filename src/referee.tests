@@ -15,6 +15,7 @@ data Figure {
   joined_in: Int,
   controller: Text = "gm",
   square: (Int, Int)? = none,
+  announced: (Int, Int)? = none,
   triggers: List<List<Text>> = [],  // Each is KIND when WHO KIND [WHO] [REACH N].
   readied: List<Text>? = none,
   turn_rounds: Set<Int> = Set(),
@@ -33,13 +34,16 @@ data Pending {
   is_suspended: Bool = false,
 }
 
+data Trip { walker: Text, path: Text, goals: List<(Int, Int)> }
+
 data Referee {
   figures: Map<Text, Figure> = Map(),
   round: Int = 0,
   shown_round: Int = 0,  // The latest in which the players know that someone has had a turn.
   turn: Text? = none,
   pending: List<Pending> = [],
-  offer: (Text, Text)? = none,  // An action's id, and a creature.
+  walks: Map<Text, Trip> = Map(),  // By id, including those that are over.
+  offer: (Text, Text)? = none,     // An action's id, and a creature.
   offered_kinds: List<Text> = [],
   action_counts: Map<Text, Int> = Map(),  // By the prefix of their ids.
   deepest: Int = 0,
@@ -116,6 +120,76 @@ fn Referee.expected_offer(self) -> (Text, Text)? {
   (action.id, (try eligible.min()).2)
 }
 
+// ## Walks
+
+fn squares_in(words: [Text]) -> List<(Int, Int)> {
+  words.chunks(2).map(pair => (number(pair[0]), number(pair[1])))
+}
+
+fn length(start: (Int, Int), goals: [(Int, Int)]) -> Int {
+  goal = goals.first() else return 0
+  gap(start, goal) + length(goal, goals[1..])
+}
+
+fn closer(from: Int, to: Int) -> Int { to.clamp(from - 1, from + 1) }
+
+// Where the action's next step would land, if it has one.
+fn Referee.next_square(self, id: Str) -> (Int, Int)? {
+  trip = try @walks.get(id)
+  here = try @square_of(trip.walker)
+  goal = try trip.goals.first_where(goal => goal != here)
+  (closer(here.0, goal.0), closer(here.1, goal.1))
+}
+
+fn Referee.advance(edit self, id: Str, limit: Int) {
+  for _ in 0..limit {
+    if @expected_offer() is not none { return }
+    next = @next_square(id) else return
+    walker = @walks[id].walker
+    left = replace(edit @figure(walker).square, next)
+    while @walks[id].goals.first() == left { _ = @walks[id].goals.remove(0) }
+  }
+}
+
+fn square_line(mark: Str, start: Str, square: (Int, Int)?) -> List<Text> {
+  (x, y) = square else return []
+  ["{mark}{start} {x} {y}"]
+}
+
+// A line, with any about squares that has to come just before or after it.
+fn Referee.with_squares(edit self, line: Text) -> List<Text> {
+  mark = if line.starts_with("hidden ") { "hidden " } else { "" }
+  words = words_of(line)
+  if words is ["entered" | "creature", name, ..] {
+    return [line] + square_line(mark, "at {name}", @figure(name).announced)
+  }
+
+  trip = @walks.get(words[1]) else return [line]
+  match words[0] {
+    "declared" | "pending" => [line, "{mark}path {words[1]} {trip.path}"]
+    "offer" | "ruling" => square_line(mark, "reached {words[1]}", @square_of(trip.walker)) + [line]
+    "suspended" | "resolved" | "canceled" => {
+      edit walker = @figure(trip.walker)
+      if mark == "" or walker.is_hidden { walker.announced = walker.square }
+      square_line(mark, "at {trip.walker}", walker.square) + [line]
+    }
+    else => [line]
+  }
+}
+
+fn Referee.check_squares(edit self, command: [Text], lines: [Text]) {
+  var expected = List<Text>()
+  if command is ["place", name, x, y] {
+    expected.push("{if @figure(name).is_hidden { "hidden " } else { "" }}at {name} {x} {y}")
+  }
+
+  for line in lines {
+    if words_of(line)[0] is not "at" | "path" | "reached" { expected.append(@with_squares(line)) }
+  }
+
+  expect lines == expected
+}
+
 // ## What has to be refused
 
 // Only a hidden creature can name another.
@@ -151,8 +225,14 @@ fn Referee.objections_to_move(self, name: Str, figure: Figure, words: [Text]) ->
   is_answer = words[0] is "react" | "pass"
   is_offered = @offer == (words[1], name)
     and (words[0] == "pass" or @kinds_set_off(name, @innermost()).has(words[3]))
+  is_walk = words[0] == "walk"
+  is_bad_path = is_walk
+    and figure.square is some(start)
+    and length(start, squares_in(words[2..])) is not 1..=100
   codes_that_apply([
     ("unknown_creature", not is_nameable),
+    ("not_placed", is_walk and figure.square is none),
+    ("bad_path", is_bad_path and @pending.is_empty()),
     ("not_offered", is_answer and not is_offered),
     ("not_its_turn", not is_answer and @turn != name),
     ("action_pending", not is_answer and not @pending.is_empty()),
@@ -169,10 +249,12 @@ fn Referee.would_tell(self, figure: Figure) -> Bool {
 fn Referee.objections_to_change(self, figure: Figure, words: [Text]) -> List<Text> {
   verb = words[0]
   is_acting = @pending.any(action => action.actor.0 == words[1])
+  is_walking = @pending.any(action => action.actor.0 == words[1] and @walks.has(action.id))
   is_public = not figure.is_hidden or verb == "reveal"
   is_new_trigger = verb == "trigger" and not figure.triggers.has(trigger_of(words[2..]))
   codes_that_apply([
     ("action_pending", is_acting and verb is "remove" | "hide" | "reveal"),
+    ("action_pending", is_walking and verb == "place"),
     ("action_pending", is_public and @is_hidden_action_pending()),
     ("already_hidden", verb == "hide" and figure.is_hidden),
     ("not_hidden", verb == "reveal" and not figure.is_hidden),
@@ -186,7 +268,7 @@ fn Referee.objections_to_change(self, figure: Figure, words: [Text]) -> List<Tex
 // The codes that a command could fairly be refused with. If there are none, it has to be accepted.
 fn Referee.objections(self, sender: Str, words: [Text]) -> List<Text> {
   match words {
-    ["act" | "ready" | "end", name, ..] | ["react" | "pass", _, name, ..] => {
+    ["act" | "walk" | "ready" | "end", name, ..] | ["react" | "pass", _, name, ..] => {
       figure = @figures.get(name) else return ["unknown_creature"]
       if sender != "gm" and figure.is_hidden { return ["unknown_creature"] }
       if sender != "gm" and figure.controller != sender { return ["not_yours"] }
@@ -205,7 +287,13 @@ fn Referee.objections(self, sender: Str, words: [Text]) -> List<Text> {
       ("not_innermost", @pending.last()?.id != id),
       ("window_open", words[0] != "cancel" and @offer is not none),
       ("not_a_reaction", words[0] == "counter" and @pending.size == 1),
+      ("steps_left", words[0] == "resolve" and @objections("gm", ["advance", id]).is_empty()),
     ])
+    ["advance", id, ..] => copy codes_that_apply([
+      ("not_innermost", @pending.last()?.id != id),
+      ("window_open", @offer is not none),
+      ("no_steps", @pending.last()?.id == id and @next_square(id) is none),
+    ]).first_items(1)
     else => {
       figure = @figures.get(words[1]) else return codes_that_apply([
         ("unknown_creature", true),
@@ -296,7 +384,11 @@ fn Referee.hear_command(edit self, words: [Text]) {
       if @turn == name { @turn = none }
     }
     ["end" | "ready", ..] => @turn = none
-    ["place", name, x, y] => @figure(name).square = (number(x), number(y))
+    ["place", name, x, y] => {
+      @figure(name).square = (number(x), number(y))
+      @figure(name).announced = (number(x), number(y))
+    }
+    ["advance", id, ..] => @advance(id, number(words.get(2) else "100"))
     ["hide", name] => @figure(name).is_hidden = true
     ["reveal", name, ..] => {
       @figure(name).is_hidden = false
@@ -359,6 +451,11 @@ fn Referee.expected_settling(self, verdict: Str) -> List<Text> {
 fn Referee.expected_flow(edit self, command: [Text]) -> List<Text> {
   match command {
     ["act", name, ..] => ["declared {@next_id(name)} {command[1..].join(" ")}"]
+    ["walk", walker, ..] => {
+      id = @next_id(walker)
+      @walks[id] = Trip { walker, path: command[2..].join(" "), goals: squares_in(command[2..]) }
+      ["declared {id} {walker} move"]
+    }
     ["react", id, name, kind, ..] => {
       target = command.get(4) else @innermost().actor.0
       ["suspended {id}", "declared {@next_id(name)} {name} {kind} {target} interrupting {id}"]
@@ -380,7 +477,7 @@ fn is_flow(words: [Text]) -> Bool {
 
 fn Referee.follow(edit self, sender: Str, command: [Text], lines: [Text]) {
   if sender != "gm" {
-    expect command[0] is "act" | "ready" | "end" | "react" | "pass"
+    expect command[0] is "act" | "walk" | "ready" | "end" | "react" | "pass"
     moved = @figure(command[if command[0] is "react" | "pass" { 2 } else { 1 }])
     expect moved.controller == sender and not moved.is_hidden
   }
@@ -388,6 +485,8 @@ fn Referee.follow(edit self, sender: Str, command: [Text], lines: [Text]) {
   events = lines.map(line => words_of(line))
   expect events.filter(is_flow).map(words => words.join(" ")) == @expected_flow(command)
   @hear_command(command)
+  @check_squares(command, lines)
+  if command[0] == "advance" { expect events is [_, ["offer" | "ruling", ..]] }
 
   // An offer that moves between the scenes may be made in one before it's withdrawn in the other.
   for words in events {
@@ -418,7 +517,7 @@ fn Referee.expected_view(self) -> List<Text> {
   var lines: List<Text> = ["round {@shown_round}"]
   for name, figure in @figures {
     var own: List<Text> = ["creature {name} {figure.score} {figure.side} {figure.controller}"]
-    if figure.square is some((x, y)) { own.push("at {name} {x} {y}") }
+    if figure.announced is some((x, y)) { own.push("at {name} {x} {y}") }
     for trigger in figure.triggers { own.push("trigger {name} {trigger.join(" ")}") }
     if figure.readied is some(readied) { own.push("readied {name} {readied.join(" ")}") }
     known_round = if figure.is_hidden { @round } else { @shown_round }
@@ -436,7 +535,7 @@ fn Referee.expected_view(self) -> List<Text> {
 
 fn Referee.check_view(self, view: [Text]) {
   seen = view.map(line => words_of(line))
-  listed = view.filter(line => words_of(line)[0] is not "pending" | "ruling")
+  listed = view.filter(line => words_of(line)[0] is not "pending" | "path" | "reached" | "ruling")
   expect listed.sorted() == @expected_view().sorted()
   expect seen.filter(words => words[0] == "pending").map(words => words[1])
     == @pending.map(action => action.id)
@@ -451,8 +550,13 @@ fn Referee.controllers(self) -> Map<Text, Text> {
 // The part of the game master's lines that's meant for a player. An offer is withdrawn from whoever
 // had the creature before the command.
 fn Referee.share_of(self, player: Str, lines: [Text], had_before: Map<Text, Text>) -> List<Text> {
-  lines.filter(
-    line => not line.starts_with("hidden ") and match words_of(line) {
+  // `reached` goes to the same people as the line after it.
+  addressed = List.filled_by(
+    lines.size,
+    at => (lines[at], lines[if words_of(lines[at])[0] == "reached" { at + 1 } else { at }]),
+  )
+  share = addressed.filter(
+    ((_, line)) => not line.starts_with("hidden ") and match words_of(line) {
       ["ruling", _] => false
       ["withdrawn", _, name] => had_before.get(name) == player
       ["trigger" | "untriggered" | "readied" | "lapsed" | "spent", name, ..]
@@ -460,6 +564,7 @@ fn Referee.share_of(self, player: Str, lines: [Text], had_before: Map<Text, Text
       else => true
     }
   )
+  share.map(((line, _)) => line)
 }
 
 fn Referee.check_shares(self, report: Report, had_before: Map<Text, Text>) {
@@ -499,6 +604,7 @@ fn referee_fight(seed: u64) -> Referee {
     description = fight.describe()
     view = description.lines_for(:gm)
     referee.check_view(view)
+    referee.check_squares(["look"], view)
     referee.check_shares(description, had_before)
   }
 

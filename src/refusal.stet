@@ -21,4 +21,8 @@ pub table Refusal    | explanation: Str {
   already_hidden     | "that creature is already hidden"
   not_hidden         | "that creature isn't hidden"
   would_tell         | "it would show that it reacted to a hidden action, so wait or add anyway"
+  not_placed         | "that creature has no square"
+  bad_path           | "a path has to have from 1 to 100 steps"
+  no_steps           | "that action has no steps left"
+  steps_left         | "that walk has yet to reach its end"
 }

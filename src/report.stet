@@ -1,6 +1,7 @@
 // Collects what one command has to tell the table, and works out each seat's lines.
 import ./action { ActionId }
 import ./event { Event, Notice, flow_of }
+import ./square { Square }
 import ./words { Name, Seat }
 
 data Entry { event: Event, is_hidden: Bool }
@@ -32,8 +33,12 @@ pub fn Report.whisper(edit self, notices: [Notice]) {
 }
 
 // Players mustn't learn when a window closes, since hidden creatures can keep it open.
-pub fn Report.ask_for_ruling(edit self, id: ActionId) {
+pub fn Report.ask_for_ruling(edit self, id: ActionId, reached: Square?) {
   claim @flow() == (old self).flow()
+
+  if reached is some(square) {
+    @log.push(Entry { event: :reached(id, square), is_hidden: id.is_hidden })
+  }
 
   @log.push(Entry { event: :ruling_due(id), is_hidden: id.is_hidden })
 }

@@ -72,9 +72,19 @@ fn without_hidden(line: Str, view: [Text], reply: Str) -> Text? {
       countered_id = try words_of(countered).last()
       if countered_id.starts_with("h") { none } else { "cancel {countered_id}" }
     }
-    ["resolve" | "cancel", id] if id.starts_with("h") => none
+    ["resolve" | "cancel" | "advance", id, ..] if id.starts_with("h") => none
     else => line
   }
+}
+
+// If the line is an `advance`, words it with the number of steps that it's about to take. It then
+// stops on the same square in the other fight, where there may be nobody to stop it.
+fn Room.with_exact_steps(self, line: Text) -> Text {
+  words = words_of(line)
+  ["advance", id, ..] = words else return line
+  var draft = copy self, count = 0
+  while words.get(2) != "{count}" and draft.submit("gm", "advance {id} 1") { count += 1 }
+  "advance {id} {count}"
 }
 
 // Lets time pass in both rooms, and compares all that the players have been sent, or could look at.
@@ -100,11 +110,12 @@ test "players are sent the same bytes whether or not there are hidden creatures"
     (sender, line) = improvise.next_line(edit rng, step, view)
     if line.starts_with("reveal") { continue }  // The next test has these.
 
+    exact_line = haunted.with_exact_steps(line)
     is_accepted = haunted.submit(sender, line)
     reply = haunted.output("gm")
     if sender != "gm" {
       expect plain.submit(sender, line) == is_accepted
-    } else if is_accepted and without_hidden(line, view, reply) is some(plain_line) {
+    } else if is_accepted and without_hidden(exact_line, view, reply) is some(plain_line) {
       expect plain.submit("gm", plain_line)
     }
 
@@ -146,15 +157,20 @@ fn Room.mirror(edit self, line: Str, view: [Text], reply: Str, scout: Str) {
     }
     ["pass", _, name] if name == scout => expect @submit("gm", line)
     [verb, name, ..] if name == scout and is_away => match verb {
-      "act" => {}
+      "act" | "walk" => {}
       "trigger" if watches_secret => {}
       "ready" if watches_secret => expect @submit("gm", "end {scout}")
       "untrigger" => _ = @submit("gm", line)  // It may only have had those that were left out.
       else => expect @submit("gm", line)
     }
     words => {
+      // Wherever its hidden walk has got to, the game master might have placed it.
+      if is_away and reply.cut_text("hidden at {scout} ").1 is some(rest) {
+        expect @submit("gm", "place {scout} {rest.cut('\n').0}")
+      }
+
       // The scout is still on offer here if it spent its reaction on a hidden action there.
-      if words[0] is "resolve" | "counter"
+      if words[0] is "resolve" | "counter" | "advance"
           and not words[1].starts_with("h")
           and id_after("hidden offer ", @view()) is some(id) {
         expect @submit("gm", "pass {id} {scout}")
@@ -175,13 +191,14 @@ fn play_with_scout(seed: u64, scout: Str) -> Int {
     // The scout may show that it watched for a creature that has since come into the open.
     if watched_secret(line, view, scout) is some(name) and name is not "ghost" | "wisp" { continue }
 
+    exact_line = haunted.with_exact_steps(line)
     is_accepted = haunted.submit(sender, line)
     reply = haunted.output("gm")
     if reply.contains("error would_tell") { refused_count += 1 }
     if sender != "gm" {
       expect plain.submit(sender, line) == is_accepted
     } else if is_accepted {
-      plain.mirror(line, view, reply, scout)
+      plain.mirror(exact_line, view, reply, scout)
     }
 
     expect_alike(edit haunted, edit plain)

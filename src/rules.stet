@@ -138,7 +138,7 @@ spec fn nests_actions(before: Fight, after: Fight, command: Command) -> Bool {
   was = before.pending()
   now = after.pending()
   match command {
-    :play(name, :act(_, _)) => was.is_empty()
+    :play(name, :act(_, _) | :walk(_)) => was.is_empty()
       and before.turn() == name
       and now is [action]
       and action.deed.actor.name == name
@@ -159,7 +159,7 @@ spec fn nests_actions(before: Fight, after: Fight, command: Command) -> Bool {
 spec fn expected_flow(before: Fight, after: Fight, command: Command) -> [Event] {
   innermost = after.pending().last()
   match command {
-    :play(_, :act(_, _)) if innermost is some(action) => [:declared(action)]
+    :play(_, :act(_, _) | :walk(_)) if innermost is some(action) => [:declared(action)]
     :play(_, :react(id, _, _)) if innermost is some(action) => [:suspended(id), :declared(action)]
     :rule(ruling) => {
       ending: Event = if ruling.verdict is :cancel {

@@ -10,6 +10,7 @@ import ./refusal { Refusal }
 import ./square { Square }
 import ./stack { Stack }
 import ./trigger { Trigger }
+import ./walk { Walk, steps_along }
 import ./words { Name, Seat }
 
 pub type Scene {
@@ -17,6 +18,7 @@ pub type Scene {
   pub readonly round: Int = 0,                  // The round of the latest turn.
   pub readonly turn: Name? = none,
   pub readonly stack: Stack,
+  pub readonly walk: Walk? = none,  // A reaction is never a walk, so this is the outermost action.
 }
   claim every later in 0..@creatures.size {
     every earlier in 0..later { @creatures[earlier].score >= @creatures[later].score }
@@ -109,6 +111,7 @@ pub fn Scene.change(
 
   at = @position_of(name)
   if change is :add_trigger(reaction) { @check_names(reaction.trigger, backdrop) }
+  if change is :place(_) and @walk?.walker == name { fail Refusal.action_pending }
   edit creature = @creatures[at]
   match change {
     :assign(seat) => {
@@ -236,7 +239,7 @@ pub fn Scene.play(
     @turn == if move is :ready(_) | :end_turn { none } else { old @turn }
   }
 
-  claim if succeeds and move is :act(_, _) | :ready(_) | :end_turn {
+  claim if succeeds and move is :act(_, _) | :walk(_) | :ready(_) | :end_turn {
     old @turn == name and (old @stack.actions).is_empty()
   }
 
@@ -244,10 +247,10 @@ pub fn Scene.play(
     every at, was in old @creatures { was.name != name or @creatures[at].marks_move(was, move) }
   }
 
-  // Only `act` and `react` add an action, and only a pass is remembered as one.
+  // Only `act`, `walk` and `react` add an action, and only a pass is remembered as one.
   claim if succeeds {
     match move {
-      :act(_, _) => @stack.actions is [action]
+      :act(_, _) | :walk(_) => @stack.actions is [action]
         and action.deed.actor.name == name
         and action.round == @round
         and action.interrupts is none
@@ -290,6 +293,10 @@ pub fn Scene.play(
       @check_is_free_to_act(name)
       for_everyone(@stack.declare(@deed(at, kind, target, backdrop), @round))
     }
+    :walk(path) => {
+      @check_is_free_to_act(name)
+      for_everyone(@begin_walk(at, path))
+    }
     :ready(reaction) => {
       @check_is_free_to_act(name)
       @check_names(reaction.trigger, backdrop)
@@ -304,7 +311,7 @@ pub fn Scene.play(
       cue = @cue_offered_to(name, id, backdrop)
       deed = @deed(at, kind, target else cue.action.deed.actor.name, backdrop)
       @creatures[at].react(cue, kind)
-      for_everyone(@stack.interrupt(cue.action, deed))
+      for_everyone(@suspend_walk(cue) + @stack.interrupt(cue.action, deed))
     }
     :pass(id) | :time_out(id) => {
       _ = @cue_offered_to(name, id, backdrop)
@@ -321,6 +328,50 @@ fn Scene.deed(self, at: Int, kind: Name, target: Name?, backdrop: Backdrop) -> D
   Deed { actor, kind, target: @party(name, backdrop) }
 }
 
+// ## Walks
+
+fn Scene.begin_walk(edit self, at: Int, path: [Square]) -> List<Event> {
+  proved require @stack.is_empty()
+
+  walker = @creatures[at].party()
+  start = @creatures[at].square else fail Refusal.not_placed
+  steps_left = steps_along(start, path)
+  declared = @stack.declare(Deed { actor: walker, kind: "move", target: none }, @round)
+  id = @stack.actions[0].id
+  @walk = Walk { id, walker: walker.name, path, steps_left, last_announced: start }
+  declared + [:path(id, path)]
+}
+
+// How many steps the walk takes until a creature here is due an offer, or else `limit`.
+pub fn Scene.steps_to_offer(self, cue: Cue, limit: Int) -> Int {
+  require 1 <= limit <= cue.steps_left.size
+
+  for count in 1..limit {
+    later = cue.after(count)
+    if @creatures.any(creature => creature.may_react_to(later)) { return count }
+  }
+
+  limit
+}
+
+// This announces nothing, since where a walk stops may tell of someone's offer.
+pub fn Scene.take_steps(edit self, count: Int) {
+  require @walk is some(walk) and 1 <= count <= walk.steps_left.size
+
+  edit walk = @walk else panic("there's a walk")
+  edit walker = @creatures.first_where(creature => creature.name == walk.walker)
+    else panic("a walker can't leave")
+  walker.square = walk.steps_left[count - 1]
+  walk.steps_left.remove_range(0, count)
+}
+
+// Says where a reaction has caught a walker. If the walk is the other scene's, that isn't told.
+fn Scene.suspend_walk(edit self, cue: Cue) -> List<Event> {
+  square = cue.reached() else return []
+  if edit @walk is some(walk) { walk.last_announced = square }
+  [:at(cue.action.deed.actor.name, square)]
+}
+
 // ## Reaction windows
 
 // The action that this scene's creatures would react to.
@@ -330,7 +381,12 @@ fn Scene.cue(self, backdrop: Backdrop) -> Cue? {
 }
 
 pub fn Scene.cue_for(self, action: Action) -> Cue {
-  Cue { action, square: @square_of(action.deed.actor.name) }
+  square = @square_of(action.deed.actor.name)
+  if @walk is some(walk) and walk.id == action.id {
+    Cue { action, square, is_walk: true, steps_left: walk.steps_left }
+  } else {
+    Cue { action, square }
+  }
 }
 
 // The offer is worked out and not stored, so it can't go stale when the game master changes
@@ -357,6 +413,7 @@ pub fn Scene.offer(self, backdrop: Backdrop = Backdrop {}) -> Offer? {
     creature: creature.name,
     controller: creature.controller,
     kinds: creature.kinds_for(cue),
+    reached: cue.reached(),
   }
 }
 
@@ -383,7 +440,18 @@ pub fn Scene.rule(edit self, ruling: Ruling) -> List<Notice> {
   if action.id != ruling.id { fail Refusal.not_innermost }
   if ruling.verdict is not :cancel and @offer() is not none { fail Refusal.window_open }
   if ruling.verdict is :counter and action.interrupts is none { fail Refusal.not_a_reaction }
-  for_everyone(@stack.settle(ruling))
+  if ruling.verdict is :resolve and not @cue_for(action).steps_left.is_empty() {
+    fail Refusal.steps_left
+  }
+
+  var events = @stack.settle(ruling)
+  if @stack.is_empty() and @walk.take() is some(walk) {
+    // Nothing resumes after a walk, so its ending is the last event.
+    square = @square_of(walk.walker) else panic("a walker has a square")
+    events.insert(events.size - 1, :at(walk.walker, square))
+  }
+
+  for_everyone(events)
 }
 
 // ## Who is told
@@ -393,6 +461,7 @@ pub spec fn Scene.is_rightly_addressed(self, notice: Notice) -> Bool {
   match notice.event.concern() {
     :table_wide => notice.audience is :everyone
     :gm_only => false
+    :player_asked => @offer() is some(offer) and notice.audience == :only(offer.controller)
     :player_of(name) => any creature in @creatures {
       creature.name == name and notice.audience == :only(creature.controller)
     }
@@ -408,13 +477,25 @@ pub spec fn Scene.may_send(self, notices: [Notice]) -> Bool {
 
 // ## Looking
 
+fn Scene.announced_square(self, creature: Creature) -> Square? {
+  if @walk is some(walk) and walk.walker == creature.name { return walk.last_announced }
+  creature.square
+}
+
 pub fn Scene.describe(self, backdrop: Backdrop = Backdrop {}) -> List<Notice> {
-  claim @may_send(result)
+  claim if backdrop.unopposed is none { @may_send(result) }
 
-  var notices = @creatures.flat_map(creature => creature.describe(max(@round, backdrop.round)))
+  round = max(@round, backdrop.round)
+  var notices =
+    @creatures.flat_map(creature => creature.describe(round, @announced_square(creature)))
   if @turn is some(name) { notices.push(Notice { event: :turn(name, @round) }) }
-  for action in @stack.actions { notices.push(Notice { event: :pending(action) }) }
+  for action in @stack.actions {
+    notices.push(Notice { event: :pending(action) })
+    if @walk is some(walk) and walk.id == action.id {
+      notices.push(Notice { event: :path(walk.id, walk.path) })
+    }
+  }
 
-  if @offer(backdrop) is some(offer) { notices.push(offer.notice()) }
+  if @offer(backdrop) is some(offer) { notices.append(offer.notices()) }
   notices
 }
