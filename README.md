@@ -35,7 +35,7 @@ Ann connects and sends `join TOKEN`. She's shown the fight in messages 1 to 7, a
 | GM | `resolve 1 she reaches the door` | `19 resolved 1 she reaches the door` |
 
 ## Commands
-A connection begins with `gm TOKEN` or `join TOKEN`. Creatures, players, sides and kinds of action have names that you make up: a lower-case letter, then letters, digits, `-` or `_`, up to 32 in all. A name can't be `gm`, `any`, `ally`, `enemy`, `when`, `hidden` or `within`.
+A connection begins with `gm TOKEN` or `join TOKEN`. Creatures, players, sides and kinds of action have names that you make up: a lower-case letter, then letters, digits, `-` or `_`, up to 32 in all. A name can't be `gm`, `any`, `ally`, `enemy`, `when`, `hidden`, `within` or `leaving`.
 
 | A creature's player, or the game master | |
 |-|-|
@@ -65,6 +65,7 @@ A TRIGGER is `WHO KIND [WHO]`, for who acts, what they do, and to whom. WHO is `
 
 It may end with a reach, where N is from 0 to 999. That only matches if both creatures have squares.
 - `within N`: the acting creature is now at most N from the reacting one.
+- `leaving N`: it's at most N away, and the action is a walk whose next step takes it beyond N.
 
 ## Squares and walks
 X and Y run from 0 to 999. A new creature has no square, and squares may be shared. Distance is the larger of the differences in X and Y. If a creature has one, `at` follows its `entered` and `creature` lines.

@@ -475,7 +475,7 @@ test "only a hidden creature can be placed while a hidden action is pending" {
 test "a trigger with a reach needs both creatures to have squares, and to be that near" {
   var fight = duel()
   fight.run("add imp 1 horde; trigger imp jeer when enemy cast within 999")
-  fight.run("trigger orc spit when enemy cast within 2")
+  fight.run("trigger orc spit when enemy cast within 2; trigger orc swipe when enemy any leaving 3")
   expect fight.send("gm", "trigger orc jeer when enemy cast within 3", "bob")
     == "trigger orc jeer when enemy cast within 3"
   expect fight.send("ann", "act elf cast", "bob") == "declared 1 elf cast; offer 1 orc jeer"
@@ -633,4 +633,63 @@ test "a hidden creature's walk is hidden, and only hidden creatures stop it" {
     expect fight.tell_all("gm", line) == ("hidden {told.replace("; ", "; hidden ")}", "", "")
     expect fight.look("ann") == before
   }
+}
+
+// ## Leaving a creature's reach
+
+fn guarded_duel() -> Fight {
+  var fight = duel()
+  line = "trigger orc swipe when enemy move leaving 1"
+  expect fight.tell_all("gm", line) == (line, "", line)
+  fight
+}
+
+test "a walk that stays out of reach needs no passes" {
+  var fight = guarded_duel()
+  declared = "declared 1 elf move; path 1 0 6"
+  expect fight.tell_all("ann", "walk elf 0 6")
+    == ("{declared}; reached 1 0 0; ruling 1", declared, declared)
+  expect fight.send("gm", "resolve 1") == "error steps_left"
+  expect fight.send("ann", "advance 1") == "error gm_only"
+  expect fight.tell_all("gm", "advance 1") == ("reached 1 0 6; ruling 1", "", "")
+  expect fight.send("gm", "advance 1") == "error no_steps"
+  expect fight.send("gm", "resolve 1", each("gm", "ann", "bob")) == "at elf 0 6; resolved 1"
+}
+
+test "an opportunity attack catches a walker on its last square in reach, and it goes on from there" {
+  var fight = guarded_duel()
+  fight.run("walk elf 6 0")
+  offered = "reached 1 4 0; offer 1 orc swipe"
+  expect fight.tell_all("gm", "advance 1") == (offered, "", offered)
+  expect fight.look("ann") == walk_as_declared
+  expect fight.send("gm", "advance 1") == "error window_open"
+  caught = "at elf 4 0; suspended 1; declared 2 orc swipe elf interrupting 1"
+  expect fight.tell_all("bob", "react 1 orc swipe") == ("{caught}; ruling 2", caught, caught)
+  resumed = "resolved 2; resumed 1"
+  expect fight.tell_all("gm", "resolve 2")
+    == ("{resumed}; reached 1 4 0; ruling 1", resumed, resumed)
+  fight.run("advance 1")
+  expect fight.look("ann") == walk_as_declared.replace("at elf 0 0", "at elf 4 0")
+  expect fight.send("gm", "resolve 1", each("gm", "ann", "bob")) == "at elf 6 0; resolved 1"
+}
+
+test "a walker can be leaving its starting square, but not its last" {
+  var fight = guarded_duel()
+  fight.run("walk elf 4 0")
+  expect fight.send("gm", "advance 1") == "reached 1 4 0; ruling 1"
+  fight.run("resolve 1")
+  expect fight.send("ann", "walk elf 5 0", "bob")
+    == "declared 2 elf move; path 2 5 0; reached 2 4 0; offer 2 orc swipe"
+  expect fight.send("gm", "cancel 2", "bob") == "at elf 4 0; canceled 2; withdrawn 2 orc"
+}
+
+test "only a walk leaves a reach, and not another action or the walker's own reaction" {
+  var fight = guarded_duel()
+  fight.run("add imp 1 horde; place imp 3 0; trigger imp trip when enemy any leaving 1")
+  fight.run("trigger elf parry when orc swipe; place elf 4 0")
+  expect fight.send("ann", "act elf {each("cast", "move")}").ends_with("; ruling 1")
+  fight.run("resolve 1; walk elf 5 0; react 2 orc swipe")
+  expect fight.send("ann", "react 3 elf parry").ends_with("; ruling 4")
+  fight.run("resolve 4")
+  expect fight.send("gm", "resolve 3") == "resolved 3; resumed 2; reached 2 4 0; offer 2 imp trip"
 }

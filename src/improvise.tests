@@ -5,6 +5,7 @@ import random { Rng }
 // The last two are always added as hidden.
 const creatures: List<Text> = ["elf", "dwarf", "orc", "imp", "ghost", "wisp"]
 const kinds: List<Text> = ["move", "hit"]
+const reaches: List<Text> = ["within", "leaving"]
 
 fn pick(edit rng: Rng, choices: [Text]) -> Text { rng.choice(choices) else panic("no choices") }
 
@@ -21,7 +22,7 @@ fn square(edit rng: Rng) -> Text { "{rng.below(7)} {rng.below(4)}" }
 
 fn reaction(edit rng: Rng) -> Text {
   aimed_at = if rng.below(4) == 0 { who(edit rng) } else { "any" }
-  reach = if rng.below(3) == 0 { "within {rng.below(4)}" } else { "" }
+  reach = if rng.below(3) == 0 { "{pick(edit rng, reaches)} {rng.below(4)}" } else { "" }
   kind = pick(edit rng, ["any", "any", "move", "hit"])
   "{pick(edit rng, kinds)} when {who(edit rng)} {kind} {aimed_at} {reach}"
 }
@@ -131,4 +132,23 @@ pub fn next_line_with_scout(edit rng: Rng, step: Int, view: [Text], scout: Str) 
 
   (sender, line) = next_line(edit rng, step, view)
   (sender, if line.starts_with("reveal") { "reveal {scout}" } else { line })
+}
+
+// In the fights above, most reactions are spent before a walk takes a step. This changes a line so
+// that every creature gets a square and every trigger a reach, and most actions are walks.
+pub fn on_grid(edit rng: Rng, view: [Text], sent: (Text, Text)) -> (Text, Text) {
+  seen = view.map(line => words_of(line))
+  for at, words in seen {
+    if words is ["creature", name, ..] and seen.get(at + 1) is not some(["at", ..]) {
+      return ("gm", "place {name} {square(edit rng)}")
+    }
+  }
+
+  (sender, line) = sent
+  match words_of(line) {
+    ["trigger" | "ready", ..] if not reaches.any(reach => line.contains(reach)) =>
+      (sender, "{line} {pick(edit rng, reaches)} {rng.below(3)}")
+    ["act", name, "move", ..] => (sender, "walk {name} {path(edit rng)}")
+    else => sent
+  }
 }

@@ -84,10 +84,11 @@ fn path(words: [Str]) -> List<Square>? {
   squares
 }
 
-// KIND when WHO KIND [WHO] [within N]
+// KIND when WHO KIND [WHO] [within N | leaving N]
 fn reaction(words: [Str]) -> Reaction? {
   reach: Reach = match words.last_items(2) {
     ["within", distance] => :within(try Distance.of(try distance.to_int()))
+    ["leaving", distance] => :leaving(try Distance.of(try distance.to_int()))
     else => :anywhere
   }
 
@@ -148,6 +149,8 @@ expect request("place elf {each("-1 0", "0 1000", "1", "1 2 3", "a 1")}") is non
 
 expect request("ready orc hit when any any within {each("", "-1", "1000", "x", "1 elf")}") is none
 expect request(each("trigger orc hit when enemy within 1", "add within 1 horde")) is none
+expect request("trigger orc swipe when enemy {each("leaving", "any leaving 1000")}") is none
+expect request("trigger orc swipe when any any within 2 leaving 1") is none
 
 expect request("walk elf {each("", "1", "1 2 3", "1000 0", "1 1 0 -1")}") is none
 expect request("advance {each("", "x", "1 0", "1 101", "1 -1", "1 2 3")}") is none

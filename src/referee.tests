@@ -47,6 +47,7 @@ data Referee {
   offered_kinds: List<Text> = [],
   action_counts: Map<Text, Int> = Map(),  // By the prefix of their ids.
   deepest: Int = 0,
+  stops: List<Text> = [],       // The offers that have stopped a walk partway.
   refusals: Set<Text> = Set(),  // The codes that have come up.
 }
 
@@ -86,7 +87,9 @@ fn Referee.is_in_reach(self, trigger: [Text], action: Pending, watcher: Str) -> 
   if trigger.size < 6 { return true }
   post = @square_of(watcher) else return false
   here = @square_of(action.actor.0) else return false
-  gap(post, here) <= number(trigger[trigger.size - 1])
+  reach = number(trigger[trigger.size - 1])
+  is_leaving = @next_square(action.id) is some(next) and gap(post, next) > reach
+  gap(post, here) <= reach and (trigger.has("within") or is_leaving)
 }
 
 fn Referee.fires(self, trigger: [Text], action: Pending, watcher: (Text, Text)) -> Bool {
@@ -486,7 +489,10 @@ fn Referee.follow(edit self, sender: Str, command: [Text], lines: [Text]) {
   expect events.filter(is_flow).map(words => words.join(" ")) == @expected_flow(command)
   @hear_command(command)
   @check_squares(command, lines)
-  if command[0] == "advance" { expect events is [_, ["offer" | "ruling", ..]] }
+  if command is ["advance", id, ..] {
+    expect events is [_, ["offer" | "ruling", ..]]
+    if events[1][0] == "offer" and @next_square(id) is not none { @stops.push(lines[1]) }
+  }
 
   // An offer that moves between the scenes may be made in one before it's withdrawn in the other.
   for words in events {
@@ -575,11 +581,12 @@ fn Referee.check_shares(self, report: Report, had_before: Map<Text, Text>) {
 
 // ## Random fights
 
-fn referee_fight(seed: u64) -> Referee {
+fn referee_fight(seed: u64, is_on_grid: Bool = false) -> Referee {
   var rng = random.new(seed), fight = Fight(), referee = Referee {}
   var view = fight.describe().lines_for(:gm)
   for step in 0..400 {
-    (sender, line) = improvise.next_line(edit rng, step, view)
+    drawn = improvise.next_line(edit rng, step, view)
+    (sender, line) = if is_on_grid { improvise.on_grid(edit rng, view, drawn) } else { drawn }
     some(:fight(command)) = parse.request(line) else panic("not a command")
     seat: Seat = if sender == "gm" {
       :gm
@@ -623,4 +630,14 @@ test "random fights last several rounds, nest deeply and meet most refusals" {
     Refusal.all.filter(refusal => not referees.any(referee => referee.refusals.has(refusal.name)))
   expect unmet
     == [:bad_command, :unknown_player, :too_many_players, :too_many_creatures, :too_many_triggers]
+}
+
+test "reach and walks follow the rules" (seed: u64) { _ = referee_fight(seed, is_on_grid: true) }
+
+test "random walks are often stopped partway, by visible and hidden creatures" {
+  referees = List.filled_by(40, seed => referee_fight(u64(seed), is_on_grid: true))
+  stops = referees.flat_map(referee => referee.stops)
+  expect stops.count(line => line.starts_with("offer")) >= 20
+  expect stops.count(line => line.starts_with("hidden") and not line.contains("offer h")) >= 20
+  expect stops.count(line => line.starts_with("hidden offer h")) >= 5
 }

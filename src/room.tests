@@ -104,10 +104,12 @@ fn expect_alike(edit haunted: Room, edit plain: Room) {
 fn Room.view(self) -> List<Text> { @fight.describe().lines_for(:gm) }
 
 test "players are sent the same bytes whether or not there are hidden creatures" (seed: u64) {
+  is_on_grid = each(false, true)
   var rng = random.new(seed), haunted = seated_room(), plain = seated_room()
   for step in 0..250 {
     view = haunted.view()
-    (sender, line) = improvise.next_line(edit rng, step, view)
+    drawn = improvise.next_line(edit rng, step, view)
+    (sender, line) = if is_on_grid { improvise.on_grid(edit rng, view, drawn) } else { drawn }
     if line.starts_with("reveal") { continue }  // The next test has these.
 
     exact_line = haunted.with_exact_steps(line)
@@ -182,11 +184,12 @@ fn Room.mirror(edit self, line: Str, view: [Text], reply: Str, scout: Str) {
 }
 
 // Returns how often a reveal was refused for what it would tell.
-fn play_with_scout(seed: u64, scout: Str) -> Int {
+fn play_with_scout(seed: u64, scout: Str, is_on_grid: Bool = false) -> Int {
   var rng = random.new(seed), haunted = seated_room(), plain = seated_room(), refused_count = 0
   for step in 0..250 {
     view = haunted.view()
-    (sender, line) = improvise.next_line_with_scout(edit rng, step, view, scout)
+    drawn = improvise.next_line_with_scout(edit rng, step, view, scout)
+    (sender, line) = if is_on_grid { improvise.on_grid(edit rng, view, drawn) } else { drawn }
 
     // The scout may show that it watched for a creature that has since come into the open.
     if watched_secret(line, view, scout) is some(name) and name is not "ghost" | "wisp" { continue }
@@ -208,7 +211,7 @@ fn play_with_scout(seed: u64, scout: Str) -> Int {
 }
 
 test "a revealed creature shows nothing of the other hidden ones" (seed: u64) {
-  _ = play_with_scout(seed, each("elf", "wisp"))
+  _ = play_with_scout(seed, each("elf", "wisp"), is_on_grid: each(false, true))
 }
 
 test "the scout often reacts to a hidden action before it's to be revealed" {

@@ -7,8 +7,9 @@ import ./words { Name }
 // An ally is another creature on the watcher's side, and an enemy is one on any other side.
 pub type Who = anyone | ally | enemy | named(Name)
 
-// How near to the watcher the actor has to be.
-pub type Reach = anywhere | within(Distance)
+// How near to the watcher the actor has to be. To be leaving, it has to be about to step further
+// off.
+pub type Reach = anywhere | within(Distance) | leaving(Distance)
 
 // With no `kind`, any kind of action matches.
 pub data Trigger { actor: Who, kind: Name?, target: Who, reach: Reach }
@@ -59,6 +60,9 @@ fn Reach.covers(self, cue: Cue, watcher_square: Square?) -> Bool {
   match self {
     :anywhere => true
     :within(distance) => are_within(distance, watcher_square, cue.square)
+    :leaving(distance) => are_within(distance, watcher_square, cue.square)
+      and cue.steps_left.first() is some(next)
+      and not are_within(distance, watcher_square, next)
   }
 }
 
@@ -94,6 +98,7 @@ pub fn Reaction.words(self) -> Text {
   match @trigger.reach {
     :anywhere => {}
     :within(distance) => text.add(" within {distance}")
+    :leaving(distance) => text.add(" leaving {distance}")
   }
 
   text

@@ -3,7 +3,9 @@
 const max_name_size = 32
 
 // Commands give these words a meaning of their own.
-const reserved_words: List<Text> = ["gm", "any", "ally", "enemy", "when", "hidden", "within"]
+const reserved_words: List<Text> = [
+  "gm", "any", "ally", "enemy", "when", "hidden", "within", "leaving",
+]
 
 fn is_name(word: Str) -> Bool {
   1 <= word.size <= max_name_size
