@@ -1,6 +1,7 @@
 // Runs the largest fight that the limits allow on the built server: 32 players, and 200 creatures
-// with 16 triggers each, all of which interrupt one another. Then the players stop reading. It runs
-// in an empty folder, with the program's path in PROGRAM and a free port in PORT.
+// with 16 triggers each, all of which interrupt one another. Then one takes the longest walk past
+// all the others, and the players stop reading. It runs in an empty folder, with the program's path
+// in PROGRAM and a free port in PORT.
 import exec
 import net
 import settings
@@ -114,6 +115,33 @@ fn interrupt_and_unwind(edit gm: Client, edit players: [Client]) {
   _ = gm.expect_message("resolve 1", "resolved 1")
 }
 
+// Every trigger has to be tried on every square, and only the last step leaves their reach.
+fn take_longest_walk(edit gm: Client, edit players: [Client]) {
+  walker = creature(0)
+  for number in 0..creature_count {
+    name = creature(number)
+    _ = gm.expect_message("place {name} 999 999", "ok")
+    for kind in 0..16 {
+      response = longest_name("k", kind)
+      _ = gm.expect_message("untrigger {name} {if kind == 0 { "hit" } else { response }}", "ok")
+      _ = gm.expect_message("trigger {name} {response} when {walker} move leaving 99", "ok")
+    }
+
+    _ = gm.expect_message("end {name}", "ok")
+    _ = gm.expect_message("next", "ok")
+  }
+
+  path = List.filled_by(100, step => "{998 - step} 999").join(" ")
+  id = players[0].expect_message("walk {walker} {path}", "path ").words().get(1) else panic("no id")
+  _ = gm.expect_message("advance {id}", "reached {id} 900 999")
+  watchers = List.filled_by(creature_count - 1, at => at + 1).sorted_by(is_hidden)
+  for number in watchers { _ = gm.expect_message("pass {id} {creature(number)}", "ok") }
+
+  _ = gm.expect_message("advance {id}", "reached {id} 899 999")
+  _ = players[1].expect_message("look", "path {id} {path}")
+  _ = gm.expect_message("resolve {id}", "at {walker} 899 999")
+}
+
 // Says more than a socket and an outbox can hold together, and returns how long that took.
 fn time_long_speech(edit gm: Client, edit listeners: [Client]) -> Duration {
   start = Clock.monotonic()
@@ -154,6 +182,7 @@ fn main() {
   interrupt_and_unwind(edit gm, edit players)
 
   for edit player in players { _ = player.expect_message("look", "round 1") }
+  take_longest_walk(edit gm, edit players)
   check_that_backlogs_slow_nobody(edit gm, edit players)
 
   if exec.stop(server, :term, 10s) is not :exited(0) { panic("the server didn't stop cleanly") }
