@@ -5,7 +5,7 @@ import ./cue { Cue }
 import ./event { Event, Notice }
 import ./refusal { Refusal }
 import ./square { Square }
-import ./trigger { Reaction }
+import ./trigger { Reaction, is_in_reach }
 import ./words { Name, Seat }
 
 const max_triggers = 16
@@ -54,6 +54,10 @@ pub spec fn Creature.has_place_of(self, other: Creature) -> Bool {
     and @next_round == other.next_round
 }
 
+pub spec fn Creature.has_only_moved(self, was: Creature) -> Bool {
+  self == Creature { ..was, square: @square }
+}
+
 pub fn Creature.obeys(self, seat: Seat) -> Bool { seat is :gm or seat == @controller }
 
 // A creature's triggers and offers are no business of the other players.
@@ -62,6 +66,10 @@ pub fn Creature.private_notice(self, event: Event) -> Notice {
 }
 
 pub fn Creature.describe(self, round: Int, announced_square: Square?) -> List<Notice> {
+  claim every notice in result {
+    if notice.event is :at(name, square) { name == @name and announced_square == square }
+  }
+
   var notices: List<Notice> = [Notice { event: :creature(@entrant(), @controller) }]
   if announced_square is some(square) { notices.push(Notice { event: :at(@name, square) }) }
   for reaction in @reactions { notices.push(@private_notice(:trigger(@name, reaction))) }
@@ -114,6 +122,10 @@ pub fn Creature.ready(edit self, reaction: Reaction) { @readied = reaction }
 pub fn Creature.has_reaction_left(self, round: Int) -> Bool { @reacted_in < round }
 
 fn Creature.is_cue_for(self, reaction: Reaction, cue: Cue) -> Bool {
+  claim result
+    == (reaction.trigger.watches_for(cue.action.deed, @party())
+      and is_in_reach(reaction.trigger.reach, cue, @square))
+
   reaction.trigger.matches(cue, @party(), @square)
 }
 

@@ -16,7 +16,7 @@ import ./refusal { Refusal }
 import ./report { Report }
 import ./scene { Scene, may_go_before }
 import ./trigger { Reaction, Who }
-import ./walk { StepCount }
+import ./walk { StepCount, Walk, route }
 import ./words { Name, Seat }
 
 const max_creatures = 200
@@ -215,6 +215,7 @@ fn Fight.play(edit self, name: Name, move: Move, edit report: Report) {
     prove every at, was in (old self).hidden.creatures {
       carries_over(was, @hidden.creatures[at], self, :play(name, move))
         and remembers_passes(was, @hidden.creatures[at], old self, :play(name, move))
+        and keeps_square(was, @hidden.creatures[at], old self, self, :play(name, move))
         and marks_traces(was, @hidden.creatures[at], self, :play(name, move))
     }
   } else {
@@ -235,6 +236,9 @@ fn Fight.play_in_open(edit self, seat: Seat, name: Name, move: Move, edit report
 }
 
 fn Fight.advance(edit self, id: ActionId, limit: StepCount) {
+  claim succeeds == moves_fight_on(old self, :advance(id, limit))
+  claim if succeeds { follows_rules(old self, self, :advance(id, limit)) }
+
   innermost = @hidden.stack.innermost() else @open.stack.innermost()
   if innermost?.id != id { fail Refusal.not_innermost }
   cue = @ruling_due() else fail Refusal.window_open
@@ -283,6 +287,7 @@ fn Fight.ruling_due(self) -> Cue? { @hidden.unopposed_cue(@open.as_backdrop()) }
 
 pub fn Fight.describe(self) -> Report {
   claim every notice in result.shown { @open.is_rightly_addressed(notice) }
+  claim @open.hides_progress(result.shown)
 
   var report = Report()
   report.show([Notice { event: :round(@open.round) }])

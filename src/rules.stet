@@ -68,6 +68,8 @@ spec fn Fight.round(self) -> Int { max(@open.round, @hidden.round) }
 
 spec fn Fight.turn(self) -> Name? { @open.turn else @hidden.turn }
 
+spec fn Fight.walk(self) -> Walk? { @open.walk else @hidden.walk }
+
 // ## Turns and reactions
 
 // Only `next` starts a turn or a round. It picks the creature that's due first, hidden or not.
@@ -107,6 +109,7 @@ spec fn keeps_creatures(before: Fight, after: Fight, command: Command) -> Bool {
       carries_over(was, now, after, command)
         and remembers_passes(was, now, before, command)
         and marks_traces(was, now, after, command)
+        and keeps_square(was, now, before, after, command)
     }
   }
 }
@@ -190,14 +193,35 @@ spec fn Fight.cue(self) -> Cue? {
   @open.cue_for(try @open.stack.actions.last())
 }
 
+// Reach is judged from the actor's true square and its walk's true steps, announced or not.
+pub proof fn cues_are_up_to_date(fight: Fight) {
+  claim fight.cue()?.action == fight.pending().last()
+  claim if fight.cue() is some(cue) {
+    actors = if cue.action.id.is_hidden { fight.hidden.creatures } else { fight.open.creatures }
+    every creature in actors {
+      creature.name != cue.action.deed.actor.name or cue.square == creature.square
+    }
+  }
+
+  claim if fight.cue() is some(cue) {
+    if fight.walk() is some(walk) and walk.id == cue.action.id {
+      cue.reached() is not none and cue.steps_left == walk.steps_left
+    } else {
+      cue.reached() is none and cue.steps_left.is_empty()
+    }
+  }
+}
+
 // The creatures that can see the action.
 spec fn Fight.witnesses(self, action: Action) -> [Creature] {
   if action.id.is_hidden { @hidden.creatures } else { @everyone() }
 }
 
-spec fn Fight.is_window_open(self) -> Bool {
-  @cue() is some(cue) and any creature in @witnesses(cue.action) { creature.is_eligible(cue) }
+spec fn Fight.is_offer_due(self, cue: Cue) -> Bool {
+  any creature in @witnesses(cue.action) { creature.is_eligible(cue) }
 }
+
+spec fn Fight.is_window_open(self) -> Bool { @cue() is some(cue) and @is_offer_due(cue) }
 
 // There's one offer while any creature could react to the innermost action, and otherwise none. It
 // goes to such a creature, and lists just the kinds that the action sets off.
@@ -241,6 +265,74 @@ spec fn remembers_passes(was: Creature, now: Creature, before: Fight, command: C
   }
 }
 
+// ## Walks
+
+spec fn Fight.has_steps_left(self, id: ActionId) -> Bool {
+  @walk() is some(walk) and walk.id == id and not walk.steps_left.is_empty()
+}
+
+spec fn steps_taken(before: Fight, after: Fight) -> Int {
+  (before.walk()?.steps_left.size else 0) - (after.walk()?.steps_left.size else 0)
+}
+
+// Only `place` and the steps of its own walk move a creature.
+spec fn keeps_square(
+  was: Creature,
+  now: Creature,
+  before: Fight,
+  after: Fight,
+  command: Command,
+) -> Bool {
+  match command {
+    :change(name, :place(square)) if name == was.name =>
+      now.square == square and before.walk()?.walker != name
+    :advance(_, _) if before.walk() is some(walk) and walk.walker == was.name =>
+      now.square == walk.steps_left.get(steps_taken(before, after) - 1)
+    else => now.square == was.square
+  }
+}
+
+// A walk begins with all of its path's steps, and only `advance` takes any, from the front. It
+// lasts as long as its action, which isn't resolved while it has some left.
+spec fn keeps_to_path(before: Fight, after: Fight, command: Command) -> Bool {
+  if command is :play(name, :walk(path)) {
+    return after.walk() is some(walk)
+      and walk.walker == name
+      and walk.path == path
+      and after.pending().last()?.id == walk.id
+      and after.cue()?.square == walk.last_announced
+      and walk.steps_left == route(walk.last_announced, path)
+  }
+
+  was = before.walk() else return after.walk() is none and command is not :advance(_, _)
+  now = after.walk()
+    else return after.pending().is_empty()
+      and command is :rule(ruling)
+      and (was.steps_left.is_empty() or ruling.verdict is not :resolve)
+
+  now.id == was.id and now.walker == was.walker and now.path == was.path and match command {
+    :advance(_, limit) => stops_in_time(before, steps_taken(before, after), limit)
+      and now.steps_left == was.steps_left.last_items(now.steps_left.size)
+      and now.last_announced == was.last_announced
+      and after.cue() == before.cue()?.after(steps_taken(before, after))
+    // A reaction tells the walker's scene where it is, unless the reaction is hidden from that
+    // scene.
+    :play(name, :react(id, _, _)) if id == was.id and (id.is_hidden or before.open.has(name)) =>
+      now.steps_left == was.steps_left and before.cue()?.square == now.last_announced
+    else => now == was
+  }
+}
+
+// Nobody is due an offer on a square that the walker leaves, and it only stops short if someone is.
+spec fn stops_in_time(before: Fight, count: Int, limit: Int) -> Bool {
+  cue = before.cue() else return false
+  most = min(limit, cue.steps_left.size)
+  1 <= count <= most
+    and not before.is_offer_due(cue)
+    and (every earlier in 1..count { not before.is_offer_due(cue.after(earlier)) })
+    and (count == most or before.is_offer_due(cue.after(count)))
+}
+
 // ## Moving on
 
 // The game master can always do these, so the fight never needs a player in order to go on.
@@ -251,7 +343,12 @@ spec fn moves_fight_on(fight: Fight, command: Command) -> Bool {
     :play(name, :end_turn) => fight.turn() == name and fight.pending().is_empty()
     :next_turn => fight.turn() is none and not fight.open.creatures.is_empty()
     :rule(ruling) => fight.pending().last()?.id == ruling.id
-      and (ruling.verdict is :cancel or (ruling.verdict is :resolve and not fight.is_window_open()))
+      and (ruling.verdict is :cancel
+        or (ruling.verdict is :resolve
+          and not fight.is_window_open()
+          and not fight.has_steps_left(ruling.id)))
+    :advance(id, _) =>
+      fight.pending().last()?.id == id and not fight.is_window_open() and fight.has_steps_left(id)
     else => false
   }
 }
@@ -264,6 +361,7 @@ spec fn follows_rules(before: Fight, after: Fight, command: Command) -> Bool {
     and admits_only_entrants(before, after, command)
     and nests_actions(before, after, command)
     and respects_window(before, command)
+    and keeps_to_path(before, after, command)
     and reveals_no_trace(before, after, command)
 }
 

@@ -10,7 +10,7 @@ import ./refusal { Refusal }
 import ./square { Square }
 import ./stack { Stack }
 import ./trigger { Trigger }
-import ./walk { Walk, steps_along }
+import ./walk { Walk, route, steps_along }
 import ./words { Name, Seat }
 
 pub type Scene {
@@ -25,6 +25,15 @@ pub type Scene {
   }
   claim every later in 0..@creatures.size {
     every earlier in 0..later { @creatures[earlier].name != @creatures[later].name }
+  }
+  claim if @walk is some(walk) {
+    @stack.actions.first() is some(action)
+      and action.id == walk.id
+      and action.deed.actor.name == walk.walker
+      and action.interrupts is none
+      and any creature in @creatures {
+        creature.name == walk.walker and creature.square is not none
+      }
   }
 
 // What the hidden scene can see of the open one. The open scene's own backdrop is always empty.
@@ -223,6 +232,10 @@ pub fn Scene.play(
 ) -> List<Notice> {
   claim if succeeds { @may_send(result) }
   claim if fails { self == old self }
+  claim if seat is :gm and move is :end_turn {
+    succeeds == (old @has(name) and old @turn == name and (old @stack.actions).is_empty())
+  }
+
   claim if succeeds {
     any creature in old @creatures {
       creature.name == name and (seat is :gm or seat == creature.controller)
@@ -254,12 +267,14 @@ pub fn Scene.play(
         and action.deed.actor.name == name
         and action.round == @round
         and action.interrupts is none
+        and flow_of(result) == [:declared(action)]
       :react(id, _, _) => @stack.actions.last() is some(action)
         and action.deed.actor.name == name
         and action.interrupts == id
         and (old @cue(backdrop))?.action.round == action.round
         and @stack.actions == old @stack.actions + [action]
-      else => @stack == old @stack
+        and flow_of(result) == [:suspended(id), :declared(action)]
+      else => @stack == old @stack and flow_of(result).is_empty()
     }
   }
 
@@ -273,14 +288,32 @@ pub fn Scene.play(
     }
   }
 
+  // No move takes a step. A reaction to a walk announces where it has got to.
+  claim every at, was in old @creatures { @creatures[at].square == was.square }
+  claim if succeeds {
+    match move {
+      :walk(path) => @walk is some(walk)
+        and walk.walker == name
+        and walk.path == path
+        and @square_of(name) == walk.last_announced
+        and walk.steps_left == route(walk.last_announced, path)
+      :react(id, _, _) if old @walk is some(was) and was.id == id => @walk is some(walk)
+        and walk == Walk { ..was, last_announced: walk.last_announced }
+        and (old self).square_of(was.walker) == walk.last_announced
+      else => @walk == old @walk
+    }
+  }
+
   // A reaction has to be on offer, and uses up the creature's one for the action's round.
-  claim if succeeds and move is :react(id, _, _) {
+  claim if succeeds and move is :react(id, kind, _) {
     (old @offer(backdrop)) is some(offer)
       and offer.creature == name
       and offer.id == id
       and (old @cue(backdrop)) is some(cue)
       and any at in 0..@creatures.size {
         @creatures[at].name == name
+          and (old @creatures)[at].is_eligible(cue)
+          and (old @creatures)[at].is_set_off(cue, kind)
           and (old @creatures)[at].reacted_in < cue.action.round
           and @creatures[at].reacted_in == cue.action.round
       }
@@ -333,6 +366,10 @@ fn Scene.deed(self, at: Int, kind: Name, target: Name?, backdrop: Backdrop) -> D
 fn Scene.begin_walk(edit self, at: Int, path: [Square]) -> List<Event> {
   proved require @stack.is_empty()
 
+  claim if succeeds {
+    @stack.actions is [action] and result == [:declared(action), :path(action.id, path)]
+  }
+
   walker = @creatures[at].party()
   start = @creatures[at].square else fail Refusal.not_placed
   steps_left = steps_along(start, path)
@@ -342,9 +379,16 @@ fn Scene.begin_walk(edit self, at: Int, path: [Square]) -> List<Event> {
   declared + [:path(id, path)]
 }
 
+pub spec fn Scene.is_offer_due(self, cue: Cue) -> Bool {
+  any creature in @creatures { creature.is_eligible(cue) }
+}
+
 // How many steps the walk takes until a creature here is due an offer, or else `limit`.
 pub fn Scene.steps_to_offer(self, cue: Cue, limit: Int) -> Int {
   require 1 <= limit <= cue.steps_left.size
+
+  claim 1 <= result <= limit and (result == limit or @is_offer_due(cue.after(result)))
+  claim every count in 1..result { not @is_offer_due(cue.after(count)) }
 
   for count in 1..limit {
     later = cue.after(count)
@@ -475,6 +519,16 @@ pub spec fn Scene.may_send(self, notices: [Notice]) -> Bool {
   }
 }
 
+// The notices don't tell how far a walker has got since that was last announced.
+pub spec fn Scene.hides_progress(self, notices: [Notice]) -> Bool {
+  walk = @walk else return true
+  every notice in notices {
+    not (notice.event is :at(name, square)
+      and name == walk.walker
+      and square != walk.last_announced)
+  }
+}
+
 // ## Looking
 
 fn Scene.announced_square(self, creature: Creature) -> Square? {
@@ -483,13 +537,22 @@ fn Scene.announced_square(self, creature: Creature) -> Square? {
 }
 
 pub fn Scene.describe(self, backdrop: Backdrop = Backdrop {}) -> List<Notice> {
-  claim if backdrop.unopposed is none { @may_send(result) }
+  // A `reached` for the backdrop's walk goes with an offer that this scene can't work out alone.
+  claim every notice in result {
+    notice.event is not :withdrawn(_, _)
+      and (@is_rightly_addressed(notice)
+        or (notice.event is :reached(_, _) and backdrop.unopposed is not none))
+  }
+
+  claim @hides_progress(result)
 
   round = max(@round, backdrop.round)
   var notices =
     @creatures.flat_map(creature => creature.describe(round, @announced_square(creature)))
   if @turn is some(name) { notices.push(Notice { event: :turn(name, @round) }) }
   for action in @stack.actions {
+    invariant @may_send(notices) and @hides_progress(notices)
+
     notices.push(Notice { event: :pending(action) })
     if @walk is some(walk) and walk.id == action.id {
       notices.push(Notice { event: :path(walk.id, walk.path) })

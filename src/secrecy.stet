@@ -34,6 +34,8 @@ fn cover_story(fight: Fight, command: Command) -> Command {
       if ruling.id.is_hidden
         and fight.hidden.stack.innermost()?.interrupts is some(id)
         and not id.is_hidden => :rule(Ruling { id, verdict: :cancel })
+    :advance(id, limit) if fight.ruling_due() is some(cue) and not cue.steps_left.is_empty() =>
+      :advance(id, fight.hidden.steps_to_offer(cue, min(limit, cue.steps_left.size)))
     else => command
   }
 }
@@ -48,8 +50,52 @@ pub proof fn gm_commands_have_a_cover_story(fight: Fight, command: Command) {
       or seen(fight, :gm, command)
         == seen(with_nothing_hidden(fight), :gm, cover_story(fight, command))
   } by {
+    if command is :play(name, move) { moves_have_a_cover_story(fight, name, move) }
+    if command is :rule(ruling) {
+      if not ruling.id.is_hidden {
+        open_rulings_have_a_cover_story(fight, ruling)
+      } else if ruling.verdict is :counter
+          and fight.hidden.stack.innermost()?.interrupts is some(id)
+          and not id.is_hidden {
+        hidden_counters_have_a_cover_story(fight, ruling, id)
+      }
+    }
+
     cases command
   }
+}
+
+// These cases are proved apart, since the search is too long with all of them together.
+proof fn moves_have_a_cover_story(fight: Fight, name: Name, move: Move) {
+  spec command = Command.play(name, move)
+
+  claim if seen(fight, :gm, command) is :accepted(shown, open) {
+    if fight.hidden.has(name) {
+      shown.is_empty() and open == fight.open
+    } else {
+      seen(fight, :gm, command) == seen(with_nothing_hidden(fight), :gm, command)
+    }
+  }
+}
+
+proof fn open_rulings_have_a_cover_story(fight: Fight, ruling: Ruling) {
+  require not ruling.id.is_hidden
+
+  spec actual = seen(fight, :gm, :rule(ruling))
+
+  claim actual is :refused(_) or actual == seen(with_nothing_hidden(fight), :gm, :rule(ruling))
+}
+
+proof fn hidden_counters_have_a_cover_story(fight: Fight, ruling: Ruling, id: ActionId) {
+  require ruling.id.is_hidden and ruling.verdict is :counter
+  require fight.hidden.stack.innermost()?.interrupts == id and not id.is_hidden
+
+  spec actual = seen(fight, :gm, :rule(ruling))
+  spec cover = seen(with_nothing_hidden(fight), :gm, :rule(Ruling { id, verdict: :cancel }))
+
+  claim if actual is :accepted(_, _) { cover is :accepted(_, _) }
+  claim if actual is :accepted(_, open) and cover is :accepted(_, other) { open == other }
+  claim if actual is :accepted(shown, _) and cover is :accepted(other, _) { shown == other }
 }
 
 // This command is its own cover story, so the claim above would let it announce the creature.
@@ -59,12 +105,23 @@ pub proof fn adding_a_hidden_creature_shows_nothing(fight: Fight, entrant: Entra
   }
 }
 
+// ## Walks
+
+// Steps show the players nothing, except the offer that they lead to, which is for one seat.
+pub proof fn advancing_shows_only_an_offer(fight: Fight, id: ActionId, limit: StepCount) {
+  claim if seen(fight, :gm, :advance(id, limit)) is :accepted(shown, open) {
+    every notice in shown {
+      open.offer() is some(offer) and notice.audience == :only(offer.controller)
+    }
+  }
+}
+
 // ## Reveals
 // A reveal shows one creature's state. `Fight.apply` claims these rules of every command, to say
 // that no other hidden creature has had a hand in that state.
 
-// Only its own turn and the commands that name it change a creature. What a hidden action costs it
-// is marked, and a lost readied action stays marked until it would have lapsed.
+// Only its own turn, its steps and the commands that name it change a creature. What a hidden
+// action costs it is marked, and a lost readied action stays marked until it would have lapsed.
 spec fn marks_traces(was: Creature, now: Creature, after: Fight, command: Command) -> Bool {
   match command {
     :next_turn if after.turn() == was.name => now.controller == was.controller
@@ -75,6 +132,7 @@ spec fn marks_traces(was: Creature, now: Creature, after: Fight, command: Comman
     :change(name, change) if name == was.name => now.shows_change(was, change)
     :unhide(name, _) if name == was.name =>
       now.has_marks_of(was) and now.controller == was.controller
+    :advance(_, _) if after.turn() == was.name => now.has_only_moved(was)
     else => now == was
   }
 }

@@ -14,6 +14,7 @@ pub type Stack {
   }
   claim every at in 1..@actions.size { @actions[at].interrupts == @actions[at - 1].id }
   claim every at in 1..@actions.size { @actions[at].round == @actions[at - 1].round }
+  claim every at in 1..@actions.size { @actions[at].id != @actions[0].id }
 
 pub fn Stack.new(is_hidden: Bool) -> Stack { Stack { is_hidden } }
 

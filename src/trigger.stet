@@ -33,7 +33,7 @@ spec fn describes(who: Who, party: Party?, watcher: Party) -> Bool {
     or (who is :ally and other.side == watcher.side and other != watcher)
 }
 
-fn Trigger.watches_for(self, deed: Deed, watcher: Party) -> Bool {
+pub fn Trigger.watches_for(self, deed: Deed, watcher: Party) -> Bool {
   claim result
     == (deed.actor.name != watcher.name
       and describes(@actor, deed.actor, watcher)
@@ -46,17 +46,26 @@ fn Trigger.watches_for(self, deed: Deed, watcher: Party) -> Bool {
   @target.includes(target, watcher)
 }
 
-fn are_within(distance: Distance, a: Square?, b: Square?) -> Bool {
-  claim result
-    == (a is some(from)
-      and b is some(to)
-      and from.x - distance <= to.x <= from.x + distance
-      and from.y - distance <= to.y <= from.y + distance)
+spec fn is_near(a: Square, b: Square, distance: Int) -> Bool {
+  a.x - distance <= b.x <= a.x + distance and a.y - distance <= b.y <= a.y + distance
+}
 
+pub spec fn is_in_reach(reach: Reach, cue: Cue, watcher_square: Square?) -> Bool {
+  :within(distance) | :leaving(distance) = reach else return true
+  watcher_square is some(post)
+    and cue.square is some(here)
+    and is_near(post, here, distance)
+    and (reach is :within(_)
+      or (cue.steps_left is [next, ..] and not is_near(post, next, distance)))
+}
+
+fn are_within(distance: Distance, a: Square?, b: Square?) -> Bool {
   a is some(from) and b is some(to) and from.distance_to(to) <= distance
 }
 
 fn Reach.covers(self, cue: Cue, watcher_square: Square?) -> Bool {
+  claim result == is_in_reach(self, cue, watcher_square)
+
   match self {
     :anywhere => true
     :within(distance) => are_within(distance, watcher_square, cue.square)
