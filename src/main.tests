@@ -207,6 +207,24 @@ test "a silent player passes after 30 seconds, and the next gets as long" with s
   })
 }
 
+test "a timeout holds for the whole walk, and no other player hears of the stop" with scenarios {
+  with_server(() => {
+    sign_in_gm()
+    _ = seat_player("ann")
+    _ = seat_player("bob")
+    _ = send("gm", "add elf 18 party\nadd orc 12 horde\nassign elf ann\nassign orc bob\n")
+    _ = send("gm", "place elf 0 0\nplace orc 3 1\ntrigger orc hit when any move within 1\nnext\n")
+    expect send("ann", "walk elf 6 0\n").ends_with("12 path 1 6 0\n13 ok\n")
+    _ = send("gm", "advance 1\n")
+    wait(31s)
+    expect receive("bob").ends_with("14 reached 1 2 0\n15 offer 1 orc hit\n16 timeout 1 orc\n")
+
+    _ = send("gm", "advance 1\nresolve 1\n")
+    expect receive("bob") == "17 at elf 6 0\n18 resolved 1\n"
+    expect receive("ann") == "14 at elf 6 0\n15 resolved 1\n"
+  })
+}
+
 test "a dropped player can come back to an offer, but gains no time" with scenarios {
   with_server(() => {
     token = open_window()
