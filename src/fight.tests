@@ -656,7 +656,7 @@ test "a walk that stays out of reach needs no passes" {
   expect fight.send("gm", "resolve 1", each("gm", "ann", "bob")) == "at elf 0 6; resolved 1"
 }
 
-test "an opportunity attack catches a walker on its last square in reach, and it goes on from there" {
+test "a walker is caught on its last square in reach, and goes on from there" {
   var fight = guarded_duel()
   fight.run("walk elf 6 0")
   offered = "reached 1 4 0; offer 1 orc swipe"

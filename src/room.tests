@@ -144,6 +144,11 @@ fn watched_secret(line: Str, view: [Text], scout: Str) -> Text? {
   )
 }
 
+// The scout is still on offer in the plain room if it spent its reaction on a hidden action.
+fn Room.pass_for(edit self, scout: Str) {
+  if id_after("hidden offer ", @view()) is some(id) { expect @submit("gm", "pass {id} {scout}") }
+}
+
 // Does to the plain room what the game master's accepted line did to the haunted one, which looked
 // like `view` and gave `reply`.
 fn Room.mirror(edit self, line: Str, view: [Text], reply: Str, scout: Str) {
@@ -158,6 +163,12 @@ fn Room.mirror(edit self, line: Str, view: [Text], reply: Str, scout: Str) {
       expect @submit("gm", "cancel {id_after("hidden pending ", @view()) else panic("no action")}")
     }
     ["pass", _, name] if name == scout => expect @submit("gm", line)
+    ["advance", id, count] if not id.starts_with("h") => {
+      for _ in 0..(count.to_int() else panic("not a number")) {
+        @pass_for(scout)
+        expect @submit("gm", "advance {id} 1")
+      }
+    }
     [verb, name, ..] if name == scout and is_away => match verb {
       "act" | "walk" => {}
       "trigger" if watches_secret => {}
@@ -171,13 +182,7 @@ fn Room.mirror(edit self, line: Str, view: [Text], reply: Str, scout: Str) {
         expect @submit("gm", "place {scout} {rest.cut('\n').0}")
       }
 
-      // The scout is still on offer here if it spent its reaction on a hidden action there.
-      if words[0] is "resolve" | "counter" | "advance"
-          and not words[1].starts_with("h")
-          and id_after("hidden offer ", @view()) is some(id) {
-        expect @submit("gm", "pass {id} {scout}")
-      }
-
+      if words[0] is "resolve" | "counter" and not words[1].starts_with("h") { @pass_for(scout) }
       if without_hidden(line, view, reply) is some(plain_line) { expect @submit("gm", plain_line) }
     }
   }
@@ -212,6 +217,10 @@ fn play_with_scout(seed: u64, scout: Str, is_on_grid: Bool = false) -> Int {
 
 test "a revealed creature shows nothing of the other hidden ones" (seed: u64) {
   _ = play_with_scout(seed, each("elf", "wisp"), is_on_grid: each(false, true))
+}
+
+test "a walk goes past a scout that spent its reaction on a hidden action" {
+  _ = play_with_scout(98, "elf", is_on_grid: true)
 }
 
 test "the scout often reacts to a hidden action before it's to be revealed" {
