@@ -1,6 +1,6 @@
 // A question to one creature: does it react to this action?
 import ./action { ActionId }
-import ./event { Notice }
+import ./event { Notice, flow_of }
 import ./square { Square }
 import ./words { Name, Seat }
 
@@ -20,6 +20,8 @@ pub fn Offer.notices(self) -> List<Notice> {
 
 // What to tell the table when a command changes the standing offer from `before` to `after`.
 pub fn announce(before: Offer?, after: Offer?, was_answered: Bool) -> List<Notice> {
+  claim flow_of(result).is_empty()
+
   var notices = List<Notice>()
   if before == after { return notices }
   if before is some(offer) and not was_answered {

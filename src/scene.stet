@@ -409,7 +409,8 @@ pub fn Scene.take_steps(edit self, count: Int) {
   walk.steps_left.remove_range(0, count)
 }
 
-// Says where a reaction has caught a walker. If the walk is the other scene's, that isn't told.
+// Says where a reaction has caught a walker. A hidden reaction to a visible walk finds no walk in
+// its own scene, so what `look` shows the players stays as it was.
 fn Scene.suspend_walk(edit self, cue: Cue) -> List<Event> {
   square = cue.reached() else return []
   if edit @walk is some(walk) { walk.last_announced = square }
