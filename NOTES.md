@@ -1,8 +1,7 @@
 # Notes
 
 ## Open questions about the spec
-- **Does a walker's own reaction set off `leaving`?** A walker may parry while its walk is suspended, and its walk then has a next step. But only walks have steps, so `any leaving 1` is offered for the walk, and not for the parry. The alternative is to offer it for both.
-- **Which square does `look` give for a hidden walker?** The ticket only says for a visible one. It's the square in the walker's last `hidden at`, since nothing else announces progress, and `reached` has the true one. The alternative is to give the true one in both.
+- **Should a hidden creature block a player's `walk`?** The ticket says that any other creature does, but `occupied` would then tell the player where one stands, against rules 1 and 11. So a player's `walk` is only blocked by visible creatures, and may end on a hidden one's square. The game master's `walk` and `place` are blocked by both. The game master gets no warning of such a walk, and the alternative is a new line that gives one.
 
 ## Rules that must always hold
 1. Nothing that I'm sent as a player tells me that a hidden creature exists.
@@ -16,6 +15,9 @@
 9. A walker takes its path's steps in order, each once, and never gets past a square where someone is due an offer. After an interruption it goes on from the square where it stopped, unless it was canceled.
 10. A creature is offered a reaction only when the actor is in its trigger's reach.
 11. Nothing that I'm sent about squares or walks tells me of a hidden creature, or of another player's offer.
+12. A refused `walk` or `place` changes nothing, uses no action number, and is told only to its sender.
+13. I never get `occupied` for a square that no other creature stands on.
+14. A walk that was accepted is never stopped just because someone stands in its way.
 
 ## Other rules
 Turns
@@ -35,9 +37,12 @@ Reactions
 
 Squares and walks
 - Reach goes by where both creatures are now, announced or not. So placing either one can make or withdraw an offer. A creature can be placed during any action but its own walk.
-- `walk` is refused for whatever `act` would be, then with `not_placed`, and then with `bad_path`. So its error never depends on how far a walker has got.
+- `walk` is refused for whatever `act` would be, then with `not_placed`, then with `bad_path`, and then with `occupied`. So its error never depends on how far a walker has got.
+- `walk` gets `occupied` if another creature, of any side, stands on the path's last square, and `place` if one stands on the given square. That comes after every other refusal, and no other command checks it. A walker stands on the square that it has reached.
 - A path may cross itself, or give the same square twice running, which takes no step.
 - A pass or a timeout holds for the whole walk, even if another of the creature's triggers matches further on.
+- Only a walk sets off `leaving`. A walker's own reaction, such as a parry in mid-walk, doesn't.
+- `look` gives a hidden walker's square as in its last `hidden at`, and `reached` has the true one.
 
 Hidden creatures
 - The game master runs every hidden creature. Its player is told no more of it than the others are.
@@ -45,6 +50,7 @@ Hidden creatures
 - A visible creature can't be added, removed, changed or hidden, and none can be revealed, while a hidden action is pending.
 - After a creature reacts to a hidden action, revealing it would show what it spent. So that takes `anyway` until the players have seen a later round begin, or it has had a turn in one. If it used its readied action, that also lasts until its next turn.
 - A revealed creature drops any trigger or readied action that names a creature that isn't visible, and the game master is told. It keeps those that name visible ones, even if they were hidden when it was given them.
+- A hidden creature blocks a square for the game master's commands, whichever creature they move, and never for a player's.
 - The time that a reply takes isn't a message, and may depend on hidden creatures.
 
 Connections
