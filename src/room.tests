@@ -144,6 +144,11 @@ fn watched_secret(line: Str, view: [Text], scout: Str) -> Text? {
   )
 }
 
+fn ends_hidden_walk(reply: Str, view: [Text]) -> Bool {
+  id = id_after("hidden path ", view) else return false
+  reply.contains("resolved {id}\n") or reply.contains("canceled {id}\n")
+}
+
 // The scout is still on offer in the plain room if it spent its reaction on a hidden action.
 fn Room.pass_for(edit self, scout: Str) {
   if id_after("hidden offer ", @view()) is some(id) { expect @submit("gm", "pass {id} {scout}") }
@@ -154,6 +159,7 @@ fn Room.pass_for(edit self, scout: Str) {
 fn Room.mirror(edit self, line: Str, view: [Text], reply: Str, scout: Str) {
   is_away = view.any(seen => seen.starts_with("hidden creature {scout} "))
   watches_secret = watched_secret(line, view, scout) is not none
+  scouts_walk = id_after("hidden path ", @view())
   match words_of(line) {
     ["next"] if reply.contains("hidden turn {scout} ") => expect @submit("gm", line)
     ["add" | "hide", name, ..] if name == scout => expect @submit("gm", line)
@@ -169,17 +175,18 @@ fn Room.mirror(edit self, line: Str, view: [Text], reply: Str, scout: Str) {
         expect @submit("gm", "advance {id} 1")
       }
     }
+    ["advance", _, count] if scouts_walk is some(id) => expect @submit("gm", "advance {id} {count}")
     [verb, name, ..] if name == scout and is_away => match verb {
-      "act" | "walk" => {}
+      "act" => {}
       "trigger" if watches_secret => {}
       "ready" if watches_secret => expect @submit("gm", "end {scout}")
       "untrigger" => _ = @submit("gm", line)  // It may only have had those that were left out.
       else => expect @submit("gm", line)
     }
     words => {
-      // Wherever its hidden walk has got to, the game master might have placed it.
-      if is_away and reply.cut_text("hidden at {scout} ").1 is some(rest) {
-        expect @submit("gm", "place {scout} {rest.cut('\n').0}")
+      // However its hidden walk ends, the game master might have canceled it there.
+      if scouts_walk is some(id) and ends_hidden_walk(reply, view) {
+        expect @submit("gm", "cancel {id}")
       }
 
       if words[0] is "resolve" | "counter" and not words[1].starts_with("h") { @pass_for(scout) }

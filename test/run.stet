@@ -115,16 +115,19 @@ fn interrupt_and_unwind(edit gm: Client, edit players: [Client]) {
   _ = gm.expect_message("resolve 1", "resolved 1")
 }
 
-// Every trigger has to be tried on every square, and only the last step leaves their reach.
+// Every trigger has to be tried on every square, and only the last step leaves their reach. The
+// creatures stand in four columns of 50, with the walker in the corner.
 fn take_longest_walk(edit gm: Client, edit players: [Client]) {
   walker = creature(0)
   for number in 0..creature_count {
     name = creature(number)
-    _ = gm.expect_message("place {name} 999 999", "ok")
+    x = 999 - number / 50
+    reach = "leaving {x - 900}"
+    _ = gm.expect_message("place {name} {x} {999 - number % 50}", "ok")
     for kind in 0..16 {
       response = longest_name("k", kind)
       _ = gm.expect_message("untrigger {name} {if kind == 0 { "hit" } else { response }}", "ok")
-      _ = gm.expect_message("trigger {name} {response} when {walker} move leaving 99", "ok")
+      _ = gm.expect_message("trigger {name} {response} when {walker} move {reach}", "ok")
     }
 
     _ = gm.expect_message("end {name}", "ok")
