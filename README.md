@@ -68,9 +68,13 @@ It may end with a reach, where N is from 0 to 999. That only matches if both cre
 - `leaving N`: it's at most N away, and the action is a walk whose next step takes it beyond N.
 
 ## Squares and walks
-X and Y run from 0 to 999. A new creature has no square, and squares may be shared. Distance is the larger of the differences in X and Y. If a creature has one, `at` follows its `entered` and `creature` lines.
+X and Y run from 0 to 999. A new creature has no square. Distance is the larger of the differences in X and Y. If a creature has one, `at` follows its `entered` and `creature` lines.
 
 A walk has from 1 to 100 steps, and each brings X and Y one closer to the next square of its path, where they differ. Its window opens on the starting square. `advance` then takes steps up to the first square where a creature is due an offer, for at most STEPS, or to the path's end. A pass holds for the whole walk. A walk can only be resolved at its end, and one that's canceled or countered leaves the walker where it got to. The walker can't be placed until then. `act CREATURE move` moves nobody.
+
+`walk` gets `occupied` if another creature stands on the path's last square, and `place` if one stands on the given square. A walker stands on the square that it has reached, and may pass through others. A hidden creature only blocks the game master's commands, since the error would give it away to a player.
+
+That's only checked when `walk` or `place` is sent, so two creatures can still come to share a square. A walk may be canceled halfway, someone may be placed on its last square meanwhile, or a player may walk onto a hidden creature. Both stay there, and either may walk away.
 
 - `path ID X Y…` follows a walk's `declared` and `pending` lines.
 - `reached ID X Y` comes just before each `offer` or `ruling` for it, and goes to the same people.

@@ -42,3 +42,12 @@ pub type Command =
 pub fn Command.answers_offer(self) -> Bool {
   self is :play(_, :react(_, _, _) | :pass(_) | :time_out(_))
 }
+
+// The creature that the command sends to a square, and that square.
+pub fn Command.destination(self) -> (Name, Square)? {
+  match self {
+    :play(name, :walk(path)) => (name, try path.last())
+    :change(name, :place(square)) => (name, square)
+    else => none
+  }
+}

@@ -67,6 +67,8 @@ pub fn Fight.apply(edit self, seat: Seat, command: Command) -> Report fails Refu
     @play_in_open(seat, name, move, edit report)
   }
 
+  @check_destination_is_free(seat, command)  // Every other refusal comes first.
+
   report.show(offer.announce(open_offer, @open.offer(), command.answers_offer()))
   report.whisper(offer.announce(hidden_offer, @hidden_offer(), command.answers_offer()))
   if @ruling_due() is some(cue) and (cue.action.id != ruling_due or command is :advance(_, _)) {
@@ -102,6 +104,14 @@ fn Fight.obey_gm(edit self, command: Command, edit report: Report) {
 // window of an action that's suspended.
 fn Fight.check_nothing_hidden_is_pending(self) {
   if not @hidden.stack.is_empty() { fail Refusal.action_pending }
+}
+
+// A hidden creature blocks nothing for a player, since the refusal would say where it stands.
+fn Fight.check_destination_is_free(self, seat: Seat, command: Command) {
+  (mover, square) = command.destination() else return
+  if @open.blocks(mover, square) or (seat is :gm and @hidden.blocks(mover, square)) {
+    fail Refusal.occupied
+  }
 }
 
 // ## Creatures

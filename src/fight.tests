@@ -441,15 +441,15 @@ fn duel() -> Fight {
   fight
 }
 
-test "the game master places creatures, and they may share a square" {
+test "the game master places creatures, and a new one has no square" {
   var fight = duel()
   expect fight.send("ann", "place elf 1 1") == "error gm_only"
   expect fight.send("gm", "place imp 1 1") == "error unknown_creature"
   expect fight.send("gm", "add imp 1 horde") == "entered imp 1 horde gm"
-  expect fight.send("gm", "place elf 3 1", each("gm", "ann", "bob")) == "at elf 3 1"
+  expect fight.send("gm", "place elf 2 1", each("gm", "ann", "bob")) == "at elf 2 1"
   fight.run("trigger orc swipe when enemy move")
   expect fight.look("bob")
-    == "round 1; creature elf 18 party ann; at elf 3 1; creature orc 12 horde bob; at orc 3 1; "
+    == "round 1; creature elf 18 party ann; at elf 2 1; creature orc 12 horde bob; at orc 3 1; "
       + "trigger orc swipe when enemy move; creature imp 1 horde gm; turn elf round 1"
 }
 
@@ -489,12 +489,20 @@ test "a trigger with a reach needs both creatures to have squares, and to be tha
 
 test "reach goes by where the two creatures are now" {
   var fight = duel()
+  fight.run("trigger orc bite when any hit orc within 1")
+  expect fight.send("ann", "act elf hit orc") == "declared 1 elf hit orc; ruling 1"
+  expect fight.send("gm", "place elf 3 0") == "at elf 3 0; offer 1 orc bite"
+  expect fight.send("gm", "place orc 3 2") == "at orc 3 2; withdrawn 1 orc; ruling 1"
+  expect fight.send("gm", "place elf 1 2") == "at elf 1 2"
+}
+
+test "a reach of 0 is just the creature's own square" {
+  var fight = duel()
   expect fight.send("gm", "trigger orc bite when any hit orc within 0")
     == "trigger orc bite when any hit orc within 0"
-  expect fight.send("ann", "act elf hit orc") == "declared 1 elf hit orc; ruling 1"
-  expect fight.send("gm", "place elf 3 1") == "at elf 3 1; offer 1 orc bite"
-  expect fight.send("gm", "place orc 3 2") == "at orc 3 2; withdrawn 1 orc; ruling 1"
-  expect fight.send("gm", "place elf 2 2") == "at elf 2 2"
+  fight.run("walk elf 6 1; advance 1 3; cancel 1")
+  expect fight.send("ann", "act elf hit orc") == "declared 2 elf hit orc; offer 2 orc bite"
+  expect fight.send("gm", "place orc 3 2") == "at orc 3 2; withdrawn 2 orc; ruling 2"
 }
 
 test "a readied action that's out of reach isn't used up by a trigger of its kind" {
@@ -692,4 +700,102 @@ test "only a walk leaves a reach, and not another action or the walker's own rea
   expect fight.send("ann", "react 3 elf parry").ends_with("; ruling 4")
   fight.run("resolve 4")
   expect fight.send("gm", "resolve 3") == "resolved 3; resumed 2; reached 2 4 0; offer 2 imp trip"
+}
+
+// ## Taken squares
+
+// The orc stands on 3 0, in the elf's way along the first row.
+fn standoff() -> Fight {
+  var fight = duel()
+  fight.run("place orc 3 0")
+  fight
+}
+
+test "a walk can't end on a taken square, and a refused one uses no number" {
+  var fight = standoff()
+  expect fight.send("ann", "walk elf 3 0") == "error occupied"
+  expect fight.send("gm", "walk elf 5 5 3 0") == "error occupied"
+  declared = "declared 1 elf move; path 1 2 0"
+  expect fight.tell_all("ann", "walk elf 2 0")
+    == ("{declared}; reached 1 0 0; ruling 1", declared, declared)
+}
+
+test "a walker may turn on a taken square, and come back to its own" {
+  var fight = standoff()
+  expect fight.send("ann", "walk elf 3 0 0 0", "ann") == "declared 1 elf move; path 1 3 0 0 0"
+  expect fight.send("gm", "advance 1") == "reached 1 0 0; ruling 1"
+  expect fight.send("gm", "resolve 1", each("gm", "ann", "bob")) == "at elf 0 0; resolved 1"
+}
+
+test "allies and enemies block a square alike, until they're removed" {
+  var fight = standoff()
+  listener = each("gm", "ann", "bob")
+  expect fight.send("gm", "place orc 0 0") == "error occupied"
+  expect fight.send("gm", "place orc 3 0", listener) == "at orc 3 0"
+  fight.run("add dwarf 9 party")
+  expect fight.send("gm", each("place dwarf 0 0", "place dwarf 3 0")) == "error occupied"
+  fight.run("remove orc")
+  expect fight.send("gm", "place dwarf 3 0", listener) == "at dwarf 3 0"
+  expect fight.send("ann", "walk elf 3 0") == "error occupied"
+}
+
+test "every other refusal comes before occupied" {
+  var fight = standoff()
+  expect fight.send("bob", "walk orc 0 0") == "error not_its_turn"
+  expect fight.send("bob", "walk elf 3 0") == "error not_yours"
+  expect fight.send("ann", "place elf 3 0") == "error gm_only"
+  expect fight.send("ann", "walk elf 60 0 3 0") == "error bad_path"
+  expect fight.send("gm", each("place imp 3 0", "walk imp 3 0")) == "error unknown_creature"
+  expect fight.send("ann", "walk elf 6 0", "ann") == "declared 1 elf move; path 1 6 0"
+  expect fight.send("ann", "walk elf 3 0") == "error action_pending"
+  expect fight.send("gm", "place elf 3 0") == "error action_pending"
+  fight.run("cancel 1; add imp 30 horde; end elf; next; end orc; next")
+  expect fight.send("gm", "walk imp 3 0") == "error not_placed"
+}
+
+test "a walker blocks just the square that it has reached, and nobody in its way stops it" {
+  var fight = standoff()
+  expect fight.send("ann", "walk elf 6 0", "ann") == "declared 1 elf move; path 1 6 0"
+  fight.run("advance 1 2")
+  expect fight.send("gm", "place orc 2 0") == "error occupied"
+  fight.run("place orc 0 0; place orc 6 0")
+  expect fight.send("gm", "advance 1") == "reached 1 6 0; ruling 1"
+  expect fight.send("gm", "resolve 1", each("gm", "ann", "bob")) == "at elf 6 0; resolved 1"
+}
+
+test "two creatures that come to share a square block each other, and may walk away" {
+  var fight = standoff()
+  expect fight.send("ann", "walk elf 6 0", "ann") == "declared 1 elf move; path 1 6 0"
+  fight.run("advance 1 3")
+  expect fight.send("gm", "cancel 1", each("gm", "ann", "bob")) == "at elf 3 0; canceled 1"
+  expect fight.send("gm", each("place orc 3 0", "place elf 3 0")) == "error occupied"
+  expect fight.send("ann", "walk elf 4 0 3 0") == "error occupied"
+  declared = "declared 2 elf move; path 2 4 0"
+  expect fight.tell_all("ann", "walk elf 4 0")
+    == ("{declared}; reached 2 3 0; ruling 2", declared, declared)
+}
+
+test "a player walks onto a hidden creature's square as if it were free" {
+  var fight = standoff(), plain = standoff()
+  fight.run("add ghost 5 horde hidden; place ghost 2 0; assign ghost {each("gm", "ann")}")
+  for (sender, line) in [("ann", "walk elf 2 0"), ("gm", "advance 1"), ("gm", "resolve 1")] {
+    expect fight.tell_all(sender, line) == plain.tell_all(sender, line)
+  }
+
+  expect fight.look("ann").contains("at elf 2 0")
+  expect fight.send("gm", "reveal ghost", "ann").ends_with("; at ghost 2 0")
+}
+
+test "for the game master, hidden creatures block and are blocked" {
+  var fight = standoff()
+  fight.run("add ghost 5 horde hidden; place ghost 2 0")
+  expect fight.send("gm", each("walk elf 2 0", "place orc 2 0", "place ghost 3 0"))
+    == "error occupied"
+  fight.run("hide elf")
+  expect fight.send("gm", each("walk elf 2 0", "walk elf 3 0", "place ghost 0 0"))
+    == "error occupied"
+  fight.run("walk elf 6 0; advance h1 1")
+  expect fight.send("gm", "place orc 1 0") == "error action_pending"
+  expect fight.send("gm", "place ghost 1 0") == "error occupied"
+  expect fight.send("gm", "place ghost 0 0") == "hidden at ghost 0 0"
 }

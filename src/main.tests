@@ -225,6 +225,43 @@ test "a timeout holds for the whole walk, and no other player hears of the stop"
   })
 }
 
+// It's the turn of Ann's elf on 0 0, Bob's orc is on 3 0, and everyone has read their lines.
+fn set_up_standoff() {
+  sign_in_gm()
+  _ = seat_player("ann")
+  _ = seat_player("bob")
+  _ = send("gm", "add elf 18 party\nadd orc 12 horde\nassign elf ann\nassign orc bob\n")
+  _ = send("gm", "place elf 0 0\nplace orc 3 0\nnext\n")
+  for player in ["ann", "bob"] { expect receive(player).ends_with("10 turn elf round 1\n") }
+}
+
+test "a line for a taken square changes nothing, and only its sender hears of it" with scenarios {
+  with_server(() => {
+    set_up_standoff()
+    refusal = "error occupied another creature stands on that square\n"
+    expect send("ann", "walk elf 3 0\n") == "11 {refusal}"
+    expect send("gm", "walk elf 5 5 3 0\nplace elf 3 0\n") == "24 {refusal}25 {refusal}"
+    expect send("ann", "walk elf 2 0\n") == "12 declared 1 elf move\n13 path 1 2 0\n14 ok\n"
+    expect receive("bob") == "11 declared 1 elf move\n12 path 1 2 0\n"
+    expect receive("gm") == "26 declared 1 elf move\n27 path 1 2 0\n28 reached 1 0 0\n29 ruling 1\n"
+  })
+}
+
+test "a walk that races a placing for its square is refused only if it comes second"
+    with scenarios {
+  with_server(() => {
+    set_up_standoff()
+    lines = [("ann", "walk elf 2 0\n"), ("gm", "place orc 2 0\n")]
+    replies = simulate(only: [], () => tasks.map(lines, ((name, line)) => send(name, line)))
+    expect receive("bob")
+      == if replies[0].contains(" error occupied ") {
+        "11 at orc 2 0\n"
+      } else {
+        "11 declared 1 elf move\n12 path 1 2 0\n13 at orc 2 0\n"
+      }
+  })
+}
+
 test "a dropped player can come back to an offer, but gains no time" with scenarios {
   with_server(() => {
     token = open_window()

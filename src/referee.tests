@@ -268,8 +268,24 @@ fn Referee.objections_to_change(self, figure: Figure, words: [Text]) -> List<Tex
   ])
 }
 
+// Whether the line ends with the square of another creature that its sender knows of.
+fn Referee.is_occupied(self, sender: Str, words: [Text]) -> Bool {
+  ["walk" | "place", mover, ..] = words else return false
+  goal = squares_in(words.last_items(2))[0]
+  @figures.any(
+    (name, figure) => name != mover
+      and figure.square == goal
+      and (sender == "gm" or not figure.is_hidden)
+  )
+}
+
 // The codes that a command could fairly be refused with. If there are none, it has to be accepted.
 fn Referee.objections(self, sender: Str, words: [Text]) -> List<Text> {
+  earlier = @objections_before_occupied(sender, words)
+  if earlier.is_empty() and @is_occupied(sender, words) { ["occupied"] } else { earlier }
+}
+
+fn Referee.objections_before_occupied(self, sender: Str, words: [Text]) -> List<Text> {
   match words {
     ["act" | "walk" | "ready" | "end", name, ..] | ["react" | "pass", _, name, ..] => {
       figure = @figures.get(name) else return ["unknown_creature"]

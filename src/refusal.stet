@@ -25,4 +25,5 @@ pub table Refusal    | explanation: Str {
   bad_path           | "a path has to have from 1 to 100 steps"
   no_steps           | "that action has no steps left"
   steps_left         | "that walk has yet to reach its end"
+  occupied           | "another creature stands on that square"
 }

@@ -70,6 +70,10 @@ pub fn Scene.square_of(self, name: Name) -> Square? {
   (try @creatures.first_where(creature => creature.name == name)).square
 }
 
+pub fn Scene.blocks(self, mover: Name, square: Square) -> Bool {
+  @creatures.any(creature => creature.square == square and creature.name != mover)
+}
+
 // A creature that comes from the other scene may be in the middle of its turn, and may have begun
 // a round that this scene has yet to see.
 pub fn Scene.admit(edit self, take creature: Creature, has_turn: Bool = false) -> List<Notice> {

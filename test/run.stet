@@ -134,6 +134,11 @@ fn take_longest_walk(edit gm: Client, edit players: [Client]) {
     _ = gm.expect_message("next", "ok")
   }
 
+  // The last creature stands on 996 950.
+  blocked_path = List.filled_by(100, _ => "996 950").join(" ")
+  _ = players[0].expect_message("walk {walker} {blocked_path}", "error occupied")
+  _ = gm.expect_message("place {walker} 996 950", "error occupied")
+
   path = List.filled_by(100, step => "{998 - step} 999").join(" ")
   id = players[0].expect_message("walk {walker} {path}", "path ").words().get(1) else panic("no id")
   _ = gm.expect_message("advance {id}", "reached {id} 900 999")
