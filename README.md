@@ -99,6 +99,7 @@ These hold for the whole fight, with its visible and hidden creatures together, 
 - **Offers.** There's one offer whenever a creature can see the innermost action, has a trigger that matches, has its reaction and hasn't passed on that action. Otherwise there's none. It goes to such a creature, the highest-scoring among the visible ones or else among the hidden ones, and lists exactly the kinds that match. Announcing it is only tested.
 - **Reach.** A trigger with a reach matches only if both creatures have squares and the actor is that near, and for `leaving`, only if the action's next step takes it further off. That goes by their true squares, announced or not.
 - **Walks.** A walk begins with just the steps that its path gives. There are 1 to 100, each is next to the last, and they end on the path's last square. Only `advance` takes them, in order and each once, and nothing else but `place` moves a creature. The walker never leaves a square where a creature is due an offer, and only stops short of STEPS or the end where one is. It can't be placed meanwhile, an interruption changes neither its square nor its steps, and the walk isn't resolved with steps left.
+- **Taken squares.** No `walk` or `place` is accepted if it ends where another creature stands, unless a player sent it and that creature is hidden. Only a command that this rules out gets `occupied`. By the rules for walks and moving on, a creature never stops an accepted walk just by standing in its way.
 - **Progress.** `advance` sends nothing to a player, unless they're the one who is then asked, and nor does `reached` go to any other. `look` gives a visible walker's starting square, or the one where a visible reaction last suspended it.
 - **Triggers.** A new creature has none. `trigger`, `untrigger` and `ready` add or remove just what they name.
 - **Reactions.** A creature reacts only when it has the offer, and at most once in a round, even if it's hidden or revealed in between.
@@ -107,9 +108,9 @@ These hold for the whole fight, with its visible and hidden creatures together, 
 - **Moving on.** A pass for a visible creature's offer is always accepted from the game master or the timer. The game master can always cancel the innermost action, advance it or else resolve it once there's no offer, end a turn that has nothing pending, and start the next if there's a visible creature.
 
 ## What's only tested
-- That every other valid command is accepted, and that a refusal gives a true reason. Also that `add` and `remove` take effect, that an action has the kind and target that it was given, when a readied action is used up, how actions are numbered, which events announce an offer or a turn, where `at`, `path` and `reached` come and which squares they give, and what `look` lists. An independent referee checks these, each player's share of the lines and the rules for turns, offers, interruptions, reach and walks on random fights. The limits on creatures, triggers and numbers have examples.
+- That every other valid command is accepted, that a refusal gives a true reason, and that `occupied` comes after every other refusal. Also that `add` and `remove` take effect, that an action has the kind and target that it was given, when a readied action is used up, how actions are numbered, which events announce an offer or a turn, where `at`, `path` and `reached` come and which squares they give, and what `look` lists. An independent referee checks these, each player's share of the lines and the rules for turns, offers, interruptions, reach and walks on random fights. The limits on creatures, triggers and numbers have examples.
 - The bytes that players receive, with their numbers and timeouts. Random fights are played with and without hidden creatures, and have to give each player the same bytes. In other such pairs, one creature is hidden and revealed again and again, with and without other hidden creatures to meet. Those leave out `anyway`, and a hidden creature's triggers that name another hidden one that could come into the open.
-- Parsing and wording lines, though it's proved that a line with the word `hidden` never adds a visible creature. Also signing in, giving each connection its own seat's lines, discarding a refused command's changes, who may invite and kick, and silent, slow or dropped players. test/run.stet runs the largest fight and the longest walk on the built server, and checks that players who stop reading don't slow it down.
+- Parsing and wording lines, though it's proved that a line with the word `hidden` never adds a visible creature. Also signing in, giving each connection its own seat's lines, discarding a refused command's changes and telling only its sender, who may invite and kick, and silent, slow or dropped players. test/run.stet runs the largest fight and the longest walk on the built server, and checks that players who stop reading don't slow it down.
 
 The server can't keep the game master from giving a secret away, by `reveal CREATURE anyway`, by naming a creature in a ruling or a `say`, by typing its name as a kind (`act orc ghost`), or by a telling pause. Nor does it even out its own response times, which are up to a millisecond longer with many hidden creatures, or a few for the longest `advance`.
 

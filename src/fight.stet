@@ -43,6 +43,10 @@ pub fn Fight.apply(edit self, seat: Seat, command: Command) -> Report fails Refu
   claim if seat is :gm and moves_fight_on(old self, command) { succeeds }
   claim if succeeds { result.flow() == expected_flow(old self, self, command) }
 
+  // Nobody can send a creature to a square that they know is taken, or is told that a free one is.
+  claim if succeeds { not collides(command, (old self).known_to(seat)) }
+  claim if fails Refusal.occupied { collides(command, (old self).known_to(seat)) }
+
   // A player is only told of their own creatures' triggers, readied actions and offers. An offer is
   // withdrawn from the player who had the creature until now.
   claim if succeeds {
@@ -82,6 +86,7 @@ fn Fight.obey_gm(edit self, command: Command, edit report: Report) {
   claim if moves_fight_on(old self, command) { succeeds }
   claim if succeeds { follows_rules(old self, self, command) }
   claim if succeeds { reports(old self, self, command, old report, report) }
+  claim never fails Refusal.occupied
 
   match command {
     :play(name, move) => @play(name, move, edit report)

@@ -333,6 +333,23 @@ spec fn stops_in_time(before: Fight, count: Int, limit: Int) -> Bool {
     and (count == most or before.is_offer_due(cue.after(count)))
 }
 
+// ## Taken squares
+
+// The command would walk or place a creature where one of the others stands.
+spec fn collides(command: Command, creatures: [Creature]) -> Bool {
+  any other in creatures {
+    other.square is some(taken) and match command {
+      :play(name, :walk(path)) => name != other.name and path.last() == taken
+      :change(name, :place(square)) => name != other.name and square == taken
+      else => false
+    }
+  }
+}
+
+spec fn Fight.known_to(self, seat: Seat) -> [Creature] {
+  if seat is :gm { @everyone() } else { @open.creatures }
+}
+
 // ## Moving on
 
 // The game master can always do these, so the fight never needs a player in order to go on.

@@ -121,6 +121,7 @@ pub fn Scene.change(
   backdrop: Backdrop = Backdrop {},
 ) -> List<Notice> {
   claim if succeeds { @may_send(result) }
+  claim never fails Refusal.occupied
 
   at = @position_of(name)
   if change is :add_trigger(reaction) { @check_names(reaction.trigger, backdrop) }
@@ -236,6 +237,7 @@ pub fn Scene.play(
 ) -> List<Notice> {
   claim if succeeds { @may_send(result) }
   claim if fails { self == old self }
+  claim never fails Refusal.occupied
   claim if seat is :gm and move is :end_turn {
     succeeds == (old @has(name) and old @turn == name and (old @stack.actions).is_empty())
   }
