@@ -91,21 +91,21 @@ Each line from the server begins with a number, which counts from 1 on each conn
 | Whoever signs in or sends `look` | `round`, `creature`, `spent` and `pending`, with the triggers, turn and offer that they may see |
 
 ## What's proved
-These hold for the whole fight, with its visible and hidden creatures together, and for every command. They start from a parsed command and its sender's seat, and stop at the events that it causes. They cover the calls that don't panic. src/rules.stet and src/secrecy.stet state them.
-- **Secrecy.** A player's command has the same result or error as it would with nothing hidden, and so does `look`. Adding a hidden creature shows the players nothing. Apart from `reveal`, each of the game master's commands shows the players either nothing, or what some command would show with nothing hidden.
-- **Reveals.** What `reveal` shows depends on no hidden creature but the revealed one. That creature is only changed by its own turn, its own moves and steps, and the game master's changes to it, and it comes back with no trigger that names a hidden creature. Without `anyway`, it isn't missing a reaction or a readied action because of a hidden action. That nothing else in its past shows later is only tested.
-- **Privacy.** A creature's triggers, readied action, spent reaction and offers are addressed to whoever controls it, and a withdrawn offer to whoever did until then. A player's lines are just those addressed to them or to everyone. The same holds for `look`.
-- **Turns.** Only `next` starts a turn. It goes to the creature with the highest score that's still due in the round, with ties in order of name, and a new round begins only when none is. Nobody is due twice in a round, even if they're hidden or revealed during it.
-- **Offers.** There's one offer whenever a creature can see the innermost action, has a trigger that matches, has its reaction and hasn't passed on that action. Otherwise there's none. It goes to such a creature, the highest-scoring among the visible ones or else among the hidden ones, and lists exactly the kinds that match. Announcing it is only tested.
+These hold for the whole fight, with its visible and hidden creatures together, and for every command. They cover what a command does and who is to be told, unless it panics. Reading the line, knowing who sent it, and wording, numbering and delivering the messages are only tested. src/rules.stet and src/secrecy.stet state them.
+- **Secrecy.** A player's command has the same result or error as it would with nothing hidden, and so does `look`. Adding a hidden creature shows the players nothing. Apart from `reveal`, each of the game master's commands shows the players either nothing, or what it would show with nothing hidden, except that `hide` looks like `remove`, a hidden creature's counter like `cancel`, and a walk's stop for one like a shorter `advance`.
+- **Reveals.** What `reveal` shows depends on no hidden creature but the revealed one. That creature is only changed by its own turn, by what it does itself, and by the game master's commands for it. It comes back with no trigger that names a creature that's still hidden. Without `anyway`, it isn't missing a reaction or a readied action because of a hidden action. It's only tested that a reveal keeps its other triggers, and that nothing else in its past shows later.
+- **Privacy.** A creature's triggers, readied action, spent reaction and offers go to no player but its own, even in `look`. If it changes hands during an offer, `withdrawn` goes to the player who had it.
+- **Turns.** Only `next` starts a turn. It goes to the creature with the highest score that's still due in the round, with ties in order of name, and a new round begins only when none is. Nobody is due twice in a round, even if they're hidden or revealed during it. A new creature isn't due until the players' next round, whatever its score.
+- **Offers.** There's one offer whenever a creature can see the innermost action, has a trigger that matches, has its reaction and hasn't passed on that action. Otherwise there's none. Only hidden creatures can see a hidden one's action. The offer goes to such a creature, the highest-scoring among the visible ones or else among the hidden ones, and lists exactly the kinds that match. Announcing it is only tested.
 - **Reach.** A trigger with a reach matches only if both creatures have squares and the actor is that near, and for `leaving`, only if the action's next step takes it further off. That goes by their true squares, announced or not.
 - **Walks.** A walk begins with just the steps that its path gives. There are 1 to 100, each is next to the last, and they end on the path's last square. Only `advance` takes them, in order and each once, and nothing else but `place` moves a creature. The walker never leaves a square where a creature is due an offer, and only stops short of STEPS or the end where one is. It can't be placed meanwhile, an interruption changes neither its square nor its steps, and the walk isn't resolved with steps left.
-- **Taken squares.** No `walk` or `place` is accepted if it ends where another creature stands, unless a player sent it and that creature is hidden. Only a command that this rules out gets `occupied`. By the rules for walks and moving on, a creature never stops an accepted walk just by standing in its way.
-- **Progress.** `advance` sends nothing to a player, unless they're the one who is then asked, and nor does `reached` go to any other. `look` gives a visible walker's starting square, or the one where a visible reaction last suspended it.
+- **Taken squares.** No `walk` or `place` is accepted if it ends where another creature stands when it's sent, except a player's walk onto a hidden creature. Nothing else gets `occupied`. A creature never stops an accepted walk just by standing in its way.
+- **How far a walker has got.** No player hears of an `advance`, or is sent `reached`, unless their creature has the offer. `look` only ever shows a visible walker where it started, or where a visible reaction last suspended it.
 - **Triggers.** A new creature has none. `trigger`, `untrigger` and `ready` add or remove just what they name.
 - **Reactions.** A creature reacts only when it has the offer, and at most once in a round, even if it's hidden or revealed in between.
-- **Interruptions.** A reaction goes on top of the pending actions, and only the innermost can be ruled on. It can't be resolved while there's an offer. It ends as the verdict says, and a counter also cancels the action that it interrupted. The action that's then innermost resumes once, with its passes remembered. No other command ends or resumes an action. This is proved of the game master's events, and the players' share of them is only tested.
-- **Control.** All that a player can do to the fight is move a visible creature that's assigned to them. A new creature is the game master's, and only `assign` hands it over, to the seat that it names.
-- **Moving on.** A pass for a visible creature's offer is always accepted from the game master or the timer. The game master can always cancel the innermost action, advance it or else resolve it once there's no offer, end a turn that has nothing pending, and start the next if there's a visible creature.
+- **Interruptions.** A reaction goes on top of the pending actions, and only the innermost can be ruled on. It can't be resolved while there's an offer. It ends as the verdict says, and a counter also cancels the action that it interrupted. The action that's then innermost resumes once, with its passes remembered. No other command ends or resumes an action. This is proved of what the game master is told. That players are told of the visible actions is only tested.
+- **Control.** All that a player can do to the fight is act for a visible creature that's assigned to them. A new creature is the game master's, and only `assign` hands it over, to whoever it names.
+- **Moving on.** A pass for a visible creature's offer is always accepted from the game master or the timer. That the timer sends one is only tested. The game master can always cancel the innermost action, advance it or else resolve it once there's no offer, end a turn that has nothing pending, and start the next if there's a visible creature.
 
 ## What's only tested
 - That every other valid command is accepted, that a refusal gives a true reason, and that `occupied` comes after every other refusal. Also that `add` and `remove` take effect, that an action has the kind and target that it was given, when a readied action is used up, how actions are numbered, which events announce an offer or a turn, where `at`, `path` and `reached` come and which squares they give, and what `look` lists. An independent referee checks these, each player's share of the lines and the rules for turns, offers, interruptions, reach and walks on random fights. The limits on creatures, triggers and numbers have examples.
