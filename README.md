@@ -91,7 +91,7 @@ Each line from the server begins with a number, which counts from 1 on each conn
 | Whoever signs in or sends `look` | `round`, `creature`, `spent` and `pending`, with the triggers, turn and offer that they may see |
 
 ## What's proved
-These hold for the whole fight, with its visible and hidden creatures together, and for every command. They cover what a command does and who is to be told, unless it panics. Reading the line, knowing who sent it, and wording, numbering and delivering the messages are only tested. src/rules.stet and src/secrecy.stet state them.
+These hold for the whole fight, with its visible and hidden creatures together, and for every command. They cover what a command does and who is to be told, unless it panics. Reading the line, knowing who sent it, and wording, numbering and delivering the messages are only tested. The proved rules are stated in src/rules.stet and src/secrecy.stet.
 - **Secrecy.** A player's command has the same result or error as it would with nothing hidden, and so does `look`. Adding a hidden creature shows the players nothing. Apart from `reveal`, each of the game master's commands shows the players either nothing, or what it would show with nothing hidden, except that `hide` looks like `remove`, a hidden creature's counter like `cancel`, and a walk's stop for one like a shorter `advance`.
 - **Reveals.** What `reveal` shows depends on no hidden creature but the revealed one. That creature is only changed by its own turn, by what it does itself, and by the game master's commands for it. It comes back with no trigger that names a creature that's still hidden. Without `anyway`, it isn't missing a reaction or a readied action because of a hidden action. It's only tested that a reveal keeps its other triggers, and that nothing else in its past shows later.
 - **Privacy.** A creature's triggers, readied action, spent reaction and offers go to no player but its own, even in `look`. If it changes hands during an offer, `withdrawn` goes to the player who had it.
