@@ -38,3 +38,50 @@ Also, NOTES.md says both that a creature can be placed during any action but its
 - Text: emoji, Persian, control characters, bad UTF-8, CRLF, lines of 1,023 to 1,025 bytes, extreme scores, odd numerals, and reaction times from 1 ms to centuries. A `say` with a right-to-left mark is refused, as one with a control character is.
 - Connections: strangers, wrong and revoked tokens, a half-typed line during an offer, a half-closed socket, lines after `quit`, reconnecting or being kicked during an offer, a late answer, two answers at once, a second game master, and a shutdown.
 - The largest input: 200 creatures with 16 triggers each, 200 nested reactions (0.1 s), and 700 `look`s sent at once (5 s). When 32 players each sent 100 long lines at once, everyone got them all, in one order. A player who stopped reading held nobody up, and was dropped after 61 s.
+
+## 2027-01-06, at 79333b9: a second look
+The code is as it was for the review above, so its bug and gaps still stand. I looked at late joiners, reused names, the real timer and long sessions, and found one small leak. Lines are again the game master's unless a player is named.
+
+### Bug: a player who joins after `hide` is sent the hidden creature's name
+**Input.** On a fresh server, before any player has connected:
+
+    add elf 18 party
+    add assassin 5 horde
+    trigger elf parry when assassin attack
+    hide assassin
+    invite ann
+    assign elf ann
+
+Ann then sends `join TOKEN`. A game master could well set up in this order, since that `trigger` gets `unknown_creature` once the assassin is hidden.
+
+**The right answer** names no assassin to Ann. It has been hidden since before she was invited, and rule 1 in NOTES.md says that nothing she's sent tells her that it exists. A reveal keeps this same secret: after `hide elf` and `reveal elf`, she isn't sent the name.
+
+**The program** sent her this, and gave the game master no warning:
+
+    1 welcome ann
+    2 round 0
+    3 creature elf 18 party ann
+    4 trigger elf parry when assassin attack
+    5 ok
+
+A pending action does the same. After `act elf attack spy` and `hide spy`, a player who joins for the first time gets `pending 1 elf attack spy`.
+
+She gets the same trigger line after `remove assassin`, so the proved rule that hiding looks like removal holds, and she can't be sure that it's still there. But she has learned the name of a creature that she never saw.
+
+### For the owner to decide
+I saw each of these on the built server. The documents allow them, or don't say.
+1. **Between turns, `look` doesn't show who has had one.** With an elf and an orc, a game master who reconnects gets the same lines whether the orc is still due or the round is over.
+2. **A trigger outlives the creature that it names.** After `trigger elf smite when orc any`, `remove orc` and `add orc 1 party`, the elf is offered `smite` against the new orc, its ally.
+3. **A wrong score can't be mended.** It takes `remove` and `add`, and a creature that was still due then loses its turn in that round.
+4. **A fight can't go on while everyone is hidden.** After `hide elf` and `hide orc`, `next` gets `no_creatures`.
+5. **A stray paste can cost a player a reaction.** With a reaction time of 3 s, Bob sent 200 blank lines and then his `react` at once. They were slowed, and he got `timeout` and `not_offered`. While 600 of his lines were waiting, his `join` also got `bye try_later` four times running, though in eight other runs it worked at once.
+6. **A game master's token with a space in it can never sign in.** The server starts with it, and then answers `bye denied`.
+7. **Tied creatures with numbers go `orc1`, `orc10`, `orc2`.**
+
+### What else I tried, all on the built server
+- The ticket's six cases, which all give its answers.
+- Rules that meet: hiding, revealing, reassigning and kicking during one offer, two ambushers with one revealed, a readied move during a walk, removing a suspended walker, and a canceled hidden reaction followed by a reveal.
+- The timer, on the real clock. `look`, a new invitation, a placing and a new hidden creature leave the deadline alone, and a changed or renewed offer restarts it. An answer sent in time still counted when the server had been paused past the deadline.
+- Long sessions: a million commands on one connection, and 12,000 sign-ins that were cut off with replies unread. Memory stayed under 4 MB. Seats that were silent for 11 minutes stayed connected. A silent stranger was dropped after 1 minute, and a half-typed line after 10, both with no `bye`.
+- A full server: 900 strangers against a limit of 256 open files pushed out no player, and a player could still rejoin.
+- Players who read a backlog of 1.5 to 3 MB at 4 or 20 KB a second weren't dropped in 100 s. In the largest fight, a reaction took 3 ms while 30 players flooded `look`. A `walk` that was cut off in mid-line did nothing.
