@@ -1,7 +1,7 @@
 # Notes
 
 ## Open questions about the spec
-- **Should a hidden creature block a player's `walk`?** The ticket says that any other creature does, but `occupied` would then tell the player where one stands, against rules 1 and 11. So a player's `walk` is only blocked by visible creatures, and may end on a hidden one's square. The game master's `walk` and `place` are blocked by both. The game master gets no warning of such a walk, and the alternative is a new line that gives one.
+None.
 
 ## Rules that must always hold
 1. Nothing that I'm sent as a player tells me that a hidden creature exists.
@@ -36,7 +36,7 @@ Reactions
 - Only walks have steps. Any other action stops in its reaction window, and resumes with the creatures that haven't answered yet. One that's interrupted twice resumes once after each interruption.
 
 Squares and walks
-- Reach goes by where both creatures are now, announced or not. So placing either one can make or withdraw an offer. A creature can be placed during any action but its own walk.
+- Reach goes by where both creatures are now, announced or not. So placing either one can make or withdraw an offer. A creature can't be placed during its own walk, and a visible one can't be placed while a hidden action is pending.
 - `walk` is refused for whatever `act` would be, then with `not_placed`, then with `bad_path`, and then with `occupied`. So its error never depends on how far a walker has got.
 - `walk` gets `occupied` if another creature, of any side, stands on the path's last square, and `place` if one stands on the given square. That comes after every other refusal, and no other command checks it. A walker stands on the square that it has reached.
 - A path may cross itself, or give the same square twice running, which takes no step.
@@ -50,7 +50,7 @@ Hidden creatures
 - A visible creature can't be added, removed, changed or hidden, and none can be revealed, while a hidden action is pending.
 - After a creature reacts to a hidden action, revealing it would show what it spent. So that takes `anyway` until the players have seen a later round begin, or it has had a turn in one. If it used its readied action, that also lasts until its next turn.
 - A revealed creature drops any trigger or readied action that names a creature that isn't visible, and the game master is told. It keeps those that name visible ones, even if they were hidden when it was given them.
-- A hidden creature blocks a square for the game master's commands, whichever creature they move, and never for a player's.
+- A hidden creature blocks a square for the game master's commands, whichever creature they move, and never for a player's. The game master gets no warning when a player's walk ends on one.
 - The time that a reply takes isn't a message, and may depend on hidden creatures.
 
 Connections
