@@ -174,6 +174,56 @@ test "a player who reconnects keeps their creature, and is shown the fight" with
   })
 }
 
+// ## Creatures that are out of sight
+
+// Sends lines that are written with "; " between them, and returns the messages in the same way,
+// without their numbers or any `ok`.
+fn exchange(connection: Str, lines: Str) -> Text {
+  messages_in(send(connection, "{lines.replace("; ", "\n")}\n"))
+}
+
+fn messages_in(received: Str) -> Text {
+  messages = received.lines().map(line => line.cut(' ').1 else panic("no number"))
+  messages.filter(message => message != "ok").join("; ")
+}
+
+test "a player is shown a trigger only while the creature that it names is visible" with scenarios {
+  with_server(() => {
+    sign_in_gm()
+    token = invite("ann")
+    parry = "trigger elf parry when assassin attack"
+    _ = exchange("gm", "add elf 18 party; add assassin 5 horde; {parry}")
+    _ = exchange("gm", "hide assassin; assign elf ann")
+    alone = "round 0; creature elf 18 party ann"
+    expect exchange("ann", "join {token}") == "welcome ann; {alone}"
+    expect exchange("gm", "look").contains("; {parry}; ")
+
+    _ = exchange("gm", "reveal assassin")
+    expect exchange("ann", "look").ends_with("{alone}; {parry}; creature assassin 5 horde gm")
+    _ = exchange("gm", "remove assassin")
+    expect exchange("ann", "look") == "left assassin; {alone}"
+  })
+}
+
+test "a readied action and a target still work when a player can't be shown them" with scenarios {
+  with_server(() => {
+    sign_in_gm()
+    token = invite("ann")
+    _ = exchange("gm", "add elf 18 party; add orc 12 horde; add spy 5 guild; assign elf ann; next")
+    _ = exchange("gm", "ready elf guard when any attack spy; next; act orc attack spy; hide spy")
+    expect exchange("ann", "join {token}")
+      == "welcome ann; round 1; creature elf 18 party ann; creature orc 12 horde gm; "
+        + "turn orc round 1; pending 1 orc attack; offer 1 elf guard"
+    view = exchange("gm", "look")
+    expect view.contains("; readied elf guard when any attack spy; ")
+    expect view.contains("; pending 1 orc attack spy; ")
+
+    guarded = "suspended 1; declared 2 elf guard orc interrupting 1"
+    expect exchange("ann", "react 1 elf guard") == guarded
+    expect messages_in(receive("gm")) == "{guarded}; ruling 2"
+  })
+}
+
 // ## Silent players and races
 
 // The orc has declared a move. Ann's elf has been offered a reaction, and Bob's dwarf is next.
