@@ -106,6 +106,25 @@ pub spec fn Event.concern(self) -> Concern {
   }
 }
 
+// Whether the event names this creature, in any role.
+pub spec fn Event.mentions(self, creature: Name) -> Bool {
+  match self {
+    :entered(entrant, _) | :creature(entrant, _) => entrant.name == creature
+    :left(name) | :assigned(name, _) | :at(name, _) | :untriggered(name, _) => name == creature
+    :turn(name, _) | :lapsed(name) | :ended(name) | :spent(name) => name == creature
+    :offer(_, name, _) | :passed(_, name) | :timed_out(_, name) | :withdrawn(_, name) =>
+      name == creature
+    :trigger(name, reaction) | :readied(name, reaction) | :dropped(name, reaction) => name
+        == creature
+      or reaction.trigger.actor == :named(creature)
+      or reaction.trigger.target == :named(creature)
+    :declared(action) | :pending(action) =>
+      action.deed.actor.name == creature or action.deed.target?.name == creature
+    :round(_) | :path(_, _) | :reached(_, _) | :ruling_due(_) => false
+    :suspended(_) | :resumed(_) | :resolved(_, _) | :canceled(_, _) => false
+  }
+}
+
 pub fn for_everyone(events: [Event]) -> List<Notice> { events.map(event => Notice { event }) }
 
 // The events that start, suspend, resume or end an action.

@@ -304,6 +304,13 @@ pub fn Fight.describe(self) -> Report {
   claim every notice in result.shown { @open.is_rightly_addressed(notice) }
   claim @open.hides_progress(result.shown)
 
+  // A player who joins or looks is only sent the names of creatures that are visible now.
+  claim every notice in result.shown {
+    every name: Name {
+      if notice.event.mentions(name) { @open.has(name) }
+    }
+  }
+
   var report = Report()
   report.show([Notice { event: :round(@open.round) }])
   report.show(@open.describe())

@@ -569,6 +569,17 @@ fn Referee.controllers(self) -> Map<Text, Text> {
   Map.of_pairs(@figures.map((name, figure) => (name, figure.controller)))
 }
 
+// What's left of a line once it names no creature that's hidden or gone.
+fn Referee.without_unseen(self, line: Text) -> Text? {
+  words = words_of(line)
+  match words {
+    ["trigger" | "readied", ..] if not @can_watch_for(words[2..], is_hidden: false) => none
+    ["pending", _, _, _, target] | ["pending", _, _, _, target, "interrupting", _]
+      if not @can_name(target, is_hidden: false) => (words[..4] + words[5..]).join(" ")
+    else => line
+  }
+}
+
 // The part of the game master's lines that's meant for a player. An offer is withdrawn from whoever
 // had the creature before the command.
 fn Referee.share_of(self, player: Str, lines: [Text], had_before: Map<Text, Text>) -> List<Text> {
@@ -586,7 +597,7 @@ fn Referee.share_of(self, player: Str, lines: [Text], had_before: Map<Text, Text
       else => true
     }
   )
-  share.map(((line, _)) => line)
+  share.filter_map(((line, _)) => @without_unseen(line))
 }
 
 fn Referee.check_shares(self, report: Report, had_before: Map<Text, Text>) {
