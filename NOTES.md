@@ -18,6 +18,7 @@ None.
 12. A refused `walk` or `place` changes nothing, uses no action number, and is told only to its sender.
 13. I never get `occupied` for a square that no other creature stands on.
 14. A walk that was accepted is never stopped just because someone stands in its way.
+15. Nothing that I get as a player from `join` or `look` names a creature that isn't visible.
 
 ## Other rules
 Turns

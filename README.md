@@ -90,6 +90,8 @@ Each line from the server begins with a number, which counts from 1 on each conn
 | The game master | `ruling ID` when a window has closed, `token`, `connected`, `disconnected`, `dropped`, and all that hidden creatures do. Those lines begin with `hidden`, and their actions are numbered h1, h2 and so on |
 | Whoever signs in or sends `look` | `round`, `creature`, `spent` and `pending`, with the triggers, turn and offer that they may see |
 
+A player's `join` or `look` names only creatures that are visible now. It leaves out a `trigger` or `readied` line that names a hidden or removed one, and gives `pending` without such a target. They all still work, and show again once a creature of that name is visible. The game master always sees them.
+
 ## What's proved
 These hold for the whole fight, with its visible and hidden creatures together, and for every command. They cover what a command does and who is to be told, unless it panics. Reading the line, knowing who sent it, and wording, numbering and delivering the messages are only tested. The proved rules are stated in src/rules.stet and src/secrecy.stet.
 - **Secrecy.** A player's command has the same result or error as it would with nothing hidden, and so does `look`. Adding a hidden creature shows the players nothing. Apart from `reveal`, each of the game master's commands shows the players either nothing, or what it would show with nothing hidden, except that `hide` looks like `remove`, a hidden creature's counter like `cancel`, and a walk's stop for one like a shorter `advance`.

@@ -1,5 +1,5 @@
 // What the server tells its clients about the fight, and how each thing is worded.
-import ./action { Action, ActionId }
+import ./action { Action, ActionId, Deed }
 import ./command { Entrant }
 import ./square { Square }
 import ./trigger { Reaction }
@@ -86,6 +86,20 @@ pub fn Notice.is_for(self, player: Name) -> Bool {
   match @audience {
     :everyone => true
     :only(seat) => seat == :player(player)
+  }
+}
+
+// A trigger or a target is kept when the creature that it names is hidden or removed. This leaves
+// out such a trigger's notice, or just the target.
+pub fn Notice.redacted(self, visible: Set<Name>) -> Notice? {
+  match @event {
+    :trigger(_, reaction) | :readied(_, reaction)
+      if not reaction.trigger.names().all(name => visible.has(name)) => none
+    :pending(action) if action.deed.target is some(target) and not visible.has(target.name) => {
+      deed = Deed { ..action.deed, target: none }
+      Notice { ..self, event: :pending(Action { ..action, deed }) }
+    }
+    else => self
   }
 }
 

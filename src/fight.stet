@@ -313,7 +313,7 @@ pub fn Fight.describe(self) -> Report {
 
   var report = Report()
   report.show([Notice { event: :round(@open.round) }])
-  report.show(@open.describe())
+  report.show_redacted(@open.describe(), @open.names())
   report.whisper(@hidden.describe(@open.as_backdrop()))
   if @ruling_due() is some(cue) { report.ask_for_ruling(cue.action.id, cue.reached()) }
   report

@@ -316,6 +316,20 @@ test "a revealed creature drops the triggers that name a hidden one" {
     and not fight.look("ann").contains("wisp")
 }
 
+test "a player's look has a name again once a creature of that name is visible" {
+  var fight = skirmish()
+  fight.run("next; ready elf guard when dwarf any; trigger elf shove when orc any; next")
+  fight.run("act orc shout; react 1 elf shove dwarf")
+  (leaving, returning) = each(("hide dwarf", "reveal dwarf"), ("remove dwarf", "add dwarf 1 horde"))
+  fight.run(leaving)
+  expect not fight.look("ann").contains("dwarf")
+  expect fight.look("ann").ends_with("pending 2 elf shove interrupting 1")
+
+  fight.run(returning)
+  expect fight.look("ann").contains("readied elf guard when dwarf any")
+  expect fight.look("ann").ends_with("pending 2 elf shove dwarf interrupting 1")
+}
+
 // ## Hidden reactions
 
 // The elf has declared a move. The orc has passed, and the hidden ghost has been offered a

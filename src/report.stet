@@ -25,6 +25,12 @@ pub fn Report.show(edit self, notices: [Notice]) {
   @log.append(notices.map(notice => Entry { event: notice.event, is_hidden: false }))
 }
 
+// As `show`, but only the game master is told of triggers and targets that aren't in `visible`.
+pub fn Report.show_redacted(edit self, notices: [Notice], visible: Set<Name>) {
+  @shown.append(notices.filter_map(notice => notice.redacted(visible)))
+  @log.append(notices.map(notice => Entry { event: notice.event, is_hidden: false }))
+}
+
 // Adds notices from the hidden scene. No player gets them, whatever their audience says.
 pub fn Report.whisper(edit self, notices: [Notice]) {
   claim @flow() == (old self).flow() + flow_of(notices)

@@ -60,6 +60,8 @@ pub fn Scene.new(is_hidden: Bool) -> Scene { Scene { stack: Stack(is_hidden) } }
 
 pub fn Scene.has(self, name: Name) -> Bool { @creatures.any(creature => creature.name == name) }
 
+pub fn Scene.names(self) -> Set<Name> { Set.of(@creatures.map(creature => creature.name)) }
+
 fn Scene.position_of(self, name: Name) -> Int {
   @creatures.find_where(creature => creature.name == name) else fail Refusal.unknown_creature
 }
