@@ -275,6 +275,50 @@ test "a timeout holds for the whole walk, and no other player hears of the stop"
   })
 }
 
+// The orc has set out on a walk past Ann's elf, which so far has only been offered a shout.
+fn walk_past_elf() {
+  sign_in_gm()
+  _ = seat_player("ann")
+  _ = exchange("gm", "add orc 12 horde; add elf 1 party; assign elf ann")
+  _ = exchange("gm", "place orc 0 0; place elf 3 1; trigger elf shout when enemy move")
+  _ = exchange("gm", "trigger elf swipe when enemy move leaving 1; next; walk orc 9 0")
+  expect receive("ann").ends_with(" offer 1 elf shout\n")
+}
+
+fn advance_to_swipe() {
+  _ = receive("gm")
+  expect exchange("gm", "advance 1") == "reached 1 4 0; offer 1 elf swipe"
+  expect messages_in(receive("ann")) == "reached 1 4 0; offer 1 elf swipe"
+}
+
+test "a pass saves the reaction for a kind that hasn't been offered yet" with scenarios {
+  with_server(() => {
+    walk_past_elf()
+    expect exchange("ann", "pass 1 elf") == "passed 1 elf"
+    advance_to_swipe()
+    expect exchange("ann", "react 1 elf shout").starts_with("error not_offered ")
+
+    caught = "at orc 4 0; suspended 1; declared 2 elf swipe orc interrupting 1"
+    expect exchange("ann", "react 1 elf swipe") == caught
+    expect messages_in(receive("gm")) == "{caught}; ruling 2"
+  })
+}
+
+test "a timeout and a pass each decline what was offered, for just that action" with scenarios {
+  with_server(() => {
+    walk_past_elf()
+    wait(30s)
+    expect messages_in(receive("ann")) == "timeout 1 elf"
+    advance_to_swipe()
+    expect exchange("ann", "pass 1 elf") == "passed 1 elf"
+
+    _ = receive("gm")
+    expect exchange("gm", "advance 1") == "reached 1 9 0; ruling 1"
+    _ = exchange("gm", "resolve 1; walk orc 9 9")
+    expect receive("ann").ends_with(" offer 2 elf shout\n")
+  })
+}
+
 // It's the turn of Ann's elf on 0 0, Bob's orc is on 3 0, and everyone has read their lines.
 fn set_up_standoff() {
   sign_in_gm()
