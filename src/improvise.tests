@@ -152,3 +152,18 @@ pub fn on_grid(edit rng: Rng, view: [Text], sent: (Text, Text)) -> (Text, Text) 
     else => sent
   }
 }
+
+// In the fights above, a creature that passes seldom has another kind that comes to match. This
+// changes a line so that most offers are declined, and there are more triggers, of more kinds.
+pub fn holding_back(edit rng: Rng, sent: (Text, Text)) -> (Text, Text) {
+  (sender, line) = sent
+  match words_of(line) {
+    ["react", id, name, ..] if rng.below(4) != 0 => (sender, "pass {id} {name}")
+    _ if rng.below(8) == 0 => {
+      kind = pick(edit rng, kinds + ["trip", "shout"])
+      reach = "{pick(edit rng, reaches)} {rng.below(4)}"
+      ("gm", "trigger {pick(edit rng, creatures)} {kind} when {who(edit rng)} any {reach}")
+    }
+    else => sent
+  }
+}

@@ -20,7 +20,7 @@ data Figure {
   readied: List<Text>? = none,
   turn_rounds: Set<Int> = Set(),
   reaction_rounds: Set<Int> = Set(),
-  passed_on: Set<Text> = Set(),
+  declined: Set<(Text, Text)> = Set(),  // Each is an action's id, and a kind.
   // What it would have if it had never reacted to a hidden action.
   cover_readied: List<Text>? = none,
   cover_reaction_rounds: Set<Int> = Set(),
@@ -48,6 +48,7 @@ data Referee {
   action_counts: Map<Text, Int> = Map(),  // By the prefix of their ids.
   deepest: Int = 0,
   stops: List<Text> = [],       // The offers that have stopped a walk partway.
+  reoffers: List<Text> = [],    // The offers to a creature that had already passed on the action.
   refusals: Set<Text> = Set(),  // The codes that have come up.
 }
 
@@ -100,13 +101,14 @@ fn Referee.fires(self, trigger: [Text], action: Pending, watcher: (Text, Text)) 
     and @is_in_reach(trigger, action, watcher.0)
 }
 
-// The kinds of reaction that the action sets off for a creature, whether or not it's spent.
-fn Referee.kinds_set_off(self, name: Str, action: Pending) -> Set<Text> {
+// The kinds that the action sets off and the creature hasn't declined, whether or not it's spent.
+fn Referee.kinds_left(self, name: Str, action: Pending) -> Set<Text> {
   figure = @figures.get(name) else panic("no such creature")
   var triggers = copy figure.triggers
   if figure.readied is some(readied) { triggers.push(readied) }
   fired = triggers.filter(trigger => @fires(trigger, action, (name, figure.side)))
-  Set.of(fired.map(trigger => trigger[0]))
+  kinds = fired.map(trigger => trigger[0])
+  Set.of(kinds.filter(kind => not figure.declined.has((action.id, kind))))
 }
 
 // Visible creatures are asked first, each group in initiative order.
@@ -115,8 +117,8 @@ fn Referee.expected_offer(self) -> (Text, Text)? {
   var eligible = List<(Bool, Int, Text)>()
   for name, figure in @figures {
     if action.id.starts_with("h") and not figure.is_hidden { continue }
-    if figure.reaction_rounds.has(@round) or figure.passed_on.has(action.id) { continue }
-    if @kinds_set_off(name, action).is_empty() { continue }
+    if figure.reaction_rounds.has(@round) { continue }
+    if @kinds_left(name, action).is_empty() { continue }
     eligible.push((figure.is_hidden, -figure.score, name))
   }
 
@@ -227,7 +229,7 @@ fn Referee.objections_to_move(self, name: Str, figure: Figure, words: [Text]) ->
 
   is_answer = words[0] is "react" | "pass"
   is_offered = @offer == (words[1], name)
-    and (words[0] == "pass" or @kinds_set_off(name, @innermost()).has(words[3]))
+    and (words[0] == "pass" or @kinds_left(name, @innermost()).has(words[3]))
   is_walk = words[0] == "walk"
   is_bad_path = is_walk
     and figure.square is some(start)
@@ -446,7 +448,7 @@ fn Referee.hear_event(edit self, words: [Text], command: Str) {
     }
     ["passed", id, name] => {
       expect @offer.take() == (id, name)
-      @figure(name).passed_on.add(id)
+      for kind in copy @offered_kinds { @figure(name).declined.add((id, kind)) }
     }
     ["ruling", id] => expect @innermost().id == id and @offer is none
     else => {}
@@ -515,10 +517,11 @@ fn Referee.follow(edit self, sender: Str, command: [Text], lines: [Text]) {
     if words is ["withdrawn", id, name] { expect @offer.take() == (id, name) }
   }
 
-  for words in events {
+  for at, words in events {
     if words is ["offer", id, name, ..] {
       expect replace(edit @offer, (id, name)) is none
       @offered_kinds = copy words[3..]
+      if @figure(name).declined.any(((passed, _)) => passed == id) { @reoffers.push(lines[at]) }
     }
 
     @hear_event(words, command[0])
@@ -526,7 +529,7 @@ fn Referee.follow(edit self, sender: Str, command: [Text], lines: [Text]) {
 
   expect @offer == @expected_offer()
   if @offer is some((_, name)) {
-    expect @offered_kinds.sorted() == @kinds_set_off(name, @innermost()).keys().sorted()
+    expect @offered_kinds.sorted() == @kinds_left(name, @innermost()).keys().sorted()
   }
 
   for at, action in @pending { expect action.is_suspended == (at < @pending.size - 1) }
@@ -608,11 +611,12 @@ fn Referee.check_shares(self, report: Report, had_before: Map<Text, Text>) {
 
 // ## Random fights
 
-fn referee_fight(seed: u64, is_on_grid: Bool = false) -> Referee {
+fn referee_fight(seed: u64, is_on_grid: Bool = false, holds_back: Bool = false) -> Referee {
   var rng = random.new(seed), fight = Fight(), referee = Referee {}
   var view = fight.describe().lines_for(:gm)
   for step in 0..400 {
-    drawn = improvise.next_line(edit rng, step, view)
+    var drawn = improvise.next_line(edit rng, step, view)
+    if holds_back { drawn = improvise.holding_back(edit rng, drawn) }
     (sender, line) = if is_on_grid { improvise.on_grid(edit rng, view, drawn) } else { drawn }
     some(:fight(command)) = parse.request(line) else panic("not a command")
     seat: Seat = if sender == "gm" {
@@ -667,4 +671,17 @@ test "random walks are often stopped partway, by visible and hidden creatures" {
   expect stops.count(line => line.starts_with("offer")) >= 20
   expect stops.count(line => line.starts_with("hidden") and not line.contains("offer h")) >= 20
   expect stops.count(line => line.starts_with("hidden offer h")) >= 5
+}
+
+test "a pass declines just the kinds that were offered" (seed: u64) {
+  _ = referee_fight(seed, is_on_grid: true, holds_back: true)
+}
+
+test "visible and hidden creatures that have passed are often offered another kind" {
+  referees =
+    List.filled_by(30, seed => referee_fight(u64(seed), is_on_grid: true, holds_back: true))
+  reoffers = referees.flat_map(referee => referee.reoffers)
+  expect reoffers.count(line => line.starts_with("offer")) >= 10
+  expect reoffers.count(line => line.starts_with("hidden") and not line.contains("offer h")) >= 10
+  expect reoffers.count(line => line.starts_with("hidden offer h")) >= 5
 }
