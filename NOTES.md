@@ -19,6 +19,7 @@ None.
 13. I never get `occupied` for a square that no other creature stands on.
 14. A walk that was accepted is never stopped just because someone stands in its way.
 15. Nothing that I get as a player from `join` or `look` names a creature that isn't visible.
+16. A pass costs me only the kinds that I was offered, and I'm not offered those again for that action.
 
 ## Other rules
 Turns
@@ -34,14 +35,14 @@ Reactions
 - Reactions come back at the start of a round. One that's canceled is still spent.
 - A readied action uses the round's reaction. It outlasts a pass, and lapses when its creature's next turn begins. If a lasting trigger offers the same kind, the readied action is the one that's used.
 - If the game master's change alters who should be asked, the standing offer is withdrawn. Its creature is asked again later if it's still eligible.
-- Only walks have steps. Any other action stops in its reaction window, and resumes with the creatures that haven't answered yet. One that's interrupted twice resumes once after each interruption.
+- A `pass` names an action and no kinds, so it answers whichever offer stands for that action when it arrives.
+- Only walks have steps. Any other action stops in its reaction window, and resumes with the offers that are still due. One that's interrupted twice resumes once after each interruption.
 
 Squares and walks
 - Reach goes by where both creatures are now, announced or not. So placing either one can make or withdraw an offer. A creature can't be placed during its own walk, and a visible one can't be placed while a hidden action is pending.
 - `walk` is refused for whatever `act` would be, then with `not_placed`, then with `bad_path`, and then with `occupied`. So its error never depends on how far a walker has got.
 - `walk` gets `occupied` if another creature, of any side, stands on the path's last square, and `place` if one stands on the given square. That comes after every other refusal, and no other command checks it. A walker stands on the square that it has reached.
 - A path may cross itself, or give the same square twice running, which takes no step.
-- A pass or a timeout holds for the whole walk, even if another of the creature's triggers matches further on.
 - Only a walk sets off `leaving`. A walker's own reaction, such as a parry in mid-walk, doesn't.
 - `look` gives a hidden walker's square as in its last `hidden at`, and `reached` has the true one.
 

@@ -44,7 +44,7 @@ A connection begins with `gm TOKEN` or `join TOKEN`. Creatures, players, sides a
 | `ready CREATURE KIND when TRIGGER` | Saves an action until the trigger occurs, and ends the turn |
 | `end CREATURE` | Ends its turn |
 | `react ID CREATURE KIND [TARGET]` | Takes an offer, and interrupts action ID. By default the target is that action's creature |
-| `pass ID CREATURE` | Declines an offer, and keeps the reaction |
+| `pass ID CREATURE` | Declines the kinds that were offered, and keeps the reaction |
 
 | The game master | |
 |-|-|
@@ -67,10 +67,12 @@ It may end with a reach, where N is from 0 to 999. That only matches if both cre
 - `within N`: the acting creature is now at most N from the reacting one.
 - `leaving N`: it's at most N away, and the action is a walk whose next step takes it beyond N.
 
+A pass or a timeout declines just the kinds that its offer listed, for the rest of that action. If another kind comes to match, the creature gets an offer without the declined ones, and a walk stops for it. Two triggers of one kind are declined together, even if only one has matched so far, and so is a readied action of that kind.
+
 ## Squares and walks
 X and Y run from 0 to 999. A new creature has no square. Distance is the larger of the differences in X and Y. If a creature has one, `at` follows its `entered` and `creature` lines.
 
-A walk has from 1 to 100 steps, and each brings X and Y one closer to the next square of its path, where they differ. Its window opens on the starting square. `advance` then takes steps up to the first square where a creature is due an offer, for at most STEPS, or to the path's end. A pass holds for the whole walk. A walk can only be resolved at its end, and one that's canceled or countered leaves the walker where it got to. The walker can't be placed until then. `act CREATURE move` moves nobody.
+A walk has from 1 to 100 steps, and each brings X and Y one closer to the next square of its path, where they differ. Its window opens on the starting square. `advance` then takes steps up to the first square where a creature is due an offer, for at most STEPS, or to the path's end. A walk can only be resolved at its end, and one that's canceled or countered leaves the walker where it got to. The walker can't be placed until then. `act CREATURE move` moves nobody.
 
 `walk` gets `occupied` if another creature stands on the path's last square, and `place` if one stands on the given square. A walker stands on the square that it has reached, and may pass through others. A hidden creature only blocks the game master's commands, since the error would give it away to a player.
 

@@ -10,6 +10,9 @@ import ./words { Name, Seat }
 
 const max_triggers = 16
 
+// An offer that was declined. Its kinds are shared, since each command copies the whole fight.
+pub data Pass { id: ActionId, kinds: Frozen<List<Name>> }
+
 pub type Creature {
   pub readonly name: Name,
   pub readonly score: Int,
@@ -20,7 +23,7 @@ pub type Creature {
   pub readonly reactions: List<Reaction> = [],  // The game master supplies these, and they last.
   pub readonly readied: Reaction? = none,       // Lasts until it's used, or until the next turn.
   pub readonly reacted_in: Int = 0,             // The last round in which it reacted.
-  pub readonly passed_on: List<ActionId> = [],
+  pub readonly passes: List<Pass> = [],
   // What hidden actions have cost it, which its player could notice once it's revealed.
   pub readonly reacted_to_hidden_in: Int? = none,
   pub readonly lost_readied_to_hidden: Bool = false,
@@ -135,27 +138,35 @@ fn Creature.readied_for(self, cue: Cue) -> Name? {
   if @is_cue_for(reaction, cue) { reaction.kind } else { none }
 }
 
-// Whether the action sets off one of its triggers for a reaction of this kind.
-pub spec fn Creature.is_set_off(self, cue: Cue, kind: Name) -> Bool {
-  (@readied is some(readied) and readied.kind == kind and @is_cue_for(readied, cue))
-    or any reaction in @reactions { reaction.kind == kind and @is_cue_for(reaction, cue) }
+pub fn Creature.has_declined(self, id: ActionId, kind: Name) -> Bool {
+  @passes.any(pass => pass.id == id and pass.kinds.has(kind))
+}
+
+// The action sets the reaction off, and its kind hasn't been declined.
+fn Creature.may_choose(self, reaction: Reaction, cue: Cue) -> Bool {
+  @is_cue_for(reaction, cue) and not @has_declined(cue.action.id, reaction.kind)
+}
+
+// Whether it may choose a reaction of this kind, if it has one to spend.
+pub spec fn Creature.has_option(self, cue: Cue, kind: Name) -> Bool {
+  (@readied is some(readied) and readied.kind == kind and @may_choose(readied, cue))
+    or any reaction in @reactions { reaction.kind == kind and @may_choose(reaction, cue) }
 }
 
 pub spec fn Creature.is_eligible(self, cue: Cue) -> Bool {
   @reacted_in < cue.action.round
-    and not @passed_on.has(cue.action.id)
-    and ((@readied is some(readied) and @is_cue_for(readied, cue))
-      or any reaction in @reactions { @is_cue_for(reaction, cue) })
+    and ((@readied is some(readied) and @may_choose(readied, cue))
+      or any reaction in @reactions { @may_choose(reaction, cue) })
 }
 
-// The kinds of reaction whose triggers the action sets off.
+// The kinds of reaction that an offer would list.
 pub fn Creature.kinds_for(self, cue: Cue) -> List<Name> {
-  claim every kind: Name { result.has(kind) == @is_set_off(cue, kind) }
+  claim every kind: Name { result.has(kind) == @has_option(cue, kind) }
 
   var kinds = List<Name>()
-  if @readied_for(cue) is some(kind) { kinds.push(kind) }
+  if @readied is some(readied) and @may_choose(readied, cue) { kinds.push(readied.kind) }
   for reaction in @reactions {
-    if @is_cue_for(reaction, cue) { kinds.push_unique(reaction.kind) }
+    if @may_choose(reaction, cue) { kinds.push_unique(reaction.kind) }
   }
 
   kinds
@@ -164,13 +175,11 @@ pub fn Creature.kinds_for(self, cue: Cue) -> List<Name> {
 pub fn Creature.may_react_to(self, cue: Cue) -> Bool {
   claim result == @is_eligible(cue)
 
-  @has_reaction_left(cue.action.round)
-    and not @passed_on.has(cue.action.id)
-    and not @kinds_for(cue).is_empty()
+  @has_reaction_left(cue.action.round) and not @kinds_for(cue).is_empty()
 }
 
 pub fn Creature.react(edit self, cue: Cue, kind: Name) {
-  claim succeeds == (old @is_eligible(cue) and old @is_set_off(cue, kind))
+  claim succeeds == (old @is_eligible(cue) and old @has_option(cue, kind))
   claim if succeeds {
     old @reacted_in < cue.action.round and @reacted_in == cue.action.round
   }
@@ -223,8 +232,22 @@ pub fn Creature.bears_hidden_trace(self, round: Int) -> Bool {
     or (@reacted_to_hidden_in is some(spent_in) and spent_in >= max(round, @next_round - 1))
 }
 
-// It forgets its passes on any action that isn't in `unsettled`, as those can't come up again.
-pub fn Creature.pass(edit self, id: ActionId, unsettled: [ActionId]) {
-  @passed_on.retain(passed => unsettled.has(passed))
-  @passed_on.push(id)
+// After a pass on `cue`, what it has declined for the action `id` grows by just what it was
+// offered.
+pub spec fn Creature.shows_pass(self, was: Creature, cue: Cue, id: ActionId) -> Bool {
+  opaque
+  every kind: Name {
+    @has_declined(id, kind)
+      == (was.has_declined(id, kind) or (id == cue.action.id and was.has_option(cue, kind)))
+  }
+}
+
+// Declines the kinds that it's being offered. It forgets its passes on any action that isn't in
+// `unsettled`, as those can't come up again.
+pub fn Creature.pass(edit self, cue: Cue, unsettled: [ActionId]) {
+  claim every id in unsettled { @shows_pass(old self, cue, id) }
+
+  kinds = Frozen.of(@kinds_for(cue))
+  @passes.retain(pass => unsettled.has(pass.id))
+  @passes.push(Pass { id: cue.action.id, kinds })
 }

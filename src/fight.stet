@@ -189,8 +189,7 @@ fn Fight.unhide(edit self, name: Name, is_forced: Bool, edit report: Report) {
 fn drop_unseen(edit creature: Creature, open: Scene) -> List<Reaction> {
   claim watches_only_visible(creature, open)
   claim creature.has_place_of(old creature) and creature.has_marks_of(old creature)
-  claim creature.reacted_in == old creature.reacted_in
-    and creature.passed_on == old creature.passed_on
+  claim creature.reacted_in == old creature.reacted_in and creature.passes == old creature.passes
 
   name = creature.name
   creature.drop_reactions(

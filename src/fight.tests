@@ -176,6 +176,16 @@ test "a creature that passed isn't asked again when the action resumes" {
   expect fight.send("gm", "cancel 2") == "canceled 2; resumed 1; ruling 1"
 }
 
+test "a declined kind stays declined under any trigger, and another kind is still offered" {
+  var fight = provoked()
+  fight.run("remove imp; pass 1 orc")
+  expect fight.send("gm", "trigger orc attack when any any") == "trigger orc attack when any any"
+  expect fight.send("gm", "trigger orc bite when any any").ends_with("; offer 1 orc bite")
+  expect fight.send("gm", "hide orc").ends_with("; hidden offer 1 orc bite")
+  expect fight.send("gm", "react 1 orc attack") == "error not_offered"
+  expect fight.send("gm", "pass 1 orc") == "hidden passed 1 orc; ruling 1"
+}
+
 test "a countered action never resumes, but the one below it does" {
   var fight = provoked()
   fight.run("react 1 orc attack; react 2 dwarf block")

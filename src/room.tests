@@ -104,11 +104,12 @@ fn expect_alike(edit haunted: Room, edit plain: Room) {
 fn Room.view(self) -> List<Text> { @fight.describe().lines_for(:gm) }
 
 test "players are sent the same bytes whether or not there are hidden creatures" (seed: u64) {
-  is_on_grid = each(false, true)
+  (is_on_grid, holds_back) = each((false, false), (true, false), (true, true))
   var rng = random.new(seed), haunted = seated_room(), plain = seated_room()
   for step in 0..250 {
     view = haunted.view()
-    drawn = improvise.next_line(edit rng, step, view)
+    var drawn = improvise.next_line(edit rng, step, view)
+    if holds_back { drawn = improvise.holding_back(edit rng, drawn) }
     (sender, line) = if is_on_grid { improvise.on_grid(edit rng, view, drawn) } else { drawn }
     if line.starts_with("reveal") { continue }  // The next test has these.
 

@@ -224,7 +224,8 @@ spec fn Fight.is_offer_due(self, cue: Cue) -> Bool {
 spec fn Fight.is_window_open(self) -> Bool { @cue() is some(cue) and @is_offer_due(cue) }
 
 // There's one offer while any creature could react to the innermost action, and otherwise none. It
-// goes to such a creature, and lists just the kinds that the action sets off.
+// goes to such a creature, and lists just the kinds that the action sets off and that it hasn't
+// declined.
 pub proof fn offers_go_to_the_eligible(fight: Fight) {
   spec standing = fight.open.offer() else fight.hidden_offer()
 
@@ -236,7 +237,7 @@ pub proof fn offers_go_to_the_eligible(fight: Fight) {
       and any creature in fight.witnesses(cue.action) {
         creature.name == offer.creature
           and creature.is_eligible(cue)
-          and every kind: Name { offer.kinds.has(kind) == creature.is_set_off(cue, kind) }
+          and every kind: Name { offer.kinds.has(kind) == creature.has_option(cue, kind) }
       }
   }
 }
@@ -246,22 +247,21 @@ spec fn respects_window(before: Fight, command: Command) -> Bool {
   match command {
     :play(name, :react(_, kind, _)) => before.cue() is some(cue)
       and any creature in before.witnesses(cue.action) {
-        creature.name == name and creature.is_eligible(cue) and creature.is_set_off(cue, kind)
+        creature.name == name and creature.is_eligible(cue) and creature.has_option(cue, kind)
       }
     :rule(ruling) => ruling.verdict is :cancel or not before.is_window_open()
     else => true
   }
 }
 
-// An action resumes where it stopped: those who have passed on it, and only they, count as having
-// done so for as long as it's pending.
+// A pass or a timeout declines just the kinds that were on offer, for as long as the action is
+// pending. Nothing else declines a kind or gives one back, so an action resumes where it stopped.
 spec fn remembers_passes(was: Creature, now: Creature, before: Fight, command: Command) -> Bool {
-  every action in before.pending() {
-    now.passed_on.has(action.id)
-      == (was.passed_on.has(action.id)
-        or (command is :play(name, :pass(id) | :time_out(id))
-          and name == was.name
-          and id == action.id))
+  match command {
+    :play(name, :pass(id) | :time_out(id)) if name == was.name => before.cue() is some(cue)
+      and cue.action.id == id
+      and every action in before.pending() { now.shows_pass(was, cue, action.id) }
+    else => now.passes == was.passes
   }
 }
 

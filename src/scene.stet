@@ -224,12 +224,6 @@ fn Scene.end_turn(edit self, name: Name) -> List<Notice> {
 
 // ## Moves
 
-// The creature counts as having passed on the action if it had before, or if that's this move.
-spec fn keeps_pass(was: Creature, now: Creature, id: ActionId, mover: Name, move: Move) -> Bool {
-  is_passing = was.name == mover and move is :pass(passed) | :time_out(passed) and passed == id
-  now.passed_on.has(id) == (was.passed_on.has(id) or is_passing)
-}
-
 pub fn Scene.play(
   edit self,
   seat: Seat,
@@ -289,10 +283,15 @@ pub fn Scene.play(
   claim if succeeds {
     every at, was in old @creatures {
       (move is :react(_, _, _) or @creatures[at].reacted_in == was.reacted_in)
-        and (every id in backdrop.unsettled { keeps_pass(was, @creatures[at], id, name, move) })
-        and every action in old @stack.actions {
-          keeps_pass(was, @creatures[at], action.id, name, move)
-        }
+        and (move is :pass(_) | :time_out(_) or @creatures[at].passes == was.passes)
+    }
+  }
+
+  claim if succeeds and move is :pass(id) | :time_out(id) {
+    (old @cue(backdrop)) is some(cue) and cue.action.id == id and every at, was in old @creatures {
+      was.name != name
+        or ((every other in backdrop.unsettled { @creatures[at].shows_pass(was, cue, other) })
+          and every action in old @stack.actions { @creatures[at].shows_pass(was, cue, action.id) })
     }
   }
 
@@ -321,7 +320,7 @@ pub fn Scene.play(
       and any at in 0..@creatures.size {
         @creatures[at].name == name
           and (old @creatures)[at].is_eligible(cue)
-          and (old @creatures)[at].is_set_off(cue, kind)
+          and (old @creatures)[at].has_option(cue, kind)
           and (old @creatures)[at].reacted_in < cue.action.round
           and @creatures[at].reacted_in == cue.action.round
       }
@@ -355,8 +354,8 @@ pub fn Scene.play(
       for_everyone(@suspend_walk(cue) + @stack.interrupt(cue.action, deed))
     }
     :pass(id) | :time_out(id) => {
-      _ = @cue_offered_to(name, id, backdrop)
-      @creatures[at].pass(id, backdrop.unsettled + @stack.ids())
+      cue = @cue_offered_to(name, id, backdrop)
+      @creatures[at].pass(cue, backdrop.unsettled + @stack.ids())
       event: Event = if move is :pass(_) { :passed(id, name) } else { :timed_out(id, name) }
       [@creatures[at].private_notice(event)]
     }
@@ -452,7 +451,7 @@ pub fn Scene.offer(self, backdrop: Backdrop = Backdrop {}) -> Offer? {
       creature.name == offer.creature
         and creature.controller == offer.controller
         and creature.is_eligible(cue)
-        and (every kind: Name { offer.kinds.has(kind) == creature.is_set_off(cue, kind) })
+        and (every kind: Name { offer.kinds.has(kind) == creature.has_option(cue, kind) })
         and every other in @creatures {
           other.score <= creature.score or not other.is_eligible(cue)
         }
@@ -470,8 +469,8 @@ pub fn Scene.offer(self, backdrop: Backdrop = Backdrop {}) -> Offer? {
   }
 }
 
-// An answer names its action, so one that comes late can't be taken for an answer to the next
-// offer.
+// An answer names its action, so one that comes late can't be taken for an answer about
+// another.
 fn Scene.cue_offered_to(self, name: Name, id: ActionId, backdrop: Backdrop) -> Cue {
   offer = @offer(backdrop) else fail Refusal.not_offered
   if offer.creature != name or offer.id != id { fail Refusal.not_offered }
