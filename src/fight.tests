@@ -340,6 +340,40 @@ test "a player's look has a name again once a creature of that name is visible" 
   expect fight.look("ann").ends_with("pending 2 elf shove dwarf interrupting 1")
 }
 
+// ## Newcomers
+
+// A hidden ghost is taking the first turn of the first round, and the elf is due next.
+fn surprise_round() -> Fight {
+  var fight = Fight()
+  fight.run("add ghost 20 horde hidden; add elf 18 party; next")
+  fight
+}
+
+test "a reveal between turns doesn't begin the round for a newcomer" {
+  var fight = surprise_round()
+  fight.run("end ghost; reveal ghost; add orc 12 horde {each("", "hidden")}")
+  expect fight.look("ann").starts_with("round 1; ")
+  expect fight.take_turns(3) == "elf:1 orc:1 ghost:2"
+}
+
+test "a reveal in mid-turn begins the round for a newcomer" {
+  var fight = surprise_round()
+  fight.run("reveal ghost; end ghost; add orc 12 horde {each("", "hidden")}")
+  expect fight.take_turns(4) == "elf:1 ghost:2 elf:2 orc:2"
+}
+
+test "a newcomer waits if no visible creature is left in the round" {
+  var fight = surprise_round()
+  fight.run("end ghost; reveal ghost; remove elf; add orc 25 horde {each("", "hidden")}")
+  expect fight.take_turns(2) == "orc:2 ghost:2"
+}
+
+test "a newcomer never skips a round that only hidden creatures have begun" {
+  var fight = surprise_round()
+  fight.run("end ghost; remove elf; add orc 25 horde")
+  expect fight.send("gm", "next", "ann") == "turn orc round 1"
+}
+
 // ## Hidden reactions
 
 // The elf has declared a move. The orc has passed, and the hidden ghost has been offered a
