@@ -167,3 +167,25 @@ pub fn holding_back(edit rng: Rng, sent: (Text, Text)) -> (Text, Text) {
     else => sent
   }
 }
+
+// The creature in the first line of the view that begins with `start`, or else any.
+fn first_named(edit rng: Rng, view: [Text], start: Str) -> Text {
+  line = view.first_where(seen => seen.starts_with(start)) else return pick(edit rng, creatures)
+  words_of(line)[1]
+}
+
+// The fights above have few rounds, and seldom add a creature just as one begins. These lines go
+// through an ambush again and again, with some out of order.
+pub fn ambush_line(edit rng: Rng, step: Int, view: [Text]) -> Text {
+  name = pick(edit rng, creatures)
+  lines: List<Text> = [
+    "add {name} {rng.below(4)} red {pick(edit rng, ["", "", "hidden"])}",
+    "end {first_named(edit rng, view, "turn ")}",
+    "hide {first_named(edit rng, view, "creature ")}",
+    "next",
+    "end {first_named(edit rng, view, "hidden turn ")}",
+    "reveal {first_named(edit rng, view, "hidden creature ")}",
+    "{pick(edit rng, ["remove", "reveal"])} {name}",
+  ]
+  if rng.below(8) == 0 { pick(edit rng, lines) } else { lines[step % lines.size] }
+}

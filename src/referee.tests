@@ -39,7 +39,8 @@ data Trip { walker: Text, path: Text, goals: List<(Int, Int)> }
 data Referee {
   figures: Map<Text, Figure> = Map(),
   round: Int = 0,
-  shown_round: Int = 0,  // The latest in which the players know that someone has had a turn.
+  shown_round: Int = 0,      // The latest in which the players know that someone has had a turn.
+  announced_round: Int = 0,  // That of the last `turn` line that the players were sent.
   turn: Text? = none,
   pending: List<Pending> = [],
   walks: Map<Text, Trip> = Map(),  // By id, including those that are over.
@@ -47,8 +48,9 @@ data Referee {
   offered_kinds: List<Text> = [],
   action_counts: Map<Text, Int> = Map(),  // By the prefix of their ids.
   deepest: Int = 0,
-  stops: List<Text> = [],       // The offers that have stopped a walk partway.
-  reoffers: List<Text> = [],    // The offers to a creature that had already passed on the action.
+  stops: List<Text> = [],  // The offers that have stopped a walk partway.
+  reoffers: List<Text> = [],  // The offers to a creature that had already passed on the action.
+  let_in_count: Int = 0,  // How many creatures were added to a round that `look` already showed.
   refusals: Set<Text> = Set(),  // The codes that have come up.
 }
 
@@ -62,6 +64,17 @@ fn Referee.with_side(self, name: Str) -> (Text, Text) {
 
 fn Referee.shown_round_with(self, revealed: Figure) -> Int {
   if revealed.turn_rounds.has(@round) { @round } else { @shown_round }
+}
+
+// A newcomer joins the round that `look` shows if the players have been sent no turn of it, and a
+// visible creature has yet to have one.
+fn Referee.lets_newcomers_in(self) -> Bool {
+  @announced_round < @shown_round
+    and @figures.any(
+      (_, figure) => not figure.is_hidden
+        and figure.joined_in < @shown_round
+        and not figure.turn_rounds.has(@shown_round)
+    )
 }
 
 fn Referee.innermost(self) -> Pending { @pending.last() else panic("nothing is pending") }
@@ -394,11 +407,10 @@ fn number(word: Str) -> Int { word.to_int() else panic("not a number") }
 // Hiding and revealing send the same lines as leaving and entering, so these go by the command.
 fn Referee.hear_command(edit self, words: [Text]) {
   match words {
-    ["add", name, score, side, ..] => @figures[name] = Figure {
-      score: number(score),
-      side,
-      is_hidden: words.size == 5,
-      joined_in: @shown_round,
+    ["add", name, score, side, ..] => {
+      if @lets_newcomers_in() { @let_in_count += 1 }
+      joined_in = if @lets_newcomers_in() { @shown_round - 1 } else { @shown_round }
+      @figures[name] = Figure { score: number(score), side, is_hidden: words.size == 5, joined_in }
     }
     ["remove", name] => {
       _ = @figures.swap_remove(name)
@@ -512,6 +524,10 @@ fn Referee.follow(edit self, sender: Str, command: [Text], lines: [Text]) {
     if events[1][0] == "offer" and @next_square(id) is not none { @stops.push(lines[1]) }
   }
 
+  for line in lines {
+    if line.starts_with("turn ") { @announced_round = number(words_of(line)[3]) }
+  }
+
   // An offer that moves between the scenes may be made in one before it's withdrawn in the other.
   for words in events {
     if words is ["withdrawn", id, name] { expect @offer.take() == (id, name) }
@@ -611,12 +627,21 @@ fn Referee.check_shares(self, report: Report, had_before: Map<Text, Text>) {
 
 // ## Random fights
 
-fn referee_fight(seed: u64, is_on_grid: Bool = false, holds_back: Bool = false) -> Referee {
+fn referee_fight(
+  seed: u64,
+  is_on_grid: Bool = false,
+  holds_back: Bool = false,
+  has_ambushes: Bool = false,
+) -> Referee {
   var rng = random.new(seed), fight = Fight(), referee = Referee {}
   var view = fight.describe().lines_for(:gm)
   for step in 0..400 {
     var drawn = improvise.next_line(edit rng, step, view)
     if holds_back { drawn = improvise.holding_back(edit rng, drawn) }
+    if has_ambushes and rng.below(16) != 0 {
+      drawn = ("gm", improvise.ambush_line(edit rng, step, view))
+    }
+
     (sender, line) = if is_on_grid { improvise.on_grid(edit rng, view, drawn) } else { drawn }
     some(:fight(command)) = parse.request(line) else panic("not a command")
     seat: Seat = if sender == "gm" {
@@ -684,4 +709,13 @@ test "visible and hidden creatures that have passed are often offered another ki
   expect reoffers.count(line => line.starts_with("offer")) >= 10
   expect reoffers.count(line => line.starts_with("hidden") and not line.contains("offer h")) >= 10
   expect reoffers.count(line => line.starts_with("hidden offer h")) >= 5
+}
+
+test "a newcomer gets a turn in a round that the players haven't seen begin" (seed: u64) {
+  _ = referee_fight(seed, has_ambushes: true)
+}
+
+test "creatures are often added just after a reveal has shown a new round" {
+  referees = List.filled_by(20, seed => referee_fight(u64(seed), has_ambushes: true))
+  expect referees.count(referee => referee.let_in_count > 0) >= 10
 }
