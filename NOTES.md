@@ -20,11 +20,13 @@ None.
 14. A walk that was accepted is never stopped just because someone stands in its way.
 15. Nothing that I get as a player from `join` or `look` names a creature that isn't visible.
 16. A pass costs me only the kinds that I was offered, and I'm not offered those again for that action.
+17. A creature that's added before the players have seen a round begin gets a turn in it, if any visible creature is still due in it.
 
 ## Other rules
 Turns
 - Tied scores go in alphabetical order of name.
-- A creature that's added during a round can react at once, and takes its first turn in the next round. For this, a round begins with its first visible turn.
+- A creature that's added during a round can react at once, and takes its first turn in the next round. For a new creature, hidden or not, a round begins with the first `turn` line that the players are sent in it. A reveal in mid-turn sends one. A reveal between turns doesn't, though it may move on the `round` line of `look`.
+- A new creature also waits if no visible creature is still due in the round that `look` shows. It never waits beyond the round after that one, even if hidden creatures have begun it and no visible one is left, since the skipped number would give them away.
 - A turn may hold any number of actions, one at a time. It has no time limit, since the game master can act for any creature or end its turn.
 - The game master starts every turn and rules on every action, so a hidden creature adds no pause where there wouldn't be one. `next` needs at least one visible creature, or the players' round numbers would skip.
 - A creature can't be removed, hidden or revealed while one of its own actions is pending.

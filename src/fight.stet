@@ -121,14 +121,14 @@ fn Fight.check_destination_is_free(self, seat: Seat, command: Command) {
 
 // ## Creatures
 
-// A creature that joins partway through a round waits for the next one.
+// Even a hidden creature's first round goes by what the players have seen.
 fn Fight.newcomer(self, entrant: Entrant) -> Creature {
   if @open.has(entrant.name) or @hidden.has(entrant.name) { fail Refusal.name_taken }
   if @open.creatures.size + @hidden.creatures.size >= max_creatures {
     fail Refusal.too_many_creatures
   }
 
-  Creature(entrant, @open.round + 1)
+  Creature(entrant, @open.round_to_join())
 }
 
 fn Fight.remove(edit self, name: Name, edit report: Report) {

@@ -114,8 +114,15 @@ spec fn keeps_creatures(before: Fight, after: Fight, command: Command) -> Bool {
   }
 }
 
-// Only `add` brings a creature in. It's the game master's, has its reaction and no triggers, and
-// waits for the players' next round.
+// A newcomer is due in the fight's current round if the players have been sent no turn of it and a
+// visible creature is still due in it. Otherwise it's due in the one after the round they know of.
+spec fn first_round(fight: Fight) -> Int {
+  is_in_time = fight.open.announced_round < fight.round()
+    and any creature in fight.open.creatures { creature.next_round == fight.round() }
+  if is_in_time { fight.round() } else { fight.open.round + 1 }
+}
+
+// Only `add` brings a creature in. It's the game master's, and has its reaction and no triggers.
 spec fn admits_only_entrants(before: Fight, after: Fight, command: Command) -> Bool {
   every now in after.everyone() {
     (any was in before.everyone() { was.name == now.name })
@@ -124,7 +131,7 @@ spec fn admits_only_entrants(before: Fight, after: Fight, command: Command) -> B
         and now.controller is :gm
         and now.reactions.is_empty()
         and now.readied is none
-        and now.next_round == before.open.round + 1
+        and now.next_round == first_round(before)
         and now.reacted_in == 0)
   }
 }

@@ -16,6 +16,7 @@ import ./words { Name, Seat }
 pub type Scene {
   pub readonly creatures: List<Creature> = [],  // In initiative order.
   pub readonly round: Int = 0,                  // The round of the latest turn.
+  pub readonly announced_round: Int = 0,        // The round of the latest `turn` notice.
   pub readonly turn: Name? = none,
   pub readonly stack: Stack,
   pub readonly walk: Walk? = none,  // A reaction is never a walk, so this is the outermost action.
@@ -92,6 +93,7 @@ pub fn Scene.admit(edit self, take creature: Creature, has_turn: Bool = false) -
   @round = max(@round, creature.next_round - 1)
   if has_turn {
     @turn = creature.name
+    @announced_round = @round
     notices.push(Notice { event: :turn(creature.name, @round) })
   }
 
@@ -169,6 +171,14 @@ pub spec fn may_go_before(creature: Creature, other: Creature) -> Bool {
         or (other.score == creature.score and other.name >= creature.name)))
 }
 
+// A new creature waits for the next round, unless no turn of this one has been announced and
+// someone here is still due in it.
+pub fn Scene.round_to_join(self) -> Int {
+  is_in_time =
+    @announced_round < @round and @creatures.any(creature => creature.next_round == @round)
+  if is_in_time { @round } else { @round + 1 }
+}
+
 // The position of the creature whose turn comes next.
 pub fn Scene.next_due(self) -> Int? {
   claim (result is none) == @creatures.is_empty()
@@ -203,6 +213,7 @@ pub fn Scene.begin_turn(edit self) -> List<Notice> {
   edit creature = @creatures[at]
   had_readied = creature.readied is not none
   @round = creature.begin_turn()
+  @announced_round = @round
   @turn = creature.name
   var notices: List<Notice> = [Notice { event: :turn(creature.name, @round) }]
   if had_readied {
