@@ -4,9 +4,11 @@ import server/scenarios { checkpoint, close, send_sigterm, wait, write_bytes }
 
 const gm_token = "0123456789abcdef0123456789abcdef"
 
-fn with_server(scenario: fn()) {
-  scenarios.run(main, settings: ["--listen", "127.0.0.1:8090", "GM_TOKENS=gm:{gm_token}"], scenario)
+fn with_gm_token(token: Str, scenario: fn()) {
+  scenarios.run(main, settings: ["--listen", "127.0.0.1:8090", "GM_TOKENS=gm:{token}"], scenario)
 }
+
+fn with_server(scenario: fn()) { with_gm_token(gm_token, scenario) }
 
 // Sends text on the named connection, which stays open, and returns what arrives within a second.
 fn send(connection: Str, text: Str) -> Text {
@@ -51,6 +53,15 @@ test "a connection has to begin with a valid token" with scenarios {
       1s,
     )
     expect reply.bytes() == "0 bye denied\n" and reply.is_closed()
+  })
+}
+
+test "the game master's token may have spaces in it" with scenarios {
+  token = "correct horse battery staple"
+  with_gm_token(token, () => {
+    expect send("gm", "gm {token}{each("", " ")}\n").starts_with("1 welcome gm\n")
+    expect send("short", "gm correct horse\n") == "0 bye denied\n"
+    expect send("long", "gm {token} x\n") == "0 bye denied\n"
   })
 }
 
