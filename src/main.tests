@@ -1,14 +1,15 @@
 // These tests run the real main on a simulated network and clock.
+import json
 import tasks
 import server/scenarios { checkpoint, close, send_sigterm, wait, write_bytes }
 
 const gm_token = "0123456789abcdef0123456789abcdef"
 
-fn with_gm_token(token: Str, scenario: fn()) {
-  scenarios.run(main, settings: ["--listen", "127.0.0.1:8090", "GM_TOKENS=gm:{token}"], scenario)
+fn with_gm_tokens(tokens: Str, scenario: fn()) {
+  scenarios.run(main, settings: ["--listen", "127.0.0.1:8090", "GM_TOKENS={tokens}"], scenario)
 }
 
-fn with_server(scenario: fn()) { with_gm_token(gm_token, scenario) }
+fn with_server(scenario: fn()) { with_gm_tokens("gm:{gm_token}", scenario) }
 
 // Sends text on the named connection, which stays open, and returns what arrives within a second.
 fn send(connection: Str, text: Str) -> Text {
@@ -58,10 +59,26 @@ test "a connection has to begin with a valid token" with scenarios {
 
 test "the game master's token may have spaces in it" with scenarios {
   token = "correct horse battery staple"
-  with_gm_token(token, () => {
+  with_gm_tokens("gm:{token}", () => {
     expect send("gm", "gm {token}{each("", " ")}\n").starts_with("1 welcome gm\n")
     expect send("short", "gm correct horse\n") == "0 bye denied\n"
     expect send("long", "gm {token} x\n") == "0 bye denied\n"
+  })
+}
+
+test "any token that fits on a line signs in, but only as it was set" (parts: List<Text>)
+    with scenarios {
+  gap = each(" ", "  ", "\t")
+  rest = "{parts.join(gap).replace("\n", gap).first_bytes(1000)}!"
+  token = "gm{gap}{rest}"
+
+  // Only the setting's JSON form can hold every character.
+  quoted = json.encode(token).replace("}", `\u007d`)
+  with_gm_tokens("\{{quoted}:\"gm\"}", () => {
+    expect send("gm", "gm {token}\n").starts_with("1 welcome gm\n")
+    expect send("padded", "{gap}gm{gap}{token}{gap}\r\n").starts_with("1 welcome gm\n")
+    expect send("respaced", "gm gm {gap}{rest}\n") == "0 bye denied\n"
+    expect send("bare", "{token}\n") == "0 bye denied\n"
   })
 }
 
