@@ -6,7 +6,7 @@ A TCP line server that runs one tabletop fight. Creatures take turns in initiati
     stet build
     GM_TOKENS=gm:0123456789abcdef0123456789abcdef tmp/main --listen 127.0.0.1:9000
 
-Choose a random token of your own. `--reaction-time 45s` sets how long a player has to answer an offer, which is 30 seconds by default. Connect with any line client, such as `nc` or `telnet`. Nothing is encrypted, so use a network that you trust, or a tunnel.
+Choose a random token of your own, of up to 1,021 bytes so that it fits on a line. `--reaction-time 45s` sets how long a player has to answer an offer, which is 30 seconds by default. Connect with any line client, such as `nc` or `telnet`. Nothing is encrypted, so use a network that you trust, or a tunnel.
 
 ## A short fight
 The game master connects, and sends these lines. The reply to `invite` has the token that Ann needs.
@@ -35,7 +35,7 @@ Ann connects and sends `join TOKEN`. She's shown the fight in messages 1 to 7, a
 | GM | `resolve 1 she reaches the door` | `19 resolved 1 she reaches the door` |
 
 ## Commands
-A connection begins with `gm TOKEN` or `join TOKEN`. Creatures, players, sides and kinds of action have names that you make up: a lower-case letter, then letters, digits, `-` or `_`, up to 32 in all. A name can't be `gm`, `any`, `ally`, `enemy`, `when`, `hidden`, `within` or `leaving`.
+A connection begins with `gm TOKEN` or `join TOKEN`. The game master's token is the rest of that line, without the spaces around it. Creatures, players, sides and kinds of action have names that you make up: a lower-case letter, then letters, digits, `-` or `_`, up to 32 in all. A name can't be `gm`, `any`, `ally`, `enemy`, `when`, `hidden`, `within` or `leaving`.
 
 | A creature's player, or the game master | |
 |-|-|

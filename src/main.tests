@@ -66,17 +66,27 @@ test "the game master's token may have spaces in it" with scenarios {
   })
 }
 
+const controls = ascii_set_where(byte => byte < ' ' or byte == 127)
+
+test "the server doesn't start with a control character in a token" with scenarios {
+  control = each("\n", "\r", "\t", "\u{1}", "\u{7f}")
+  scenarios.run(main, autostart: false, settings: ["GM_TOKENS=gm:a{control}{gm_token}"], () => {
+    run = scenarios.run_command("--listen 127.0.0.1:8090")
+    expect run.exit_code == 2 and run.stderr.contains("GM_TOKENS")
+  })
+}
+
 test "any token that fits on a line signs in, but only as it was set" (parts: List<Text>)
     with scenarios {
-  gap = each(" ", "  ", "\t")
-  rest = "{parts.join(gap).replace("\n", gap).first_bytes(1000)}!"
+  gap = each(" ", "  ")
+  rest = "{parts.join(gap).split_in(controls).list().join(gap).first_bytes(1000)}!"
   token = "gm{gap}{rest}"
 
   // Only the setting's JSON form can hold every character.
   quoted = json.encode(token).replace("}", `\u007d`)
   with_gm_tokens("\{{quoted}:\"gm\"}", () => {
     expect send("gm", "gm {token}\n").starts_with("1 welcome gm\n")
-    expect send("padded", "{gap}gm{gap}{token}{gap}\r\n").starts_with("1 welcome gm\n")
+    expect send("padded", " gm\t {token} \t\r\n").starts_with("1 welcome gm\n")
     expect send("respaced", "gm gm {gap}{rest}\n") == "0 bye denied\n"
     expect send("bare", "{token}\n") == "0 bye denied\n"
   })

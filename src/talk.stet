@@ -56,11 +56,14 @@ fn wait_for_cutoff(id: SessionId) {
 
 fn sign_in(socket: net.Conn, line: Str, gm_tokens: config.Tokens) -> Outcome<(Seat, SessionId)> {
   match line.words().list() {
-    ["gm", token] => match auth_throttle.verify_token_text(socket, token, gm_tokens) {
-      :valid(_) =>
-        :valid(shared_state.change(Shared, (state, tx) => (Seat.gm, state.enter(edit tx, :gm))))
-      :invalid => :invalid
-      :try_later => :try_later
+    ["gm", _, ..] => {
+      token = line.trim().trim_prefix("gm").trim_start()
+      match auth_throttle.verify_token_text(socket, token, gm_tokens) {
+        :valid(_) =>
+          :valid(shared_state.change(Shared, (state, tx) => (Seat.gm, state.enter(edit tx, :gm))))
+        :invalid => :invalid
+        :try_later => :try_later
+      }
     }
     ["join", token] => join(token)
     else => :invalid
