@@ -95,12 +95,14 @@ Each line from the server begins with a number, which counts from 1 on each conn
 A player's `join` or `look` names only creatures that are visible now. It leaves out a `trigger` or `readied` line that names a hidden or removed one, and gives `pending` without such a target. They all still work, and show again once a creature of that name is visible. The game master always sees them.
 
 ## What's proved
-These hold for the whole fight, with its visible and hidden creatures together, and for every command. They cover what a command does and who is to be told, unless it panics. Reading the line, knowing who sent it, and wording, numbering and delivering the messages are only tested. The proved rules are stated in src/rules.stet and src/secrecy.stet.
+These hold for the whole fight, with its visible and hidden creatures together, and for every command. They cover what a command does and who is to be told, unless it panics. Reading the line, knowing who sent it, and wording, numbering and delivering the messages are only tested. The proved rules are stated in src/fight.stet, src/rules.stet and src/secrecy.stet.
 - **Secrecy.** A player's command has the same result or error as it would with nothing hidden, and so does `look`. Adding a hidden creature shows the players nothing. Apart from `reveal`, each of the game master's commands shows the players either nothing, or what it would show with nothing hidden, except that `hide` looks like `remove`, a hidden creature's counter like `cancel`, and a walk's stop for one like a shorter `advance`.
+- **Names.** No line that a player gets from `join` or `look` names a creature that isn't visible. That nothing more is left out is only tested.
 - **Reveals.** What `reveal` shows depends on no hidden creature but the revealed one. That creature is only changed by its own turn, by what it does itself, and by the game master's commands for it. It comes back with no trigger that names a creature that's still hidden. Without `anyway`, it isn't missing a reaction or a readied action because of a hidden action. It's only tested that a reveal keeps its other triggers, and that nothing else in its past shows later.
 - **Privacy.** A creature's triggers, readied action, spent reaction and offers go to no player but its own, even in `look`. If it changes hands during an offer, `withdrawn` goes to the player who had it.
-- **Turns.** Only `next` starts a turn. It goes to the creature with the highest score that's still due in the round, with ties in order of name, and a new round begins only when none is. Nobody is due twice in a round, even if they're hidden or revealed during it. A new creature isn't due until the players' next round, whatever its score.
-- **Offers.** There's one offer whenever a creature can see the innermost action, has a trigger that matches, has its reaction and hasn't passed on that action. Otherwise there's none. Only hidden creatures can see a hidden one's action. The offer goes to such a creature, the highest-scoring among the visible ones or else among the hidden ones, and lists exactly the kinds that match. Announcing it is only tested.
+- **Turns.** Only `next` starts a turn. It goes to the creature with the highest score that's still due in the round, with ties in order of name, and a new round begins only when none is. Nobody is due twice in a round, even if they're hidden or revealed during it. Whatever its score, a new creature is due in the current round if the players have been sent no turn of it and a visible creature is still due in it. Otherwise it's due in the round after the one that `look` shows.
+- **Offers.** There's one offer whenever a creature can see the innermost action, has its reaction, and has a trigger that matches, of a kind that it hasn't declined for that action. Otherwise there's none. Only hidden creatures can see a hidden one's action. The offer goes to such a creature, the highest-scoring among the visible ones or else among the hidden ones, and lists exactly those kinds. Announcing it is only tested.
+- **Passes.** A pass or a timeout declines just the kinds that were on offer, for as long as that action is pending. Nothing else declines a kind or gives one back, not even hiding or revealing the creature.
 - **Reach.** A trigger with a reach matches only if both creatures have squares and the actor is that near, and for `leaving`, only if the action's next step takes it further off. That goes by their true squares, announced or not.
 - **Walks.** A walk begins with just the steps that its path gives. There are 1 to 100, each is next to the last, and they end on the path's last square. Only `advance` takes them, in order and each once, and nothing else but `place` moves a creature. The walker never leaves a square where a creature is due an offer, and only stops short of STEPS or the end where one is. It can't be placed meanwhile, an interruption changes neither its square nor its steps, and the walk isn't resolved with steps left.
 - **Taken squares.** No `walk` or `place` is accepted if it ends where another creature stands when it's sent, except a player's walk onto a hidden creature. Nothing else gets `occupied`. A creature never stops an accepted walk just by standing in its way.

@@ -149,14 +149,19 @@ fn Creature.may_choose(self, reaction: Reaction, cue: Cue) -> Bool {
 
 // Whether it may choose a reaction of this kind, if it has one to spend.
 pub spec fn Creature.has_option(self, cue: Cue, kind: Name) -> Bool {
-  (@readied is some(readied) and readied.kind == kind and @may_choose(readied, cue))
-    or any reaction in @reactions { reaction.kind == kind and @may_choose(reaction, cue) }
+  not @has_declined(cue.action.id, kind)
+    and ((@readied is some(readied) and readied.kind == kind and @is_cue_for(readied, cue))
+      or any reaction in @reactions { reaction.kind == kind and @is_cue_for(reaction, cue) })
 }
 
 pub spec fn Creature.is_eligible(self, cue: Cue) -> Bool {
   @reacted_in < cue.action.round
-    and ((@readied is some(readied) and @may_choose(readied, cue))
-      or any reaction in @reactions { @may_choose(reaction, cue) })
+    and ((@readied is some(readied)
+        and @is_cue_for(readied, cue)
+        and not @has_declined(cue.action.id, readied.kind))
+      or any reaction in @reactions {
+        @is_cue_for(reaction, cue) and not @has_declined(cue.action.id, reaction.kind)
+      })
 }
 
 // The kinds of reaction that an offer would list.
@@ -232,8 +237,7 @@ pub fn Creature.bears_hidden_trace(self, round: Int) -> Bool {
     or (@reacted_to_hidden_in is some(spent_in) and spent_in >= max(round, @next_round - 1))
 }
 
-// After a pass on `cue`, what it has declined for the action `id` grows by just what it was
-// offered.
+// For the action `id`, it has declined just what it had before and what `cue` offered it.
 pub spec fn Creature.shows_pass(self, was: Creature, cue: Cue, id: ActionId) -> Bool {
   opaque
   every kind: Name {

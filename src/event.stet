@@ -2,7 +2,7 @@
 import ./action { Action, ActionId, Deed }
 import ./command { Entrant }
 import ./square { Square }
-import ./trigger { Reaction }
+import ./trigger { Reaction, Who }
 import ./words { Name, Seat }
 
 pub type Event =
@@ -128,10 +128,10 @@ pub spec fn Event.mentions(self, creature: Name) -> Bool {
     :turn(name, _) | :lapsed(name) | :ended(name) | :spent(name) => name == creature
     :offer(_, name, _) | :passed(_, name) | :timed_out(_, name) | :withdrawn(_, name) =>
       name == creature
-    :trigger(name, reaction) | :readied(name, reaction) | :dropped(name, reaction) => name
-        == creature
-      or reaction.trigger.actor == :named(creature)
-      or reaction.trigger.target == :named(creature)
+    :trigger(name, reaction) | :readied(name, reaction) | :dropped(name, reaction) => {
+      watched = Who.named(creature)
+      name == creature or reaction.trigger.actor == watched or reaction.trigger.target == watched
+    }
     :declared(action) | :pending(action) =>
       action.deed.actor.name == creature or action.deed.target?.name == creature
     :round(_) | :path(_, _) | :reached(_, _) | :ruling_due(_) => false

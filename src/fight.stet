@@ -43,6 +43,9 @@ pub fn Fight.apply(edit self, seat: Seat, command: Command) -> Report fails Refu
   claim if seat is :gm and moves_fight_on(old self, command) { succeeds }
   claim if succeeds { result.flow() == expected_flow(old self, self, command) }
 
+  // For a newcomer, a round begins just when the players are sent a turn of it.
+  claim if succeeds { @open.tracks_turns(old @open, result.shown) }
+
   // Nobody can send a creature to a square that they know is taken, or is told that a free one is.
   claim if succeeds { not collides(command, (old self).known_to(seat)) }
   claim if fails Refusal.occupied { collides(command, (old self).known_to(seat)) }

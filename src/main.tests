@@ -66,6 +66,13 @@ test "the game master's token may have spaces in it" with scenarios {
   })
 }
 
+test "the longest token that fits on a line signs in" with scenarios {
+  token = "a ".repeat(510) + "z"
+  with_gm_tokens("gm:{token}", () => {
+    expect send("gm", "gm {token}\r\n").starts_with("1 welcome gm\n")
+  })
+}
+
 const controls = ascii_set_where(byte => byte < ' ' or byte == 127)
 
 test "the server doesn't start with a control character in a token" with scenarios {

@@ -27,6 +27,9 @@ pub type Scene {
   claim every later in 0..@creatures.size {
     every earlier in 0..later { @creatures[earlier].name != @creatures[later].name }
   }
+  claim every action in @stack.actions {
+    any creature in @creatures { creature.name == action.deed.actor.name }
+  }
   claim if @walk is some(walk) {
     @stack.actions.first() is some(action)
       and action.id == walk.id
@@ -61,7 +64,11 @@ pub fn Scene.new(is_hidden: Bool) -> Scene { Scene { stack: Stack(is_hidden) } }
 
 pub fn Scene.has(self, name: Name) -> Bool { @creatures.any(creature => creature.name == name) }
 
-pub fn Scene.names(self) -> Set<Name> { Set.of(@creatures.map(creature => creature.name)) }
+pub fn Scene.names(self) -> Set<Name> {
+  claim every name: Name { result.has(name) == @has(name) }
+
+  Set.of(@creatures.map(creature => creature.name))
+}
 
 fn Scene.position_of(self, name: Name) -> Int {
   @creatures.find_where(creature => creature.name == name) else fail Refusal.unknown_creature
@@ -86,6 +93,7 @@ pub fn Scene.admit(edit self, take creature: Creature, has_turn: Bool = false) -
   claim @creatures.has(creature) and every other in old @creatures { @creatures.has(other) }
   claim every other in @creatures { other == creature or (old @creatures).has(other) }
   claim @round == max(old @round, creature.next_round - 1)
+  claim @tracks_turns(old self, result)
   claim @turn == if has_turn { some(creature.name) } else { old @turn }
 
   var notices: List<Notice> = [Notice { event: :entered(creature.entrant(), creature.controller) }]
@@ -171,6 +179,15 @@ pub spec fn may_go_before(creature: Creature, other: Creature) -> Bool {
         or (other.score == creature.score and other.name >= creature.name)))
 }
 
+// Each `turn` among the notices has set the announced round, and nothing else has changed it.
+pub spec fn Scene.tracks_turns(self, was: Scene, notices: [Notice]) -> Bool {
+  (every notice in notices {
+    not (notice.event is :turn(_, round) and round != @announced_round)
+  })
+    and (@announced_round == was.announced_round
+      or any notice in notices { notice.event is :turn(_, _) })
+}
+
 // A new creature waits for the next round, unless no turn of this one has been announced and
 // someone here is still due in it.
 pub fn Scene.round_to_join(self) -> Int {
@@ -243,10 +260,16 @@ pub fn Scene.play(
   backdrop: Backdrop = Backdrop {},
 ) -> List<Notice> {
   claim if succeeds { @may_send(result) }
+  claim if succeeds { @tracks_turns(old self, result) }
   claim if fails { self == old self }
   claim never fails Refusal.occupied
   claim if seat is :gm and move is :end_turn {
     succeeds == (old @has(name) and old @turn == name and (old @stack.actions).is_empty())
+  }
+
+  claim if seat is :gm and move is :pass(id) | :time_out(id) {
+    succeeds
+      == ((old @offer(backdrop)) is some(offer) and offer.creature == name and offer.id == id)
   }
 
   claim if succeeds {
@@ -298,6 +321,7 @@ pub fn Scene.play(
     }
   }
 
+  // A pass declines what was on offer, and keeps what was declined for every pending action.
   claim if succeeds and move is :pass(id) | :time_out(id) {
     (old @cue(backdrop)) is some(cue) and cue.action.id == id and every at, was in old @creatures {
       was.name != name
@@ -480,8 +504,7 @@ pub fn Scene.offer(self, backdrop: Backdrop = Backdrop {}) -> Offer? {
   }
 }
 
-// An answer names its action, so one that comes late can't be taken for an answer about
-// another.
+// An answer names its action, so one that comes late can't be taken for an answer about another.
 fn Scene.cue_offered_to(self, name: Name, id: ActionId, backdrop: Backdrop) -> Cue {
   offer = @offer(backdrop) else fail Refusal.not_offered
   if offer.creature != name or offer.id != id { fail Refusal.not_offered }
@@ -555,6 +578,19 @@ fn Scene.announced_square(self, creature: Creature) -> Square? {
   creature.square
 }
 
+// The event describes one of this scene's creatures, though its trigger or target may name any.
+pub spec fn Scene.is_described_by(self, event: Event) -> Bool {
+  match event {
+    :creature(entrant, _) => @has(entrant.name)
+    :at(name, _) | :trigger(name, _) | :readied(name, _) | :spent(name) | :offer(_, name, _) =>
+      @has(name)
+    :turn(name, _) => @turn == name
+    :pending(action) => @has(action.deed.actor.name)
+    :path(_, _) | :reached(_, _) => true
+    else => false
+  }
+}
+
 pub fn Scene.describe(self, backdrop: Backdrop = Backdrop {}) -> List<Notice> {
   // A `reached` for the backdrop's walk goes with an offer that this scene can't work out alone.
   claim every notice in result {
@@ -564,6 +600,7 @@ pub fn Scene.describe(self, backdrop: Backdrop = Backdrop {}) -> List<Notice> {
   }
 
   claim @hides_progress(result)
+  claim every notice in result { @is_described_by(notice.event) }
 
   round = max(@round, backdrop.round)
   var notices =
@@ -571,6 +608,7 @@ pub fn Scene.describe(self, backdrop: Backdrop = Backdrop {}) -> List<Notice> {
   if @turn is some(name) { notices.push(Notice { event: :turn(name, @round) }) }
   for action in @stack.actions {
     invariant @may_send(notices) and @hides_progress(notices)
+    invariant every notice in notices { @is_described_by(notice.event) }
 
     notices.push(Notice { event: :pending(action) })
     if @walk is some(walk) and walk.id == action.id {
