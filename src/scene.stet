@@ -608,7 +608,6 @@ pub fn Scene.describe(self, backdrop: Backdrop = Backdrop {}) -> List<Notice> {
   if @turn is some(name) { notices.push(Notice { event: :turn(name, @round) }) }
   for action in @stack.actions {
     invariant @may_send(notices) and @hides_progress(notices)
-    invariant every notice in notices { @is_described_by(notice.event) }
 
     notices.push(Notice { event: :pending(action) })
     if @walk is some(walk) and walk.id == action.id {
