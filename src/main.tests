@@ -12,11 +12,26 @@ fn with_gm_tokens(tokens: Str, scenario: fn()) {
 fn with_server(scenario: fn()) { with_gm_tokens("gm:{gm_token}", scenario) }
 
 // Sends text on the named connection, which stays open, and returns what arrives within a second.
+// It's for tests of the exact bytes, such as the messages' numbers.
 fn send(connection: Str, text: Str) -> Text {
   write_bytes(connection, text, 1s).bytes().utf8_lossy()
 }
 
 fn receive(connection: Str) -> Text { send(connection, "") }
+
+// Sends lines that are written with "; " between them, and returns the messages in the same way,
+// without their numbers or any `ok`.
+fn exchange(connection: Str, lines: Str) -> Text {
+  messages_in(send(connection, "{lines.replace("; ", "\n")}\n"))
+}
+
+fn messages_in(received: Str) -> Text {
+  messages = received.lines().map(line => line.cut(' ').1 else panic("no number"))
+  messages.filter(message => message != "ok").join("; ")
+}
+
+// Has the game master send these lines, which all have to be accepted.
+fn set_up(lines: Str) { expect not exchange("gm", lines).contains("error ") }
 
 fn sign_in_gm() {
   expect send("gm", "gm {gm_token}\n").starts_with("1 welcome gm\n")
@@ -35,6 +50,41 @@ fn seat_player(player: Str) -> Text {
   token
 }
 
+fn seat_everyone() {
+  sign_in_gm()
+  for player in ["ann", "bob"] { _ = seat_player(player) }
+}
+
+// ## Starting and stopping
+
+test "the server doesn't start with a bad reaction time" with scenarios {
+  scenarios.run(main, autostart: false, settings: ["GM_TOKENS=gm:{gm_token}"], () => {
+    run = scenarios.run_command("--listen 127.0.0.1:8090 --reaction-time={each("0s", "-1s", "30")}")
+    expect run.exit_code == 2 and run.stderr.contains("--reaction-time has to be")
+  })
+}
+
+test "the server doesn't start with a control character in a token" with scenarios {
+  control = each("\n", "\r", "\t", "\u{1}", "\u{7f}")
+  scenarios.run(main, autostart: false, settings: ["GM_TOKENS=gm:a{control}{gm_token}"], () => {
+    run = scenarios.run_command("--listen 127.0.0.1:8090")
+    expect run.exit_code == 2 and run.stderr.contains("GM_TOKENS")
+  })
+}
+
+test "a shutdown doesn't wait for an idle client" with scenarios {
+  with_server(() => {
+    sign_in_gm()
+    since = checkpoint()
+    send_sigterm()
+    expect since.exit_codes() == [0]
+    expect checkpoint().at - since.at < 1000
+    expect receive("gm") == "0 bye shutdown\n"
+  })
+}
+
+// ## Lines and messages
+
 test "messages are numbered, and a bad line doesn't end a session" with scenarios {
   with_server(() => {
     expect send("gm", "gm {gm_token}\r\n") == "1 welcome gm\n2 round 0\n3 ok\n"
@@ -45,6 +95,30 @@ test "messages are numbered, and a bad line doesn't end a session" with scenario
     expect reply.bytes() == "7 bye quit\n" and reply.is_closed()
   })
 }
+
+test "a line that's too long ends the connection" with scenarios {
+  with_server(() => {
+    sign_in_gm()
+    expect send("gm", "say {"a".repeat(1020)}\n").ends_with(" ok\n")
+    expect send("gm", "say {"a".repeat(1021)}\n") == "0 bye too_long\n"
+  })
+}
+
+test "players talk, and the game master sees them come and go" with scenarios {
+  with_server(() => {
+    sign_in_gm()
+    _ = seat_player("ann")
+    expect receive("gm").ends_with(" connected ann\n")
+    expect send("ann", "say hello\n").contains(" said ann hello\n")
+    expect receive("gm").ends_with(" said ann hello\n")
+    expect send("ann", each("invite eve\n", "kick ann\n")).contains(" error gm_only ")
+
+    close("ann")
+    expect receive("gm").ends_with(" disconnected ann\n")
+  })
+}
+
+// ## Signing in
 
 test "a connection has to begin with a valid token" with scenarios {
   with_server(() => {
@@ -75,14 +149,6 @@ test "the longest token that fits on a line signs in" with scenarios {
 
 const controls = ascii_set_where(byte => byte < ' ' or byte == 127)
 
-test "the server doesn't start with a control character in a token" with scenarios {
-  control = each("\n", "\r", "\t", "\u{1}", "\u{7f}")
-  scenarios.run(main, autostart: false, settings: ["GM_TOKENS=gm:a{control}{gm_token}"], () => {
-    run = scenarios.run_command("--listen 127.0.0.1:8090")
-    expect run.exit_code == 2 and run.stderr.contains("GM_TOKENS")
-  })
-}
-
 test "any token that fits on a line signs in, but only as it was set" (parts: List<Text>)
     with scenarios {
   gap = each(" ", "  ")
@@ -99,54 +165,6 @@ test "any token that fits on a line signs in, but only as it was set" (parts: Li
   })
 }
 
-test "a new connection takes over its seat" with scenarios {
-  with_server(() => {
-    sign_in_gm()
-    expect send("laptop", "gm {gm_token}\n").starts_with("1 welcome gm\n")
-    expect receive("gm").ends_with(" bye replaced\n")
-  })
-}
-
-test "a line that's too long ends the connection" with scenarios {
-  with_server(() => {
-    sign_in_gm()
-    expect send("gm", "say {"a".repeat(1020)}\n").ends_with(" ok\n")
-    expect send("gm", "say {"a".repeat(1021)}\n") == "0 bye too_long\n"
-  })
-}
-
-test "the server doesn't start with a bad reaction time" with scenarios {
-  scenarios.run(main, autostart: false, settings: ["GM_TOKENS=gm:{gm_token}"], () => {
-    run = scenarios.run_command("--listen 127.0.0.1:8090 --reaction-time={each("0s", "-1s", "30")}")
-    expect run.exit_code == 2 and run.stderr.contains("--reaction-time has to be")
-  })
-}
-
-test "a shutdown doesn't wait for an idle client" with scenarios {
-  with_server(() => {
-    sign_in_gm()
-    since = checkpoint()
-    send_sigterm()
-    expect since.exit_codes() == [0]
-    expect checkpoint().at - since.at < 1000
-    expect receive("gm") == "0 bye shutdown\n"
-  })
-}
-
-test "players talk, and the game master sees them come and go" with scenarios {
-  with_server(() => {
-    sign_in_gm()
-    _ = seat_player("ann")
-    expect receive("gm").ends_with(" connected ann\n")
-    expect send("ann", "say hello\n").contains(" said ann hello\n")
-    expect receive("gm").ends_with(" said ann hello\n")
-    expect send("ann", each("invite eve\n", "kick ann\n")).contains(" error gm_only ")
-
-    close("ann")
-    expect receive("gm").ends_with(" disconnected ann\n")
-  })
-}
-
 test "a player's token doesn't sign in the game master" with scenarios {
   with_server(() => {
     sign_in_gm()
@@ -158,7 +176,7 @@ test "a kick or a new invitation revokes a token at once" with scenarios {
   with_server(() => {
     sign_in_gm()
     token = seat_player("ann")
-    _ = send("gm", each("kick ann\n", "invite ann\n"))
+    set_up(each("kick ann", "invite ann"))
     expect receive("ann").ends_with(" bye revoked\n")
     expect send("again", "join {token}\n") == "0 bye denied\n"
   })
@@ -174,45 +192,17 @@ test "the table seats 32 players" with scenarios {
   })
 }
 
-test "a player who floods the table is slowed down, and loses no line" with scenarios {
-  with_server(() => {
-    sign_in_gm()
-    _ = seat_player("ann")
-    since = checkpoint()
-    reply = scenarios.write_bytes_until(
-      "ann",
-      "say spam\n".repeat(200) + "quit\n",
-      20s,
-      sent => sent.is_closed(),
-    )
-    expect reply.bytes().utf8_lossy().count("said ann spam") == 200
-    expect checkpoint().at - since.at >= 4000
-  })
-}
-
-test "a player who floods the table with sign-ins is told to try later" with scenarios {
-  with_server(() => {
-    sign_in_gm()
-    token = invite("ann")
-    replies = tasks.map_index(150, number => send("ann{number}", "join {token}\n"))
-    expect replies.count(reply => reply.starts_with("1 welcome ann\n")) == 100
-    expect replies.count(reply => reply == "0 bye try_later\n") == 50
-
-    wait(1s)
-    expect send("ann", "join {token}\n").starts_with("1 welcome ann\n")
-  })
-}
-
 test "a player who reconnects keeps their creature, and is shown the fight" with scenarios {
   with_server(() => {
     sign_in_gm()
     token = seat_player("ann")
-    expect send("gm", "add elf 20 party\nassign elf anne\n").contains(" error unknown_player ")
-    _ = send("gm", "assign elf ann\n")
+    set_up("add elf 20 party")
+    expect exchange("gm", "assign elf anne").starts_with("error unknown_player ")
+    set_up("assign elf ann")
     expect receive("ann") == "4 entered elf 20 party gm\n5 assigned elf ann\n"
 
     close("ann")
-    _ = send("gm", "next\n")
+    set_up("next")
     expect send("ann", "join {token}\n")
       == "1 welcome ann\n2 round 1\n3 creature elf 20 party ann\n4 turn elf round 1\n5 ok\n"
     expect send("ann", "end elf\n") == "6 ended elf\n7 ok\n"
@@ -221,31 +211,20 @@ test "a player who reconnects keeps their creature, and is shown the fight" with
 
 // ## Creatures that are out of sight
 
-// Sends lines that are written with "; " between them, and returns the messages in the same way,
-// without their numbers or any `ok`.
-fn exchange(connection: Str, lines: Str) -> Text {
-  messages_in(send(connection, "{lines.replace("; ", "\n")}\n"))
-}
-
-fn messages_in(received: Str) -> Text {
-  messages = received.lines().map(line => line.cut(' ').1 else panic("no number"))
-  messages.filter(message => message != "ok").join("; ")
-}
-
 test "a player is shown a trigger only while the creature that it names is visible" with scenarios {
   with_server(() => {
     sign_in_gm()
     token = invite("ann")
     parry = "trigger elf parry when assassin attack"
-    _ = exchange("gm", "add elf 18 party; add assassin 5 horde; {parry}")
-    _ = exchange("gm", "hide assassin; assign elf ann")
+    set_up("add elf 18 party; add assassin 5 horde; {parry}")
+    set_up("hide assassin; assign elf ann")
     alone = "round 0; creature elf 18 party ann"
     expect exchange("ann", "join {token}") == "welcome ann; {alone}"
     expect exchange("gm", "look").contains("; {parry}; ")
 
-    _ = exchange("gm", "reveal assassin")
+    set_up("reveal assassin")
     expect exchange("ann", "look").ends_with("{alone}; {parry}; creature assassin 5 horde gm")
-    _ = exchange("gm", "remove assassin")
+    set_up("remove assassin")
     expect exchange("ann", "look") == "left assassin; {alone}"
   })
 }
@@ -254,8 +233,8 @@ test "a readied action and a target still work when a player can't be shown them
   with_server(() => {
     sign_in_gm()
     token = invite("ann")
-    _ = exchange("gm", "add elf 18 party; add orc 12 horde; add spy 5 guild; assign elf ann; next")
-    _ = exchange("gm", "ready elf guard when any attack spy; next; act orc attack spy; hide spy")
+    set_up("add elf 18 party; add orc 12 horde; add spy 5 guild; assign elf ann; next")
+    set_up("ready elf guard when any attack spy; next; act orc attack spy; hide spy")
     expect exchange("ann", "join {token}")
       == "welcome ann; round 1; creature elf 18 party ann; creature orc 12 horde gm; "
         + "turn orc round 1; pending 1 orc attack; offer 1 elf guard"
@@ -269,7 +248,7 @@ test "a readied action and a target still work when a player can't be shown them
   })
 }
 
-// ## Silent players and races
+// ## Offers and silent players
 
 // The orc has declared a move. Ann's elf has been offered a reaction, and Bob's dwarf is next.
 // Returns Ann's token.
@@ -277,12 +256,9 @@ fn open_window() -> Text {
   sign_in_gm()
   token = seat_player("ann")
   _ = seat_player("bob")
-  _ = send(
-    "gm",
-    "add orc 20 horde\nadd elf 10 party\nadd dwarf 5 party\nassign elf ann\nassign dwarf bob\n",
-  )
-  _ = send("gm", "trigger elf hit when enemy move\ntrigger dwarf hit when enemy move\n")
-  expect send("gm", "next\nact orc move\n").contains(" offer 1 elf hit\n")
+  set_up("add orc 20 horde; add elf 10 party; add dwarf 5 party; assign elf ann; assign dwarf bob")
+  set_up("trigger elf hit when enemy move; trigger dwarf hit when enemy move; next")
+  expect exchange("gm", "act orc move") == "declared 1 orc move; offer 1 elf hit"
   token
 }
 
@@ -302,112 +278,13 @@ test "a silent player passes after 30 seconds, and the next gets as long" with s
   })
 }
 
-test "a timeout holds for the whole walk, and no other player hears of the stop" with scenarios {
-  with_server(() => {
-    sign_in_gm()
-    _ = seat_player("ann")
-    _ = seat_player("bob")
-    _ = send("gm", "add elf 18 party\nadd orc 12 horde\nassign elf ann\nassign orc bob\n")
-    _ = send("gm", "place elf 0 0\nplace orc 3 1\ntrigger orc hit when any move within 1\nnext\n")
-    expect send("ann", "walk elf 6 0\n").ends_with("12 path 1 6 0\n13 ok\n")
-    _ = send("gm", "advance 1\n")
-    wait(31s)
-    expect receive("bob").ends_with("14 reached 1 2 0\n15 offer 1 orc hit\n16 timeout 1 orc\n")
-
-    _ = send("gm", "advance 1\nresolve 1\n")
-    expect receive("bob") == "17 at elf 6 0\n18 resolved 1\n"
-    expect receive("ann") == "14 at elf 6 0\n15 resolved 1\n"
-  })
-}
-
-// The orc has set out on a walk past Ann's elf, which so far has only been offered a shout.
-fn walk_past_elf() {
-  sign_in_gm()
-  _ = seat_player("ann")
-  _ = exchange("gm", "add orc 12 horde; add elf 1 party; assign elf ann")
-  _ = exchange("gm", "place orc 0 0; place elf 3 1; trigger elf shout when enemy move")
-  _ = exchange("gm", "trigger elf swipe when enemy move leaving 1; next; walk orc 9 0")
-  expect receive("ann").ends_with(" offer 1 elf shout\n")
-}
-
-fn advance_to_swipe() {
-  _ = receive("gm")
-  expect exchange("gm", "advance 1") == "reached 1 4 0; offer 1 elf swipe"
-  expect messages_in(receive("ann")) == "reached 1 4 0; offer 1 elf swipe"
-}
-
-test "a pass saves the reaction for a kind that hasn't been offered yet" with scenarios {
-  with_server(() => {
-    walk_past_elf()
-    expect exchange("ann", "pass 1 elf") == "passed 1 elf"
-    advance_to_swipe()
-    expect exchange("ann", "react 1 elf shout").starts_with("error not_offered ")
-
-    caught = "at orc 4 0; suspended 1; declared 2 elf swipe orc interrupting 1"
-    expect exchange("ann", "react 1 elf swipe") == caught
-    expect messages_in(receive("gm")) == "{caught}; ruling 2"
-  })
-}
-
-test "a timeout and a pass each decline what was offered, for just that action" with scenarios {
-  with_server(() => {
-    walk_past_elf()
-    wait(30s)
-    expect messages_in(receive("ann")) == "timeout 1 elf"
-    advance_to_swipe()
-    expect exchange("ann", "pass 1 elf") == "passed 1 elf"
-
-    _ = receive("gm")
-    expect exchange("gm", "advance 1") == "reached 1 9 0; ruling 1"
-    _ = exchange("gm", "resolve 1; walk orc 9 9")
-    expect receive("ann").ends_with(" offer 2 elf shout\n")
-  })
-}
-
-// It's the turn of Ann's elf on 0 0, Bob's orc is on 3 0, and everyone has read their lines.
-fn set_up_standoff() {
-  sign_in_gm()
-  _ = seat_player("ann")
-  _ = seat_player("bob")
-  _ = send("gm", "add elf 18 party\nadd orc 12 horde\nassign elf ann\nassign orc bob\n")
-  _ = send("gm", "place elf 0 0\nplace orc 3 0\nnext\n")
-  for player in ["ann", "bob"] { expect receive(player).ends_with("10 turn elf round 1\n") }
-}
-
-test "a line for a taken square changes nothing, and only its sender hears of it" with scenarios {
-  with_server(() => {
-    set_up_standoff()
-    refusal = "error occupied another creature stands on that square\n"
-    expect send("ann", "walk elf 3 0\n") == "11 {refusal}"
-    expect send("gm", "walk elf 5 5 3 0\nplace elf 3 0\n") == "24 {refusal}25 {refusal}"
-    expect send("ann", "walk elf 2 0\n") == "12 declared 1 elf move\n13 path 1 2 0\n14 ok\n"
-    expect receive("bob") == "11 declared 1 elf move\n12 path 1 2 0\n"
-    expect receive("gm") == "26 declared 1 elf move\n27 path 1 2 0\n28 reached 1 0 0\n29 ruling 1\n"
-  })
-}
-
-test "a walk that races a placing for its square is refused only if it comes second"
-    with scenarios {
-  with_server(() => {
-    set_up_standoff()
-    lines = [("ann", "walk elf 2 0\n"), ("gm", "place orc 2 0\n")]
-    replies = simulate(only: [], () => tasks.map(lines, ((name, line)) => send(name, line)))
-    expect receive("bob")
-      == if replies[0].contains(" error occupied ") {
-        "11 at orc 2 0\n"
-      } else {
-        "11 declared 1 elf move\n12 path 1 2 0\n13 at orc 2 0\n"
-      }
-  })
-}
-
 test "a dropped player can come back to an offer, but gains no time" with scenarios {
   with_server(() => {
     token = open_window()
     close("ann")
     wait(20s)
     expect send("ann", "join {token}\n").contains(" offer 1 elf hit\n")
-    _ = send("gm", "add imp 1 horde\n")
+    set_up("add imp 1 horde")
     wait(10s)
     expect receive("ann").ends_with(" timeout 1 elf\n")
   })
@@ -445,6 +322,136 @@ test "only one of several answers to an offer counts" with scenarios {
   })
 }
 
+// ## What a pass or a timeout declines
+
+test "a timeout holds for the whole walk, and no other player hears of the stop" with scenarios {
+  with_server(() => {
+    seat_everyone()
+    set_up("add elf 18 party; add orc 12 horde; assign elf ann; assign orc bob")
+    set_up("place elf 0 0; place orc 3 1; trigger orc hit when any move within 1; next")
+    expect send("ann", "walk elf 6 0\n").ends_with("12 path 1 6 0\n13 ok\n")
+    set_up("advance 1")
+    wait(31s)
+    expect receive("bob").ends_with("14 reached 1 2 0\n15 offer 1 orc hit\n16 timeout 1 orc\n")
+
+    set_up("advance 1; resolve 1")
+    expect receive("bob") == "17 at elf 6 0\n18 resolved 1\n"
+    expect receive("ann") == "14 at elf 6 0\n15 resolved 1\n"
+  })
+}
+
+// The orc has set out on a walk past Ann's elf, which so far has only been offered a shout.
+fn walk_past_elf() {
+  sign_in_gm()
+  _ = seat_player("ann")
+  set_up("add orc 12 horde; add elf 1 party; assign elf ann")
+  set_up("place orc 0 0; place elf 3 1; trigger elf shout when enemy move")
+  set_up("trigger elf swipe when enemy move leaving 1; next; walk orc 9 0")
+  expect receive("ann").ends_with(" offer 1 elf shout\n")
+}
+
+fn advance_to_swipe() {
+  _ = receive("gm")
+  expect exchange("gm", "advance 1") == "reached 1 4 0; offer 1 elf swipe"
+  expect messages_in(receive("ann")) == "reached 1 4 0; offer 1 elf swipe"
+}
+
+test "a pass saves the reaction for a kind that hasn't been offered yet" with scenarios {
+  with_server(() => {
+    walk_past_elf()
+    expect exchange("ann", "pass 1 elf") == "passed 1 elf"
+    advance_to_swipe()
+    expect exchange("ann", "react 1 elf shout").starts_with("error not_offered ")
+
+    caught = "at orc 4 0; suspended 1; declared 2 elf swipe orc interrupting 1"
+    expect exchange("ann", "react 1 elf swipe") == caught
+    expect messages_in(receive("gm")) == "{caught}; ruling 2"
+  })
+}
+
+test "a timeout and a pass each decline what was offered, for just that action" with scenarios {
+  with_server(() => {
+    walk_past_elf()
+    wait(30s)
+    expect messages_in(receive("ann")) == "timeout 1 elf"
+    advance_to_swipe()
+    expect exchange("ann", "pass 1 elf") == "passed 1 elf"
+
+    _ = receive("gm")
+    expect exchange("gm", "advance 1") == "reached 1 9 0; ruling 1"
+    set_up("resolve 1; walk orc 9 9")
+    expect receive("ann").ends_with(" offer 2 elf shout\n")
+  })
+}
+
+// ## Taken squares
+
+// It's the turn of Ann's elf on 0 0, Bob's orc is on 3 0, and everyone has read their lines.
+fn set_up_standoff() {
+  seat_everyone()
+  set_up("add elf 18 party; add orc 12 horde; assign elf ann; assign orc bob")
+  set_up("place elf 0 0; place orc 3 0; next")
+  for player in ["ann", "bob"] { expect receive(player).ends_with("10 turn elf round 1\n") }
+}
+
+test "a line for a taken square changes nothing, and only its sender hears of it" with scenarios {
+  with_server(() => {
+    set_up_standoff()
+    refusal = "error occupied another creature stands on that square\n"
+    expect send("ann", "walk elf 3 0\n") == "11 {refusal}"
+    expect send("gm", "walk elf 5 5 3 0\nplace elf 3 0\n") == "24 {refusal}25 {refusal}"
+    expect send("ann", "walk elf 2 0\n") == "12 declared 1 elf move\n13 path 1 2 0\n14 ok\n"
+    expect receive("bob") == "11 declared 1 elf move\n12 path 1 2 0\n"
+    expect receive("gm") == "26 declared 1 elf move\n27 path 1 2 0\n28 reached 1 0 0\n29 ruling 1\n"
+  })
+}
+
+test "a walk that races a placing for its square is refused only if it comes second"
+    with scenarios {
+  with_server(() => {
+    set_up_standoff()
+    lines = [("ann", "walk elf 2 0\n"), ("gm", "place orc 2 0\n")]
+    replies = simulate(only: [], () => tasks.map(lines, ((name, line)) => send(name, line)))
+    expect receive("bob")
+      == if replies[0].contains(" error occupied ") {
+        "11 at orc 2 0\n"
+      } else {
+        "11 declared 1 elf move\n12 path 1 2 0\n13 at orc 2 0\n"
+      }
+  })
+}
+
+// ## Players who flood the table or stop reading
+
+test "a player who floods the table is slowed down, and loses no line" with scenarios {
+  with_server(() => {
+    sign_in_gm()
+    _ = seat_player("ann")
+    since = checkpoint()
+    reply = scenarios.write_bytes_until(
+      "ann",
+      "say spam\n".repeat(200) + "quit\n",
+      20s,
+      sent => sent.is_closed(),
+    )
+    expect reply.bytes().utf8_lossy().count("said ann spam") == 200
+    expect checkpoint().at - since.at >= 4000
+  })
+}
+
+test "a player who floods the table with sign-ins is told to try later" with scenarios {
+  with_server(() => {
+    sign_in_gm()
+    token = invite("ann")
+    replies = tasks.map_index(150, number => send("ann{number}", "join {token}\n"))
+    expect replies.count(reply => reply.starts_with("1 welcome ann\n")) == 100
+    expect replies.count(reply => reply == "0 bye try_later\n") == 50
+
+    wait(1s)
+    expect send("ann", "join {token}\n").starts_with("1 welcome ann\n")
+  })
+}
+
 test "a player who stops reading holds nobody up, and is told when they've lost messages"
     with scenarios {
   with_server(() => {
@@ -459,6 +466,14 @@ test "a player who stops reading holds nobody up, and is told when they've lost 
 }
 
 // ## Connections that have lost their seat
+
+test "a new connection takes over its seat" with scenarios {
+  with_server(() => {
+    sign_in_gm()
+    expect send("laptop", "gm {gm_token}\n").starts_with("1 welcome gm\n")
+    expect receive("gm").ends_with(" bye replaced\n")
+  })
+}
 
 test "a stalled connection doesn't outlast the one that replaced it" with scenarios {
   with_server(() => {

@@ -7,7 +7,7 @@ import net
 import settings
 import server/listener
 
-const gm_token = "0123456789abcdef0123456789abcdef"
+const gm_token: Literal = "0123456789abcdef0123456789abcdef"
 const player_count = 32
 const creature_count = 200
 
@@ -178,7 +178,7 @@ fn main() {
   start = exec.Start {
     output: :pipe,
     error: :inherit,
-    settings: [exec.EnvVar { name: "GM_TOKENS", value: "gm:0123456789abcdef0123456789abcdef" }],
+    settings: [exec.EnvVar { name: "GM_TOKENS", value: "gm:{gm_token}" }],
   }
 
   :started(server) = exec.start(command, start) else panic("the server didn't start")
