@@ -247,6 +247,15 @@ test "a readied action and a trigger share the round's one reaction" {
   expect fight.look("ann").contains("readied elf shoot")
 }
 
+test "a readied action is the one that's used if a trigger offers its kind too" {
+  var fight = skirmish()
+  fight.run("next; trigger elf shoot when enemy any; ready elf shoot when orc move; next")
+  expect fight.send("gm", "act orc move", "ann") == "declared 1 orc move; offer 1 elf shoot"
+  expect fight.send("ann", "react 1 elf shoot").starts_with("suspended 1; ")
+  expect fight.look("ann").contains("; trigger elf shoot when enemy any; spent elf; ")
+  expect not fight.look("ann").contains("readied")
+}
+
 test "a readied action lasts into the next round, and lapses at its creature's turn" {
   var fight = overwatch()
   fight.run("add hawk 30 horde; end orc; next; end dwarf; next")

@@ -5,9 +5,11 @@ import server/scenarios { checkpoint, close, send_sigterm, wait, write_bytes }
 
 const gm_token = "0123456789abcdef0123456789abcdef"
 
-fn with_gm_tokens(tokens: Str, scenario: fn()) {
-  scenarios.run(main, settings: ["--listen", "127.0.0.1:8090", "GM_TOKENS={tokens}"], scenario)
+fn with_settings(settings: List<Text>, scenario: fn()) {
+  scenarios.run(main, settings: ["--listen", "127.0.0.1:8090"] + settings, scenario)
 }
+
+fn with_gm_tokens(tokens: Str, scenario: fn()) { with_settings(["GM_TOKENS={tokens}"], scenario) }
 
 fn with_server(scenario: fn()) { with_gm_tokens("gm:{gm_token}", scenario) }
 
@@ -23,6 +25,11 @@ fn receive(connection: Str) -> Text { send(connection, "") }
 // without their numbers or any `ok`.
 fn exchange(connection: Str, lines: Str) -> Text {
   messages_in(send(connection, "{lines.replace("; ", "\n")}\n"))
+}
+
+// The messages that have arrived since the connection last read. It takes a tenth of a second.
+fn news(connection: Str) -> Text {
+  messages_in(write_bytes(connection, "", 100ms).bytes().utf8_lossy())
 }
 
 fn messages_in(received: Str) -> Text {
@@ -53,6 +60,16 @@ fn seat_player(player: Str) -> Text {
 fn seat_everyone() {
   sign_in_gm()
   for player in ["ann", "bob"] { _ = seat_player(player) }
+}
+
+// It's the turn of Ann's elf, and the game master's orc is next. Bob has no creature.
+fn begin_fight() {
+  seat_everyone()
+  set_up("add elf 18 party; add orc 12 horde; assign elf ann; next")
+}
+
+fn catch_up() {
+  for connection in ["gm", "ann", "bob"] { _ = news(connection) }
 }
 
 // ## Starting and stopping
@@ -182,6 +199,21 @@ test "a kick or a new invitation revokes a token at once" with scenarios {
   })
 }
 
+test "a kicked player keeps their creature, and can be invited back" with scenarios {
+  with_server(() => {
+    begin_fight()
+    set_up("kick ann")
+    expect exchange("bob", "look").contains("; creature elf 18 party ann; ")
+    expect exchange("gm", "assign orc ann").contains("error unknown_player ")
+
+    close("ann")
+    _ = seat_player("ann")
+    catch_up()
+    expect exchange("ann", "end elf") == "ended elf"
+    expect news("gm") == "ended elf" and news("bob") == "ended elf"
+  })
+}
+
 test "the table seats 32 players" with scenarios {
   with_server(() => {
     sign_in_gm()
@@ -244,7 +276,7 @@ test "a readied action and a target still work when a player can't be shown them
 
     guarded = "suspended 1; declared 2 elf guard orc interrupting 1"
     expect exchange("ann", "react 1 elf guard") == guarded
-    expect messages_in(receive("gm")) == "{guarded}; ruling 2"
+    expect news("gm") == "{guarded}; ruling 2"
   })
 }
 
@@ -275,6 +307,46 @@ test "a silent player passes after 30 seconds, and the next gets as long" with s
     expect receive("bob").ends_with(" offer 1 dwarf hit\n")
     wait(3s)
     expect receive("gm").ends_with(" ruling 1\n")
+  })
+}
+
+// Runs the scenario with a reaction time of 3 seconds, just after Ann has read an offer.
+fn with_hurried_offer(scenario: fn()) {
+  with_settings(["--reaction-time", "3s", "GM_TOKENS=gm:{gm_token}"], () => {
+    begin_fight()
+    set_up("trigger elf hit when enemy move; end elf; next")
+    catch_up()
+    set_up("act orc move")
+    expect news("ann") == "declared 1 orc move; offer 1 elf hit"
+    expect news("bob") == "declared 1 orc move"
+    scenario()
+  })
+}
+
+test "the reaction time can be set" with scenarios {
+  with_hurried_offer(() => {
+    wait(2s)
+    for connection in ["gm", "ann", "bob"] { expect news(connection) == "" }
+    wait(1s)
+    expect news("ann") == "timeout 1 elf"
+    expect news("gm") == "timeout 1 elf; ruling 1"
+    expect news("bob") == ""
+  })
+}
+
+test "an offer that changes hands gives its new player the full time" with scenarios {
+  with_hurried_offer(() => {
+    wait(2s)
+    set_up("assign elf bob")
+    expect news("ann") == "assigned elf bob; withdrawn 1 elf"
+    expect news("bob") == "assigned elf bob; offer 1 elf hit"
+    expect exchange("ann", "react 1 elf hit").starts_with("error not_yours ")
+
+    wait(2s)
+    expect news("bob") == ""
+    wait(1s)
+    expect news("bob") == "timeout 1 elf"
+    expect news("ann") == ""
   })
 }
 
@@ -324,6 +396,21 @@ test "only one of several answers to an offer counts" with scenarios {
 
 // ## What a pass or a timeout declines
 
+test "a readied action is declined with its kind, and stays readied" with scenarios {
+  with_server(() => {
+    begin_fight()
+    set_up("place orc 0 0; place elf 3 1; trigger elf swipe when enemy move")
+    set_up("ready elf swipe when enemy move leaving 1; next; walk orc 9 0")
+    expect news("ann").ends_with("; reached 1 0 0; offer 1 elf swipe")
+    expect exchange("ann", "pass 1 elf") == "passed 1 elf"
+
+    catch_up()
+    expect exchange("gm", "advance 1") == "reached 1 9 0; ruling 1"
+    expect news("ann") == "" and news("bob") == ""
+    expect exchange("ann", "look").contains("; readied elf swipe when enemy move leaving 1; ")
+  })
+}
+
 test "a timeout holds for the whole walk, and no other player hears of the stop" with scenarios {
   with_server(() => {
     seat_everyone()
@@ -353,7 +440,7 @@ fn walk_past_elf() {
 fn advance_to_swipe() {
   _ = receive("gm")
   expect exchange("gm", "advance 1") == "reached 1 4 0; offer 1 elf swipe"
-  expect messages_in(receive("ann")) == "reached 1 4 0; offer 1 elf swipe"
+  expect news("ann") == "reached 1 4 0; offer 1 elf swipe"
 }
 
 test "a pass saves the reaction for a kind that hasn't been offered yet" with scenarios {
@@ -365,7 +452,7 @@ test "a pass saves the reaction for a kind that hasn't been offered yet" with sc
 
     caught = "at orc 4 0; suspended 1; declared 2 elf swipe orc interrupting 1"
     expect exchange("ann", "react 1 elf swipe") == caught
-    expect messages_in(receive("gm")) == "{caught}; ruling 2"
+    expect news("gm") == "{caught}; ruling 2"
   })
 }
 
@@ -373,7 +460,7 @@ test "a timeout and a pass each decline what was offered, for just that action" 
   with_server(() => {
     walk_past_elf()
     wait(30s)
-    expect messages_in(receive("ann")) == "timeout 1 elf"
+    expect news("ann") == "timeout 1 elf"
     advance_to_swipe()
     expect exchange("ann", "pass 1 elf") == "passed 1 elf"
 
@@ -472,6 +559,15 @@ test "a new connection takes over its seat" with scenarios {
     sign_in_gm()
     expect send("laptop", "gm {gm_token}\n").starts_with("1 welcome gm\n")
     expect receive("gm").ends_with(" bye replaced\n")
+  })
+}
+
+test "all of the game master's tokens share one seat" with scenarios {
+  with_gm_tokens("desk:correct horse battery staple,laptop:{gm_token}", () => {
+    expect exchange("desk", "gm correct horse battery staple; add orc 12 horde")
+      == "welcome gm; round 0; entered orc 12 horde gm"
+    expect exchange("laptop", "gm {gm_token}") == "welcome gm; round 0; creature orc 12 horde gm"
+    expect news("desk") == "bye replaced"
   })
 }
 
