@@ -1,46 +1,5 @@
 // Fights written as the lines that clients send and receive.
-import ./parse
-import ./words { Name }
-
-fn seat_of(word: Str) -> Seat {
-  if word == "gm" { :gm } else { :player(Name.of(word) else panic("not a name")) }
-}
-
-// Carries out a line from `sender`, and returns what `listener` is told, or else the refusal.
-fn Fight.send(edit self, sender: Str, line: Str, listener: Str = "gm") -> Text {
-  some(:fight(command)) = parse.request(line) else panic("not a command")
-  var draft = copy self
-  report = draft.apply(seat_of(sender), command) catch refusal { return "error {refusal.name}" }
-  self = draft
-  report.lines_for(seat_of(listener)).join("; ")
-}
-
-// Runs the game master's lines, which all have to be accepted.
-fn Fight.run(edit self, lines: Str) {
-  for line in lines.split(';') { expect not @send("gm", line).starts_with("error") }
-}
-
-fn Fight.look(self, listener: Str) -> Text { @describe().lines_for(seat_of(listener)).join("; ") }
-
-// Ann plays the elf, Bob plays the dwarf, and the game master plays the orc.
-fn skirmish() -> Fight {
-  var fight = Fight()
-  fight.run("add orc 10 horde; add dwarf 5 party; add elf 20 party")
-  fight.run("assign elf ann; assign dwarf bob")
-  fight
-}
-
-// Starts and ends `count` turns, and returns how each was announced.
-fn Fight.take_turns(edit self, count: Int) -> Text {
-  var turns = List<Text>()
-  for _ in 0..count {
-    turn = @send("gm", "next").cut_text("turn ").1 else panic("no turn")
-    @run("end {turn.cut(' ').0}")
-    turns.push(turn.cut(';').0.replace(" round ", ":"))
-  }
-
-  turns.join(" ")
-}
+import ./harness { TestFight, Told, skirmish, to_all }
 
 // ## Turns
 
@@ -58,7 +17,7 @@ test "a latecomer waits for the next round, and a removed creature loses its tur
 }
 
 test "a turn has to end before the next begins" {
-  var fight = Fight()
+  var fight = TestFight()
   expect fight.send("gm", "next") == "error no_creatures"
   fight.run("add orc 1 horde; next")
   expect fight.send("gm", "add orc 2 horde") == "error name_taken"
@@ -132,7 +91,7 @@ test "a creature has room for 16 triggers" {
 
 // The elf has declared a move, which the orc and then the imp may answer with an attack. The dwarf
 // may block an attack on an ally.
-fn provoked() -> Fight {
+fn provoked() -> TestFight {
   var fight = skirmish()
   fight.run(
     "add imp 1 horde; trigger imp attack when enemy move; trigger orc attack when enemy move"
@@ -213,7 +172,7 @@ test "an offer is withdrawn when the game master takes away its grounds" {
 // ## Readied actions
 
 // The elf has readied a shot, and it's the orc's turn.
-fn overwatch() -> Fight {
+fn overwatch() -> TestFight {
   var fight = skirmish()
   fight.run("next; ready elf shoot when enemy move; next")
   fight
@@ -269,7 +228,7 @@ test "a readied action lasts into the next round, and lapses at its creature's t
 // ## Hidden creatures
 
 // A hidden ghost goes first, before the elf.
-fn haunted() -> Fight {
+fn haunted() -> TestFight {
   var fight = skirmish()
   expect fight.send("gm", "add ghost 30 horde hidden", "ann") == ""
   fight
@@ -352,8 +311,8 @@ test "a player's look has a name again once a creature of that name is visible" 
 // ## Newcomers
 
 // A hidden ghost is taking the first turn of the first round, and the elf is due next.
-fn surprise_round() -> Fight {
-  var fight = Fight()
+fn surprise_round() -> TestFight {
+  var fight = TestFight()
   fight.run("add ghost 20 horde hidden; add elf 18 party; next")
   fight
 }
@@ -387,7 +346,7 @@ test "a newcomer never skips a round that only hidden creatures have begun" {
 
 // The elf has declared a move. The orc has passed, and the hidden ghost has been offered a
 // reaction.
-fn ambush() -> Fight {
+fn ambush() -> TestFight {
   var fight = haunted()
   fight.run("trigger ghost grab when enemy move; trigger orc attack when enemy move")
   fight.run("next; end ghost; next")
@@ -454,7 +413,7 @@ test "look shows a spent reaction even before the first visible turn" {
 
 // Ann's elf is hidden. The ghost has begun the second round with a hidden action, which the elf may
 // answer with a lasting trigger or with its readied action.
-fn stalked() -> Fight {
+fn stalked() -> TestFight {
   var fight = haunted()
   fight.run("remove dwarf; trigger elf dodge when enemy any; next; end ghost")
   fight.run("next; ready elf shoot when enemy any; hide elf; next; end orc; next")
@@ -501,8 +460,8 @@ test "the game master can reveal a creature anyway, and it gets no second reacti
 // ## Squares
 
 // It's the turn of Ann's elf, which is three squares from Bob's orc.
-fn duel() -> Fight {
-  var fight = Fight()
+fn duel() -> TestFight {
+  var fight = TestFight()
   fight.run("add elf 18 party; add orc 12 horde; assign elf ann; assign orc bob")
   fight.run("place elf 0 0; place orc 3 1; next")
   fight
@@ -513,7 +472,7 @@ test "the game master places creatures, and a new one has no square" {
   expect fight.send("ann", "place elf 1 1") == "error gm_only"
   expect fight.send("gm", "place imp 1 1") == "error unknown_creature"
   expect fight.send("gm", "add imp 1 horde") == "entered imp 1 horde gm"
-  expect fight.send("gm", "place elf 2 1", each("gm", "ann", "bob")) == "at elf 2 1"
+  expect fight.tell_all("gm", "place elf 2 1") == to_all("at elf 2 1")
   fight.run("trigger orc swipe when enemy move")
   expect fight.look("bob")
     == "round 1; creature elf 18 party ann; at elf 2 1; creature orc 12 horde bob; at orc 3 1; "
@@ -581,12 +540,6 @@ test "a readied action that's out of reach isn't used up by a trigger of its kin
 
 // ## Walks
 
-// Carries out a line, and returns what the game master, Ann and Bob are each told.
-fn Fight.tell_all(edit self, sender: Str, line: Str) -> (Text, Text, Text) {
-  var for_ann = copy self, for_bob = copy self
-  (@send(sender, line), for_ann.send(sender, line, "ann"), for_bob.send(sender, line, "bob"))
-}
-
 // What Ann sees of her walk to 6 0 until its progress is announced.
 const walk_as_declared = "round 1; creature elf 18 party ann; at elf 0 0; "
   + "creature orc 12 horde bob; at orc 3 1; turn elf round 1; pending 1 elf move; path 1 6 0"
@@ -595,14 +548,13 @@ test "a walk turns its corners, and a canceled one ends where it got to" {
   var fight = duel()
   declared = "declared 1 elf move; path 1 2 5 0 5"
   expect fight.tell_all("ann", "walk elf 2 5 0 5")
-    == ("{declared}; reached 1 0 0; ruling 1", declared, declared)
-  expect fight.tell_all("gm", "advance 1 3") == ("reached 1 2 3; ruling 1", "", "")
+    == Told { gm: "{declared}; reached 1 0 0; ruling 1", ann: declared, bob: declared }
+  expect fight.tell_all("gm", "advance 1 3") == Told { gm: "reached 1 2 3; ruling 1" }
   expect fight.send("gm", each("place elf 9 9", "hide elf", "remove elf")) == "error action_pending"
   expect fight.send("gm", "advance 1 3") == "reached 1 1 5; ruling 1"
   expect fight.look("gm").contains("at elf 0 0")
   expect fight.look("gm").ends_with("path 1 2 5 0 5; reached 1 1 5; ruling 1")
-  expect fight.send("gm", "cancel 1 a pit", each("gm", "ann", "bob"))
-    == "at elf 1 5; canceled 1 a pit"
+  expect fight.tell_all("gm", "cancel 1 a pit") == to_all("at elf 1 5; canceled 1 a pit")
   expect fight.look("bob").contains("at elf 1 5")
 }
 
@@ -610,10 +562,10 @@ test "a pass holds for one walk" {
   var fight = duel()
   fight.run("trigger orc swipe when enemy move within 1; walk elf 6 0")
   offered = "reached 1 2 0; offer 1 orc swipe"
-  expect fight.tell_all("gm", "advance 1") == (offered, "", offered)
+  expect fight.tell_all("gm", "advance 1") == Told { gm: offered, bob: offered }
   expect fight.look("bob").ends_with(offered) and fight.look("ann") == walk_as_declared
   expect fight.send("bob", "pass 1 orc") == "passed 1 orc; reached 1 2 0; ruling 1"
-  expect fight.tell_all("gm", "advance 1") == ("reached 1 6 0; ruling 1", "", "")
+  expect fight.tell_all("gm", "advance 1") == Told { gm: "reached 1 6 0; ruling 1" }
   fight.run("resolve 1; walk elf 0 0")
   expect fight.send("gm", "advance 2", "bob") == "reached 2 4 0; offer 2 orc swipe"
 }
@@ -626,12 +578,11 @@ test "a readied action is offered at the path's end" {
   fight.run("next; walk elf 2 0")
   expect fight.send("gm", "advance 1", "bob") == "reached 1 2 0; offer 1 orc stab"
   expect fight.send("gm", each("advance 1", "resolve 1")) == "error window_open"
-  expect fight.tell_all("gm", "place orc 9 9")
-    == (
-      "at orc 9 9; withdrawn 1 orc; reached 1 2 0; ruling 1",
-      "at orc 9 9",
-      "at orc 9 9; withdrawn 1 orc",
-    )
+  expect fight.tell_all("gm", "place orc 9 9") == Told {
+    gm: "at orc 9 9; withdrawn 1 orc; reached 1 2 0; ruling 1",
+    ann: "at orc 9 9",
+    bob: "at orc 9 9; withdrawn 1 orc",
+  }
 }
 
 test "a walker reacts from where it was stopped, and stays there if it's countered" {
@@ -674,17 +625,17 @@ test "a move that isn't a walk has no steps" {
 test "an ambush looks like a walk that the game master stopped and canceled" {
   var fight = duel(), plain = duel()
   fight.run("add ghost 5 horde hidden")
-  expect fight.tell_all("gm", "place ghost 3 0") == ("hidden at ghost 3 0", "", "")
+  expect fight.tell_all("gm", "place ghost 3 0") == Told { gm: "hidden at ghost 3 0" }
   fight.run("trigger ghost grab when enemy move within 1")
   expect fight.tell_all("ann", "walk elf 6 0") == plain.tell_all("ann", "walk elf 6 0")
   expect fight.tell_all("gm", "advance 1")
-    == ("hidden reached 1 2 0; hidden offer 1 ghost grab", "", "")
+    == Told { gm: "hidden reached 1 2 0; hidden offer 1 ghost grab" }
   expect fight.send("gm", "advance 2") == "error not_innermost"
   expect fight.send("gm", each("advance 1", "resolve 1")) == "error window_open"
   grabbed = "hidden at elf 2 0; hidden suspended 1; "
     + "hidden declared h1 ghost grab elf interrupting 1; hidden ruling h1"
-  expect fight.tell_all("gm", "react 1 ghost grab") == (grabbed, "", "")
-  expect plain.tell_all("gm", "advance 1 2") == ("reached 1 2 0; ruling 1", "", "")
+  expect fight.tell_all("gm", "react 1 ghost grab") == Told { gm: grabbed }
+  expect plain.tell_all("gm", "advance 1 2") == Told { gm: "reached 1 2 0; ruling 1" }
 
   player = each("ann", "bob")
   expect fight.look(player) == walk_as_declared and plain.look(player) == walk_as_declared
@@ -705,17 +656,17 @@ test "a hidden creature's walk is hidden, and only hidden creatures stop it" {
     ("advance h1", "reached h1 6 0; ruling h1"),
     ("resolve h1", "at elf 6 0; resolved h1"),
   ] {
-    expect fight.tell_all("gm", line) == ("hidden {told.replace("; ", "; hidden ")}", "", "")
+    expect fight.tell_all("gm", line) == Told { gm: "hidden {told.replace("; ", "; hidden ")}" }
     expect fight.look("ann") == before
   }
 }
 
 // ## Leaving a creature's reach
 
-fn guarded_duel() -> Fight {
+fn guarded_duel() -> TestFight {
   var fight = duel()
   line = "trigger orc swipe when enemy move leaving 1"
-  expect fight.tell_all("gm", line) == (line, "", line)
+  expect fight.tell_all("gm", line) == Told { gm: line, bob: line }
   fight
 }
 
@@ -723,29 +674,30 @@ test "a walk that stays out of reach needs no passes" {
   var fight = guarded_duel()
   declared = "declared 1 elf move; path 1 0 6"
   expect fight.tell_all("ann", "walk elf 0 6")
-    == ("{declared}; reached 1 0 0; ruling 1", declared, declared)
+    == Told { gm: "{declared}; reached 1 0 0; ruling 1", ann: declared, bob: declared }
   expect fight.send("gm", "resolve 1") == "error steps_left"
   expect fight.send("ann", "advance 1") == "error gm_only"
-  expect fight.tell_all("gm", "advance 1") == ("reached 1 0 6; ruling 1", "", "")
+  expect fight.tell_all("gm", "advance 1") == Told { gm: "reached 1 0 6; ruling 1" }
   expect fight.send("gm", "advance 1") == "error no_steps"
-  expect fight.send("gm", "resolve 1", each("gm", "ann", "bob")) == "at elf 0 6; resolved 1"
+  expect fight.tell_all("gm", "resolve 1") == to_all("at elf 0 6; resolved 1")
 }
 
 test "a walker is caught on its last square in reach, and goes on from there" {
   var fight = guarded_duel()
   fight.run("walk elf 6 0")
   offered = "reached 1 4 0; offer 1 orc swipe"
-  expect fight.tell_all("gm", "advance 1") == (offered, "", offered)
+  expect fight.tell_all("gm", "advance 1") == Told { gm: offered, bob: offered }
   expect fight.look("ann") == walk_as_declared
   expect fight.send("gm", "advance 1") == "error window_open"
   caught = "at elf 4 0; suspended 1; declared 2 orc swipe elf interrupting 1"
-  expect fight.tell_all("bob", "react 1 orc swipe") == ("{caught}; ruling 2", caught, caught)
+  expect fight.tell_all("bob", "react 1 orc swipe")
+    == Told { gm: "{caught}; ruling 2", ann: caught, bob: caught }
   resumed = "resolved 2; resumed 1"
   expect fight.tell_all("gm", "resolve 2")
-    == ("{resumed}; reached 1 4 0; ruling 1", resumed, resumed)
+    == Told { gm: "{resumed}; reached 1 4 0; ruling 1", ann: resumed, bob: resumed }
   fight.run("advance 1")
   expect fight.look("ann") == walk_as_declared.replace("at elf 0 0", "at elf 4 0")
-  expect fight.send("gm", "resolve 1", each("gm", "ann", "bob")) == "at elf 6 0; resolved 1"
+  expect fight.tell_all("gm", "resolve 1") == to_all("at elf 6 0; resolved 1")
 }
 
 test "a walker can be leaving its starting square, but not its last" {
@@ -772,7 +724,7 @@ test "only a walk leaves a reach, and not another action or the walker's own rea
 // ## Taken squares
 
 // The orc stands on 3 0, in the elf's way along the first row.
-fn standoff() -> Fight {
+fn standoff() -> TestFight {
   var fight = duel()
   fight.run("place orc 3 0")
   fight
@@ -784,25 +736,24 @@ test "a walk can't end on a taken square, and a refused one uses no number" {
   expect fight.send("gm", "walk elf 5 5 3 0") == "error occupied"
   declared = "declared 1 elf move; path 1 2 0"
   expect fight.tell_all("ann", "walk elf 2 0")
-    == ("{declared}; reached 1 0 0; ruling 1", declared, declared)
+    == Told { gm: "{declared}; reached 1 0 0; ruling 1", ann: declared, bob: declared }
 }
 
 test "a walker may turn on a taken square, and come back to its own" {
   var fight = standoff()
   expect fight.send("ann", "walk elf 3 0 0 0", "ann") == "declared 1 elf move; path 1 3 0 0 0"
   expect fight.send("gm", "advance 1") == "reached 1 0 0; ruling 1"
-  expect fight.send("gm", "resolve 1", each("gm", "ann", "bob")) == "at elf 0 0; resolved 1"
+  expect fight.tell_all("gm", "resolve 1") == to_all("at elf 0 0; resolved 1")
 }
 
 test "allies and enemies block a square alike, until they're removed" {
   var fight = standoff()
-  listener = each("gm", "ann", "bob")
   expect fight.send("gm", "place orc 0 0") == "error occupied"
-  expect fight.send("gm", "place orc 3 0", listener) == "at orc 3 0"
+  expect fight.tell_all("gm", "place orc 3 0") == to_all("at orc 3 0")
   fight.run("add dwarf 9 party")
   expect fight.send("gm", each("place dwarf 0 0", "place dwarf 3 0")) == "error occupied"
   fight.run("remove orc")
-  expect fight.send("gm", "place dwarf 3 0", listener) == "at dwarf 3 0"
+  expect fight.tell_all("gm", "place dwarf 3 0") == to_all("at dwarf 3 0")
   expect fight.send("ann", "walk elf 3 0") == "error occupied"
 }
 
@@ -827,19 +778,19 @@ test "a walker blocks just the square that it has reached, and nobody in its way
   expect fight.send("gm", "place orc 2 0") == "error occupied"
   fight.run("place orc 0 0; place orc 6 0")
   expect fight.send("gm", "advance 1") == "reached 1 6 0; ruling 1"
-  expect fight.send("gm", "resolve 1", each("gm", "ann", "bob")) == "at elf 6 0; resolved 1"
+  expect fight.tell_all("gm", "resolve 1") == to_all("at elf 6 0; resolved 1")
 }
 
 test "two creatures that come to share a square block each other, and may walk away" {
   var fight = standoff()
   expect fight.send("ann", "walk elf 6 0", "ann") == "declared 1 elf move; path 1 6 0"
   fight.run("advance 1 3")
-  expect fight.send("gm", "cancel 1", each("gm", "ann", "bob")) == "at elf 3 0; canceled 1"
+  expect fight.tell_all("gm", "cancel 1") == to_all("at elf 3 0; canceled 1")
   expect fight.send("gm", each("place orc 3 0", "place elf 3 0")) == "error occupied"
   expect fight.send("ann", "walk elf 4 0 3 0") == "error occupied"
   declared = "declared 2 elf move; path 2 4 0"
   expect fight.tell_all("ann", "walk elf 4 0")
-    == ("{declared}; reached 2 3 0; ruling 2", declared, declared)
+    == Told { gm: "{declared}; reached 2 3 0; ruling 2", ann: declared, bob: declared }
 }
 
 test "a player walks onto a hidden creature's square as if it were free" {

@@ -2,11 +2,10 @@
 // its own account in plain words, and shares no rule with the server.
 import random
 import ./fight { Fight }
+import ./harness { command_of, seat_of }
 import ./improvise { words_of }
-import ./parse
 import ./refusal { Refusal }
 import ./report { Report }
-import ./words { Name, Seat }
 
 data Figure {
   score: Int,
@@ -643,16 +642,9 @@ fn referee_fight(
     }
 
     (sender, line) = if is_on_grid { improvise.on_grid(edit rng, view, drawn) } else { drawn }
-    some(:fight(command)) = parse.request(line) else panic("not a command")
-    seat: Seat = if sender == "gm" {
-      :gm
-    } else {
-      :player(Name.of(sender) else panic("not a name"))
-    }
-
     var draft = copy fight
     objections = referee.objections(sender, words_of(line))
-    report = draft.apply(seat, command) catch refusal {
+    report = draft.apply(seat_of(sender), command_of(line)) catch refusal {
       expect objections.has(refusal.name)
       referee.refusals.add(refusal.name)
       continue
