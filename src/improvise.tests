@@ -7,6 +7,44 @@ const creatures: List<Text> = ["elf", "dwarf", "orc", "imp", "ghost", "wisp"]
 const kinds: List<Text> = ["move", "hit"]
 const reaches: List<Text> = ["within", "leaving"]
 
+// What a random fight mostly consists of. Each theme makes some rare situation common.
+pub type Theme =
+  | mixed                 // Every command, in no special proportion.
+  | walks                 // Walks that pass through other creatures' reach.
+  | passes                // Such walks, where a creature that passes is offered another kind.
+  | ambushes              // Short rounds that a hidden creature begins, with many newcomers.
+  | scouting(Text)        // The named creature is hidden and revealed again and again.
+  | scouting_walks(Text)  // The same, among walks.
+
+pub data Sent { sender: Text, line: Text }
+
+// The line to send at this step of a fight. `view` is what `look` shows the game master.
+pub fn next_line(edit rng: Rng, theme: Theme, step: Int, view: [Text]) -> Sent {
+  match theme {
+    :mixed => mixed_line(edit rng, step, view)
+    :walks => on_grid(mixed_line(edit rng, step, view), edit rng, view)
+    :passes => {
+      sent = holding_back(mixed_line(edit rng, step, view), edit rng)
+      on_grid(sent, edit rng, view)
+    }
+    :ambushes => {
+      sent = mixed_line(edit rng, step, view)
+      if rng.below(16) == 0 { sent } else { from_gm(ambush_line(edit rng, step, view)) }
+    }
+    :scouting(scout) => scouting_line(edit rng, step, view, scout)
+    :scouting_walks(scout) => on_grid(scouting_line(edit rng, step, view, scout), edit rng, view)
+  }
+}
+
+// A line's words, without the mark that the game master sees on a hidden one.
+pub fn words_of(line: Str) -> List<Text> {
+  line.trim_prefix("hidden ").words().map(word => "{word}")
+}
+
+fn from_gm(line: Text) -> Sent { Sent { sender: "gm", line } }
+
+// ## Single commands
+
 fn pick(edit rng: Rng, choices: [Text]) -> Text { rng.choice(choices) else panic("no choices") }
 
 fn who(edit rng: Rng) -> Text {
@@ -66,11 +104,6 @@ fn ruling(edit rng: Rng, id: Str) -> Text {
 
 fn advance(edit rng: Rng, id: Str) -> Text { "advance {id} {pick(edit rng, ["", "", "1", "3"])}" }
 
-// A line's words, without the mark that the game master sees on a hidden one.
-pub fn words_of(line: Str) -> List<Text> {
-  line.trim_prefix("hidden ").words().map(word => "{word}")
-}
-
 fn expected_line(edit rng: Rng, view: [Text]) -> Text {
   is_walk = view.any(line => words_of(line)[0] == "reached")
   wants_steps = rng.below(3) != 0
@@ -109,16 +142,22 @@ fn stray_line(edit rng: Rng, view: [Text]) -> Text {
   }
 }
 
-// Returns a sender and a line. `view` is what `look` shows the game master.
-pub fn next_line(edit rng: Rng, step: Int, view: [Text]) -> (Text, Text) {
-  is_setup = if step < 55 { rng.below(8) != 0 } else { rng.below(6) == 0 }
-  if is_setup { return ("gm", setup(edit rng)) }
+// ## Themes
+
+// A fight opens with this many steps that are nearly all set-up. On average that adds five of the
+// six creatures and draws 15 triggers, so there's someone to react once play begins. The number
+// isn't exact: the tests of what random fights meet fail if it's too far off.
+const opening_steps = 55
+
+fn mixed_line(edit rng: Rng, step: Int, view: [Text]) -> Sent {
+  is_setup = if step < opening_steps { rng.below(8) != 0 } else { rng.below(6) == 0 }
+  if is_setup { return from_gm(setup(edit rng)) }
   line = if rng.below(5) == 0 { stray_line(edit rng, view) } else { expected_line(edit rng, view) }
-  (pick(edit rng, ["gm", "gm", "ann", "bob"]), line)
+  Sent { sender: pick(edit rng, ["gm", "gm", "ann", "bob"]), line }
 }
 
-// As `next_line`, but no creature is revealed except the scout, which often comes and goes.
-pub fn next_line_with_scout(edit rng: Rng, step: Int, view: [Text], scout: Str) -> (Text, Text) {
+// No creature is revealed except the scout, which often comes and goes.
+fn scouting_line(edit rng: Rng, step: Int, view: [Text], scout: Str) -> Sent {
   if rng.below(8) == 0 {
     lines: List<Text> = [
       "hide {scout}",
@@ -127,42 +166,41 @@ pub fn next_line_with_scout(edit rng: Rng, step: Int, view: [Text], scout: Str) 
       "assign {scout} ann",
       "trigger {scout} {reaction(edit rng)}",
     ]
-    return ("gm", pick(edit rng, lines))
+    return from_gm(pick(edit rng, lines))
   }
 
-  (sender, line) = next_line(edit rng, step, view)
-  (sender, if line.starts_with("reveal") { "reveal {scout}" } else { line })
+  sent = mixed_line(edit rng, step, view)
+  if sent.line.starts_with("reveal") { Sent { ..sent, line: "reveal {scout}" } } else { sent }
 }
 
-// In the fights above, most reactions are spent before a walk takes a step. This changes a line so
-// that every creature gets a square and every trigger a reach, and most actions are walks.
-pub fn on_grid(edit rng: Rng, view: [Text], sent: (Text, Text)) -> (Text, Text) {
+// Changes a line so that every creature gets a square and every trigger a reach, and every move is
+// a walk. Reactions then last until a walk has taken some steps.
+fn on_grid(sent: Sent, edit rng: Rng, view: [Text]) -> Sent {
   seen = view.map(line => words_of(line))
   for at, words in seen {
     if words is ["creature", name, ..] and seen.get(at + 1) is not some(["at", ..]) {
-      return ("gm", "place {name} {square(edit rng)}")
+      return from_gm("place {name} {square(edit rng)}")
     }
   }
 
-  (sender, line) = sent
-  match words_of(line) {
-    ["trigger" | "ready", ..] if not reaches.any(reach => line.contains(reach)) =>
-      (sender, "{line} {pick(edit rng, reaches)} {rng.below(3)}")
-    ["act", name, "move", ..] => (sender, "walk {name} {path(edit rng)}")
+  match words_of(sent.line) {
+    ["trigger" | "ready", ..] if not reaches.any(reach => sent.line.contains(reach)) => Sent {
+      ..sent,
+      line: "{sent.line} {pick(edit rng, reaches)} {rng.below(3)}",
+    }
+    ["act", name, "move", ..] => Sent { ..sent, line: "walk {name} {path(edit rng)}" }
     else => sent
   }
 }
 
-// In the fights above, a creature that passes seldom has another kind that comes to match. This
-// changes a line so that most offers are declined, and there are more triggers, of more kinds.
-pub fn holding_back(edit rng: Rng, sent: (Text, Text)) -> (Text, Text) {
-  (sender, line) = sent
-  match words_of(line) {
-    ["react", id, name, ..] if rng.below(4) != 0 => (sender, "pass {id} {name}")
+// Changes a line so that most offers are declined, and there are more triggers, of more kinds.
+fn holding_back(sent: Sent, edit rng: Rng) -> Sent {
+  match words_of(sent.line) {
+    ["react", id, name, ..] if rng.below(4) != 0 => Sent { ..sent, line: "pass {id} {name}" }
     _ if rng.below(8) == 0 => {
       kind = pick(edit rng, kinds + ["trip", "shout"])
       reach = "{pick(edit rng, reaches)} {rng.below(4)}"
-      ("gm", "trigger {pick(edit rng, creatures)} {kind} when {who(edit rng)} any {reach}")
+      from_gm("trigger {pick(edit rng, creatures)} {kind} when {who(edit rng)} any {reach}")
     }
     else => sent
   }
@@ -174,9 +212,8 @@ fn first_named(edit rng: Rng, view: [Text], start: Str) -> Text {
   words_of(line)[1]
 }
 
-// The fights above have few rounds, and seldom add a creature just as one begins. These lines go
-// through an ambush again and again, with some out of order.
-pub fn ambush_line(edit rng: Rng, step: Int, view: [Text]) -> Text {
+// Goes through an ambush again and again, with some lines out of order.
+fn ambush_line(edit rng: Rng, step: Int, view: [Text]) -> Text {
   name = pick(edit rng, creatures)
   lines: List<Text> = [
     "add {name} {rng.below(4)} red {pick(edit rng, ["", "", "hidden"])}",

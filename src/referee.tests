@@ -3,7 +3,7 @@
 import random
 import ./fight { Fight }
 import ./harness { command_of, seat_of }
-import ./improvise { words_of }
+import ./improvise { Sent, Theme, words_of }
 import ./refusal { Refusal }
 import ./report { Report }
 
@@ -626,22 +626,11 @@ fn Referee.check_shares(self, report: Report, had_before: Map<Text, Text>) {
 
 // ## Random fights
 
-fn referee_fight(
-  seed: u64,
-  is_on_grid: Bool = false,
-  holds_back: Bool = false,
-  has_ambushes: Bool = false,
-) -> Referee {
+fn referee_fight(seed: u64, theme: Theme) -> Referee {
   var rng = random.new(seed), fight = Fight(), referee = Referee {}
   var view = fight.describe().lines_for(:gm)
   for step in 0..400 {
-    var drawn = improvise.next_line(edit rng, step, view)
-    if holds_back { drawn = improvise.holding_back(edit rng, drawn) }
-    if has_ambushes and rng.below(16) != 0 {
-      drawn = ("gm", improvise.ambush_line(edit rng, step, view))
-    }
-
-    (sender, line) = if is_on_grid { improvise.on_grid(edit rng, view, drawn) } else { drawn }
+    Sent { sender, line } = improvise.next_line(edit rng, theme, step, view)
     var draft = copy fight
     objections = referee.objections(sender, words_of(line))
     report = draft.apply(seat_of(sender), command_of(line)) catch refusal {
@@ -666,10 +655,12 @@ fn referee_fight(
   referee
 }
 
-test "turns, offers and interruptions follow the rules" (seed: u64) { _ = referee_fight(seed) }
+test "turns, offers and interruptions follow the rules" (seed: u64) {
+  _ = referee_fight(seed, :mixed)
+}
 
 test "random fights last several rounds, nest deeply and meet most refusals" {
-  referees = List.filled_by(20, seed => referee_fight(u64(seed)))
+  referees = List.filled_by(20, seed => referee_fight(u64(seed), :mixed))
   expect referees.any(referee => referee.deepest >= 5)
   expect referees.count(referee => referee.round >= 3) >= 10
 
@@ -680,10 +671,10 @@ test "random fights last several rounds, nest deeply and meet most refusals" {
     == [:bad_command, :unknown_player, :too_many_players, :too_many_creatures, :too_many_triggers]
 }
 
-test "reach and walks follow the rules" (seed: u64) { _ = referee_fight(seed, is_on_grid: true) }
+test "reach and walks follow the rules" (seed: u64) { _ = referee_fight(seed, :walks) }
 
 test "random walks are often stopped partway, by visible and hidden creatures" {
-  referees = List.filled_by(40, seed => referee_fight(u64(seed), is_on_grid: true))
+  referees = List.filled_by(40, seed => referee_fight(u64(seed), :walks))
   stops = referees.flat_map(referee => referee.stops)
   expect stops.count(line => line.starts_with("offer")) >= 20
   expect stops.count(line => line.starts_with("hidden") and not line.contains("offer h")) >= 20
@@ -691,12 +682,11 @@ test "random walks are often stopped partway, by visible and hidden creatures" {
 }
 
 test "a pass declines just the kinds that were offered" (seed: u64) {
-  _ = referee_fight(seed, is_on_grid: true, holds_back: true)
+  _ = referee_fight(seed, :passes)
 }
 
 test "visible and hidden creatures that have passed are often offered another kind" {
-  referees =
-    List.filled_by(30, seed => referee_fight(u64(seed), is_on_grid: true, holds_back: true))
+  referees = List.filled_by(30, seed => referee_fight(u64(seed), :passes))
   reoffers = referees.flat_map(referee => referee.reoffers)
   expect reoffers.count(line => line.starts_with("offer")) >= 10
   expect reoffers.count(line => line.starts_with("hidden") and not line.contains("offer h")) >= 10
@@ -704,10 +694,10 @@ test "visible and hidden creatures that have passed are often offered another ki
 }
 
 test "a newcomer gets a turn in a round that the players haven't seen begin" (seed: u64) {
-  _ = referee_fight(seed, has_ambushes: true)
+  _ = referee_fight(seed, :ambushes)
 }
 
 test "creatures are often added just after a reveal has shown a new round" {
-  referees = List.filled_by(20, seed => referee_fight(u64(seed), has_ambushes: true))
+  referees = List.filled_by(20, seed => referee_fight(u64(seed), :ambushes))
   expect referees.count(referee => referee.let_in_count > 0) >= 10
 }

@@ -1,7 +1,7 @@
 // Most of these play a random fight twice, with hidden creatures and without. The players have to
 // be sent the same bytes at the same times in both.
 import random
-import ./improvise { words_of }
+import ./improvise { Sent, Theme, words_of }
 
 // The sessions' ids are their places in this list, from 1.
 const senders: List<Text> = ["gm", "ann", "bob"]
@@ -104,13 +104,11 @@ fn expect_alike(edit haunted: Room, edit plain: Room) {
 fn Room.view(self) -> List<Text> { @fight.describe().lines_for(:gm) }
 
 test "players are sent the same bytes whether or not there are hidden creatures" (seed: u64) {
-  (is_on_grid, holds_back) = each((false, false), (true, false), (true, true))
+  theme = each(Theme.mixed, Theme.walks, Theme.passes)
   var rng = random.new(seed), haunted = seated_room(), plain = seated_room()
   for step in 0..250 {
     view = haunted.view()
-    var drawn = improvise.next_line(edit rng, step, view)
-    if holds_back { drawn = improvise.holding_back(edit rng, drawn) }
-    (sender, line) = if is_on_grid { improvise.on_grid(edit rng, view, drawn) } else { drawn }
+    Sent { sender, line } = improvise.next_line(edit rng, theme, step, view)
     if line.starts_with("reveal") { continue }  // The next test has these.
 
     exact_line = haunted.with_exact_steps(line)
@@ -197,12 +195,12 @@ fn Room.mirror(edit self, line: Str, view: [Text], reply: Str, scout: Str) {
 }
 
 // Returns how often a reveal was refused for what it would tell.
-fn play_with_scout(seed: u64, scout: Str, is_on_grid: Bool = false) -> Int {
+fn play_with_scout(seed: u64, theme: Theme) -> Int {
+  :scouting(scout) | :scouting_walks(scout) = theme else panic("that theme has no scout")
   var rng = random.new(seed), haunted = seated_room(), plain = seated_room(), refused_count = 0
   for step in 0..250 {
     view = haunted.view()
-    drawn = improvise.next_line_with_scout(edit rng, step, view, scout)
-    (sender, line) = if is_on_grid { improvise.on_grid(edit rng, view, drawn) } else { drawn }
+    Sent { sender, line } = improvise.next_line(edit rng, theme, step, view)
 
     // The scout may show that it watched for a creature that has since come into the open.
     if watched_secret(line, view, scout) is some(name) and name is not "ghost" | "wisp" { continue }
@@ -224,13 +222,15 @@ fn play_with_scout(seed: u64, scout: Str, is_on_grid: Bool = false) -> Int {
 }
 
 test "a revealed creature shows nothing of the other hidden ones" (seed: u64) {
-  _ = play_with_scout(seed, each("elf", "wisp"), is_on_grid: each(false, true))
+  scout = each("elf", "wisp")
+  _ = play_with_scout(seed, each(Theme.scouting(scout), Theme.scouting_walks(scout)))
 }
 
 test "a walk goes past a scout that spent its reaction on a hidden action" {
-  _ = play_with_scout(98, "elf", is_on_grid: true)
+  _ = play_with_scout(98, :scouting_walks("elf"))
 }
 
 test "the scout often reacts to a hidden action before it's to be revealed" {
-  expect List.filled_by(20, seed => play_with_scout(u64(seed), "elf")).count(n => n > 0) >= 5
+  expect List.filled_by(20, seed => play_with_scout(u64(seed), :scouting("elf"))).count(n => n > 0)
+    >= 5
 }
