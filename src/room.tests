@@ -194,31 +194,56 @@ fn Room.mirror(edit self, line: Str, view: [Text], reply: Str, scout: Str) {
   }
 }
 
-// Returns how often a reveal was refused for what it would tell.
-fn play_with_scout(seed: u64, theme: Theme) -> Int {
+// Whether the haunted room's line took a walk past a scout that has no reaction left there, though
+// it was offered one partway in the plain room, whose game master was sent `mirrored`.
+fn walks_past_spent_scout(line: Str, view: [Text], mirrored: Str, scout: Str) -> Bool {
+  line.starts_with("advance ")
+    and view.has("hidden spent {scout}")
+    and mirrored.cut_text("hidden offer ").1 is some(rest)
+    and rest.contains("hidden passed ")
+}
+
+// How often a fight met each of the situations that are rare.
+data Coverage { telling_reveals: Int = 0, walks_past_spent_scout: Int = 0 }
+
+data ScoutedRooms { scout: Text, haunted: Room, plain: Room, met: Coverage = Coverage {} }
+
+fn scouted_rooms(scout: Text) -> ScoutedRooms {
+  ScoutedRooms { scout, haunted: seated_room(), plain: seated_room() }
+}
+
+// Plays the line in both rooms, and compares them. `view` is the haunted one's.
+fn ScoutedRooms.play(edit self, sender: Str, line: Text, view: [Text]) {
+  exact_line = @haunted.with_exact_steps(line)
+  is_accepted = @haunted.submit(sender, line)
+  reply = @haunted.output("gm")
+  if sender != "gm" {
+    expect @plain.submit(sender, line) == is_accepted
+  } else if is_accepted {
+    @plain.mirror(exact_line, view, reply, @scout)
+  }
+
+  expect_alike(edit @haunted, edit @plain)
+
+  mirrored = @plain.output("gm")
+  if reply.contains("error would_tell") { @met.telling_reveals += 1 }
+  if walks_past_spent_scout(line, view, mirrored, @scout) { @met.walks_past_spent_scout += 1 }
+}
+
+fn play_with_scout(seed: u64, theme: Theme) -> Coverage {
   :scouting(scout) | :scouting_walks(scout) = theme else panic("that theme has no scout")
-  var rng = random.new(seed), haunted = seated_room(), plain = seated_room(), refused_count = 0
+  var rng = random.new(seed), rooms = scouted_rooms(scout)
   for step in 0..250 {
-    view = haunted.view()
+    view = rooms.haunted.view()
     Sent { sender, line } = improvise.next_line(edit rng, theme, step, view)
 
     // The scout may show that it watched for a creature that has since come into the open.
     if watched_secret(line, view, scout) is some(name) and name is not "ghost" | "wisp" { continue }
 
-    exact_line = haunted.with_exact_steps(line)
-    is_accepted = haunted.submit(sender, line)
-    reply = haunted.output("gm")
-    if reply.contains("error would_tell") { refused_count += 1 }
-    if sender != "gm" {
-      expect plain.submit(sender, line) == is_accepted
-    } else if is_accepted {
-      plain.mirror(exact_line, view, reply, scout)
-    }
-
-    expect_alike(edit haunted, edit plain)
+    rooms.play(sender, line, view)
   }
 
-  refused_count
+  rooms.met
 }
 
 test "a revealed creature shows nothing of the other hidden ones" (seed: u64) {
@@ -227,10 +252,21 @@ test "a revealed creature shows nothing of the other hidden ones" (seed: u64) {
 }
 
 test "a walk goes past a scout that spent its reaction on a hidden action" {
-  _ = play_with_scout(98, :scouting_walks("elf"))
+  var rooms = scouted_rooms("elf")
+  lines = "add ghost 20 horde hidden; add orc 12 horde; add elf 1 party; assign elf ann; "
+    + "place ghost 3 2; place orc 0 0; place elf 3 1; trigger elf hit when enemy any within 1; "
+    + "hide elf; next; act ghost wail; react h1 elf hit; resolve h2; resolve h1; end ghost; "
+    + "next; walk orc 6 0; advance 1; resolve 1"
+  for line in lines.split_text("; ") { rooms.play("gm", line, rooms.haunted.view()) }
+  expect rooms.met.walks_past_spent_scout == 1 and rooms.haunted.view().has("at orc 6 0")
 }
 
 test "the scout often reacts to a hidden action before it's to be revealed" {
-  expect List.filled_by(20, seed => play_with_scout(u64(seed), :scouting("elf"))).count(n => n > 0)
-    >= 5
+  fights = List.filled_by(20, seed => play_with_scout(u64(seed), :scouting("elf")))
+  expect fights.count(met => met.telling_reveals > 0) >= 5
+}
+
+test "some random walks go past a scout that has spent its reaction" {
+  fights = List.filled_by(100, seed => play_with_scout(u64(seed), :scouting_walks("elf")))
+  expect fights.any(met => met.walks_past_spent_scout > 0)
 }
