@@ -4,8 +4,13 @@ import random
 import ./fight { Fight }
 import ./harness { command_of, seat_of }
 import ./improvise { Sent, Theme, words_of }
+import ./notation { Range, Spot, Watch, gap, number, spot_at, spots_in, watch_in }
 import ./refusal { Refusal }
 import ./report { Report }
+
+data Member { name: Text, side: Text }
+data Question { id: Text, creature: Text }  // An offer: does this creature react to this action?
+data Declined { id: Text, kind: Text }
 
 data Figure {
   score: Int,
@@ -13,27 +18,21 @@ data Figure {
   is_hidden: Bool,
   joined_in: Int,
   controller: Text = "gm",
-  square: (Int, Int)? = none,
-  announced: (Int, Int)? = none,
-  triggers: List<List<Text>> = [],  // Each is KIND when WHO KIND [WHO] [REACH N].
-  readied: List<Text>? = none,
+  square: Spot? = none,
+  announced: Spot? = none,
+  triggers: List<Watch> = [],
+  readied: Watch? = none,
   turn_rounds: Set<Int> = Set(),
   reaction_rounds: Set<Int> = Set(),
-  declined: Set<(Text, Text)> = Set(),  // Each is an action's id, and a kind.
+  declined: Set<Declined> = Set(),
   // What it would have if it had never reacted to a hidden action.
-  cover_readied: List<Text>? = none,
+  cover_readied: Watch? = none,
   cover_reaction_rounds: Set<Int> = Set(),
 }
 
-data Pending {
-  id: Text,
-  actor: (Text, Text),
-  kind: Text,
-  target: (Text, Text)?,
-  is_suspended: Bool = false,
-}
+data Pending { id: Text, actor: Member, kind: Text, target: Member?, is_suspended: Bool = false }
 
-data Trip { walker: Text, path: Text, goals: List<(Int, Int)> }
+data Trip { walker: Text, path: Text, goals: List<Spot> }
 
 data Referee {
   figures: Map<Text, Figure> = Map(),
@@ -43,7 +42,7 @@ data Referee {
   turn: Text? = none,
   pending: List<Pending> = [],
   walks: Map<Text, Trip> = Map(),  // By id, including those that are over.
-  offer: (Text, Text)? = none,     // An action's id, and a creature.
+  offer: Question? = none,
   offered_kinds: List<Text> = [],
   action_counts: Map<Text, Int> = Map(),  // By the prefix of their ids.
   deepest: Int = 0,
@@ -57,8 +56,8 @@ fn Referee.figure(edit self, name: Str) -> edit Figure {
   @figures.get(name) else panic("no such creature")
 }
 
-fn Referee.with_side(self, name: Str) -> (Text, Text) {
-  (name, @figures.get(name)?.side else panic("no such creature"))
+fn Referee.member(self, name: Str) -> Member {
+  Member { name, side: @figures.get(name)?.side else panic("no such creature") }
 }
 
 fn Referee.shown_round_with(self, revealed: Figure) -> Int {
@@ -78,39 +77,32 @@ fn Referee.lets_newcomers_in(self) -> Bool {
 
 fn Referee.innermost(self) -> Pending { @pending.last() else panic("nothing is pending") }
 
-fn fits(who: Str, subject: (Text, Text)?, watcher: (Text, Text)) -> Bool {
+fn fits(who: Str, subject: Member?, watcher: Member) -> Bool {
   if who == "any" { return true }
-  (name, side) = subject else return false
+  Member { name, side } = subject else return false
   who == name
-    or (who == "enemy" and side != watcher.1)
-    or (who == "ally" and side == watcher.1 and name != watcher.0)
+    or (who == "enemy" and side != watcher.side)
+    or (who == "ally" and side == watcher.side and name != watcher.name)
 }
 
-fn aimed_at(trigger: [Text]) -> Str {
-  if trigger.size is 5 | 7 { trigger[4] } else { "any" }
-}
-
-fn Referee.square_of(self, name: Str) -> (Int, Int)? {
+fn Referee.square_of(self, name: Str) -> Spot? {
   (@figures.get(name) else panic("no such creature")).square
 }
 
-fn gap(a: (Int, Int), b: (Int, Int)) -> Int { max((a.0 - b.0).abs(), (a.1 - b.1).abs()) }
-
-fn Referee.is_in_reach(self, trigger: [Text], action: Pending, watcher: Str) -> Bool {
-  if trigger.size < 6 { return true }
+fn Referee.is_in_reach(self, range: Range, action: Pending, watcher: Str) -> Bool {
+  :within(reach) | :leaving(reach) = range else return true
   post = @square_of(watcher) else return false
-  here = @square_of(action.actor.0) else return false
-  reach = number(trigger[trigger.size - 1])
+  here = @square_of(action.actor.name) else return false
   is_leaving = @next_square(action.id) is some(next) and gap(post, next) > reach
-  gap(post, here) <= reach and (trigger.has("within") or is_leaving)
+  gap(post, here) <= reach and (range is :within(_) or is_leaving)
 }
 
-fn Referee.fires(self, trigger: [Text], action: Pending, watcher: (Text, Text)) -> Bool {
-  action.actor.0 != watcher.0
-    and fits(trigger[2], action.actor, watcher)
-    and (trigger[3] == "any" or trigger[3] == action.kind)
-    and fits(aimed_at(trigger), action.target, watcher)
-    and @is_in_reach(trigger, action, watcher.0)
+fn Referee.fires(self, trigger: Watch, action: Pending, watcher: Member) -> Bool {
+  action.actor.name != watcher.name
+    and fits(trigger.actor, action.actor, watcher)
+    and (trigger.kind == "any" or trigger.kind == action.kind)
+    and fits(trigger.target, action.target, watcher)
+    and @is_in_reach(trigger.range, action, watcher.name)
 }
 
 // The kinds that the action sets off and the creature hasn't declined, whether or not it's spent.
@@ -118,32 +110,29 @@ fn Referee.kinds_left(self, name: Str, action: Pending) -> Set<Text> {
   figure = @figures.get(name) else panic("no such creature")
   var triggers = copy figure.triggers
   if figure.readied is some(readied) { triggers.push(readied) }
-  fired = triggers.filter(trigger => @fires(trigger, action, (name, figure.side)))
-  kinds = fired.map(trigger => trigger[0])
-  Set.of(kinds.filter(kind => not figure.declined.has((action.id, kind))))
+  fired = triggers.filter(trigger => @fires(trigger, action, @member(name)))
+  kinds = fired.map(trigger => trigger.response)
+  Set.of(kinds.filter(kind => not figure.declined.has(Declined { id: action.id, kind })))
 }
 
 // Visible creatures are asked first, each group in initiative order.
-fn Referee.expected_offer(self) -> (Text, Text)? {
+fn Referee.expected_offer(self) -> Question? {
   action = try @pending.last()
-  var eligible = List<(Bool, Int, Text)>()
+  var eligible = List<Text>()
   for name, figure in @figures {
     if action.id.starts_with("h") and not figure.is_hidden { continue }
     if figure.reaction_rounds.has(@round) { continue }
     if @kinds_left(name, action).is_empty() { continue }
-    eligible.push((figure.is_hidden, -figure.score, name))
+    eligible.push(name)
   }
 
-  (action.id, (try eligible.min()).2)
+  first = try eligible.min_by(name => (@figures[name].is_hidden, -@figures[name].score, name[..]))
+  Question { id: action.id, creature: first }
 }
 
 // ## Walks
 
-fn squares_in(words: [Text]) -> List<(Int, Int)> {
-  words.chunks(2).map(pair => (number(pair[0]), number(pair[1])))
-}
-
-fn length(start: (Int, Int), goals: [(Int, Int)]) -> Int {
+fn length(start: Spot, goals: [Spot]) -> Int {
   goal = goals.first() else return 0
   gap(start, goal) + length(goal, goals[1..])
 }
@@ -151,11 +140,11 @@ fn length(start: (Int, Int), goals: [(Int, Int)]) -> Int {
 fn closer(from: Int, to: Int) -> Int { to.clamp(from - 1, from + 1) }
 
 // Where the action's next step would land, if it has one.
-fn Referee.next_square(self, id: Str) -> (Int, Int)? {
+fn Referee.next_square(self, id: Str) -> Spot? {
   trip = try @walks.get(id)
   here = try @square_of(trip.walker)
   goal = try trip.goals.first_where(goal => goal != here)
-  (closer(here.0, goal.0), closer(here.1, goal.1))
+  Spot { x: closer(here.x, goal.x), y: closer(here.y, goal.y) }
 }
 
 fn Referee.advance(edit self, id: Str, limit: Int) {
@@ -168,9 +157,9 @@ fn Referee.advance(edit self, id: Str, limit: Int) {
   }
 }
 
-fn square_line(mark: Str, start: Str, square: (Int, Int)?) -> List<Text> {
-  (x, y) = square else return []
-  ["{mark}{start} {x} {y}"]
+fn square_line(mark: Str, start: Str, square: Spot?) -> List<Text> {
+  spot = square else return []
+  ["{mark}{start} {spot.words()}"]
 }
 
 // A line, with any about squares that has to come just before or after it.
@@ -215,17 +204,12 @@ fn Referee.can_name(self, word: Str, is_hidden: Bool) -> Bool {
     or (@figures.get(word) is some(figure) and (is_hidden or not figure.is_hidden))
 }
 
-fn Referee.can_watch_for(self, trigger: [Text], is_hidden: Bool) -> Bool {
-  @can_name(trigger[2], is_hidden) and @can_name(aimed_at(trigger), is_hidden)
+fn Referee.can_watch_for(self, trigger: Watch, is_hidden: Bool) -> Bool {
+  @can_name(trigger.actor, is_hidden) and @can_name(trigger.target, is_hidden)
 }
 
 fn Referee.is_hidden_action_pending(self) -> Bool {
   @pending.any(action => action.id.starts_with("h"))
-}
-
-// The server leaves out a trigger's target if that's `any`.
-fn trigger_of(words: [Text]) -> List<Text> {
-  if words is [_, _, _, _, "any", ..] { words[..4] + words[5..] } else { copy words }
 }
 
 fn codes_that_apply(checks: List<(Str, Bool)>) -> List<Text> {
@@ -235,17 +219,16 @@ fn codes_that_apply(checks: List<(Str, Bool)>) -> List<Text> {
 fn Referee.objections_to_move(self, name: Str, figure: Figure, words: [Text]) -> List<Text> {
   is_nameable = match words {
     ["act", _, _, target] | ["react", _, _, _, target] => @can_name(target, figure.is_hidden)
-    ["ready", ..] => @can_watch_for(words[2..], figure.is_hidden)
+    ["ready", ..] => @can_watch_for(watch_in(words[2..]), figure.is_hidden)
     else => true
   }
 
   is_answer = words[0] is "react" | "pass"
-  is_offered = @offer == (words[1], name)
+  is_offered = @offer == Question { id: words[1], creature: name }
     and (words[0] == "pass" or @kinds_left(name, @innermost()).has(words[3]))
   is_walk = words[0] == "walk"
-  is_bad_path = is_walk
-    and figure.square is some(start)
-    and length(start, squares_in(words[2..])) is not 1..=100
+  is_bad_path =
+    is_walk and figure.square is some(start) and length(start, spots_in(words[2..])) is not 1..=100
   codes_that_apply([
     ("unknown_creature", not is_nameable),
     ("not_placed", is_walk and figure.square is none),
@@ -265,10 +248,10 @@ fn Referee.would_tell(self, figure: Figure) -> Bool {
 
 fn Referee.objections_to_change(self, figure: Figure, words: [Text]) -> List<Text> {
   verb = words[0]
-  is_acting = @pending.any(action => action.actor.0 == words[1])
-  is_walking = @pending.any(action => action.actor.0 == words[1] and @walks.has(action.id))
+  is_acting = @pending.any(action => action.actor.name == words[1])
+  is_walking = @pending.any(action => action.actor.name == words[1] and @walks.has(action.id))
   is_public = not figure.is_hidden or verb == "reveal"
-  is_new_trigger = verb == "trigger" and not figure.triggers.has(trigger_of(words[2..]))
+  is_new_trigger = verb == "trigger" and not figure.triggers.has(watch_in(words[2..]))
   codes_that_apply([
     ("action_pending", is_acting and verb is "remove" | "hide" | "reveal"),
     ("action_pending", is_walking and verb == "place"),
@@ -276,16 +259,22 @@ fn Referee.objections_to_change(self, figure: Figure, words: [Text]) -> List<Tex
     ("already_hidden", verb == "hide" and figure.is_hidden),
     ("not_hidden", verb == "reveal" and not figure.is_hidden),
     ("would_tell", words is ["reveal", _] and @would_tell(figure)),
-    ("unknown_creature", verb == "trigger" and not @can_watch_for(words[2..], figure.is_hidden)),
+    (
+      "unknown_creature",
+      verb == "trigger" and not @can_watch_for(watch_in(words[2..]), figure.is_hidden),
+    ),
     ("too_many_triggers", is_new_trigger and figure.triggers.size == 16),
-    ("unknown_trigger", verb == "untrigger" and figure.triggers.all(known => known[0] != words[2])),
+    (
+      "unknown_trigger",
+      verb == "untrigger" and figure.triggers.all(known => known.response != words[2]),
+    ),
   ])
 }
 
 // Whether the line ends with the square of another creature that its sender knows of.
 fn Referee.is_occupied(self, sender: Str, words: [Text]) -> Bool {
   ["walk" | "place", mover, ..] = words else return false
-  goal = squares_in(words.last_items(2))[0]
+  goal = spots_in(words.last_items(2))[0]
   @figures.any(
     (name, figure) => name != mover
       and figure.square == goal
@@ -365,17 +354,17 @@ fn Referee.declare(edit self, words: [Text]) {
   if is_reaction {
     interrupted = @innermost()
     expect interrupted.is_suspended and words.last() == interrupted.id
-    expect @offer == (interrupted.id, name)
+    expect @offer == Question { id: interrupted.id, creature: name }
     @offer = none
 
-    watcher = @with_side(name)
+    watcher = @member(name)
     reactor = @figures.get(name) else panic("no such creature")
     uses_readied = reactor.readied is some(readied)
-      and readied[0] == kind
+      and readied.response == kind
       and @fires(readied, interrupted, watcher)
     expect uses_readied
       or reactor.triggers.any(
-        trigger => trigger[0] == kind and @fires(trigger, interrupted, watcher)
+        trigger => trigger.response == kind and @fires(trigger, interrupted, watcher)
       )
 
     round = @round
@@ -391,8 +380,8 @@ fn Referee.declare(edit self, words: [Text]) {
     expect @pending.is_empty()
   }
 
-  target = if has_target { @with_side(words[4]) } else { none }
-  @pending.push(Pending { id: words[1], actor: @with_side(name), kind, target })
+  target = if has_target { @member(words[4]) } else { none }
+  @pending.push(Pending { id: words[1], actor: @member(name), kind, target })
   @deepest = max(@deepest, @pending.size)
 }
 
@@ -400,8 +389,6 @@ fn Referee.set_suspended(edit self, id: Str, is_suspended: Bool) {
   expect @innermost().id == id and @innermost().is_suspended != is_suspended
   @pending[@pending.size - 1].is_suspended = is_suspended
 }
-
-fn number(word: Str) -> Int { word.to_int() else panic("not a number") }
 
 // Hiding and revealing send the same lines as leaving and entering, so these go by the command.
 fn Referee.hear_command(edit self, words: [Text]) {
@@ -417,8 +404,8 @@ fn Referee.hear_command(edit self, words: [Text]) {
     }
     ["end" | "ready", ..] => @turn = none
     ["place", name, x, y] => {
-      @figure(name).square = (number(x), number(y))
-      @figure(name).announced = (number(x), number(y))
+      @figure(name).square = spot_at(x, y)
+      @figure(name).announced = spot_at(x, y)
     }
     ["advance", id, ..] => @advance(id, number(words.get(2) else "100"))
     ["hide", name] => @figure(name).is_hidden = true
@@ -432,20 +419,25 @@ fn Referee.hear_command(edit self, words: [Text]) {
 }
 
 fn Referee.hear_event(edit self, words: [Text], command: Str) {
+  if words[0] is "trigger" | "readied" | "dropped" {
+    expect watch_in(words[2..]).words() == words[2..].join(" ")
+  }
+
   match words {
     ["turn", name, _, round] if command == "next" => @begin_turn(name, number(round))
     ["turn", _, _, round] => expect number(round) == @round
     ["assigned", name, controller] => @figure(name).controller = controller
-    ["trigger", name, ..] => _ = @figure(name).triggers.push_unique(copy words[2..])
-    ["untriggered", name, kind] => @figure(name).triggers.retain(trigger => trigger[0] != kind)
+    ["trigger", name, ..] => _ = @figure(name).triggers.push_unique(watch_in(words[2..]))
+    ["untriggered", name, kind] =>
+      @figure(name).triggers.retain(trigger => trigger.response != kind)
     ["readied", name, ..] => {
-      @figure(name).readied = copy words[2..]
-      @figure(name).cover_readied = copy words[2..]
+      @figure(name).readied = watch_in(words[2..])
+      @figure(name).cover_readied = watch_in(words[2..])
     }
     ["dropped", name, ..] => {
       edit figure = @figure(name)
-      figure.triggers.retain(trigger => trigger != words[2..])
-      if figure.readied is some(readied) and readied == words[2..] {
+      figure.triggers.retain(trigger => trigger != watch_in(words[2..]))
+      if figure.readied == watch_in(words[2..]) {
         figure.readied = none
         figure.cover_readied = none
       }
@@ -458,8 +450,8 @@ fn Referee.hear_event(edit self, words: [Text], command: Str) {
       _ = @pending.pop()
     }
     ["passed", id, name] => {
-      expect @offer.take() == (id, name)
-      for kind in copy @offered_kinds { @figure(name).declined.add((id, kind)) }
+      expect @offer.take() == Question { id, creature: name }
+      for kind in copy @offered_kinds { @figure(name).declined.add(Declined { id, kind }) }
     }
     ["ruling", id] => expect @innermost().id == id and @offer is none
     else => {}
@@ -485,11 +477,11 @@ fn Referee.expected_flow(edit self, command: [Text]) -> List<Text> {
     ["act", name, ..] => ["declared {@next_id(name)} {command[1..].join(" ")}"]
     ["walk", walker, ..] => {
       id = @next_id(walker)
-      @walks[id] = Trip { walker, path: command[2..].join(" "), goals: squares_in(command[2..]) }
+      @walks[id] = Trip { walker, path: command[2..].join(" "), goals: spots_in(command[2..]) }
       ["declared {id} {walker} move"]
     }
     ["react", id, name, kind, ..] => {
-      target = command.get(4) else @innermost().actor.0
+      target = command.get(4) else @innermost().actor.name
       ["suspended {id}", "declared {@next_id(name)} {name} {kind} {target} interrupting {id}"]
     }
     ["resolve" | "cancel" | "counter", _] => @expected_settling(command[0])
@@ -529,22 +521,22 @@ fn Referee.follow(edit self, sender: Str, command: [Text], lines: [Text]) {
 
   // An offer that moves between the scenes may be made in one before it's withdrawn in the other.
   for words in events {
-    if words is ["withdrawn", id, name] { expect @offer.take() == (id, name) }
+    if words is ["withdrawn", id, name] { expect @offer.take() == Question { id, creature: name } }
   }
 
   for at, words in events {
     if words is ["offer", id, name, ..] {
-      expect replace(edit @offer, (id, name)) is none
+      expect replace(edit @offer, Question { id, creature: name }) is none
       @offered_kinds = copy words[3..]
-      if @figure(name).declined.any(((passed, _)) => passed == id) { @reoffers.push(lines[at]) }
+      if @figure(name).declined.any(passed => passed.id == id) { @reoffers.push(lines[at]) }
     }
 
     @hear_event(words, command[0])
   }
 
   expect @offer == @expected_offer()
-  if @offer is some((_, name)) {
-    expect @offered_kinds.sorted() == @kinds_left(name, @innermost()).keys().sorted()
+  if @offer is some(offer) {
+    expect @offered_kinds.sorted() == @kinds_left(offer.creature, @innermost()).keys().sorted()
   }
 
   for at, action in @pending { expect action.is_suspended == (at < @pending.size - 1) }
@@ -557,14 +549,14 @@ fn Referee.expected_view(self) -> List<Text> {
   var lines: List<Text> = ["round {@shown_round}"]
   for name, figure in @figures {
     var own: List<Text> = ["creature {name} {figure.score} {figure.side} {figure.controller}"]
-    if figure.announced is some((x, y)) { own.push("at {name} {x} {y}") }
-    for trigger in figure.triggers { own.push("trigger {name} {trigger.join(" ")}") }
-    if figure.readied is some(readied) { own.push("readied {name} {readied.join(" ")}") }
+    if figure.announced is some(spot) { own.push("at {name} {spot.words()}") }
+    for trigger in figure.triggers { own.push("trigger {name} {trigger.words()}") }
+    if figure.readied is some(readied) { own.push("readied {name} {readied.words()}") }
     known_round = if figure.is_hidden { @round } else { @shown_round }
     if figure.reaction_rounds.any(round => round >= known_round) { own.push("spent {name}") }
     if @turn == name { own.push("turn {name} round {@round}") }
-    if @offer is some((id, offered)) and offered == name {
-      own.push("offer {id} {name} {@offered_kinds.join(" ")}")
+    if @offer is some(offer) and offer.creature == name {
+      own.push("offer {offer.id} {name} {@offered_kinds.join(" ")}")
     }
 
     lines.append(own.map(line => if figure.is_hidden { "hidden {line}" } else { line }))
@@ -591,7 +583,8 @@ fn Referee.controllers(self) -> Map<Text, Text> {
 fn Referee.without_unseen(self, line: Text) -> Text? {
   words = words_of(line)
   match words {
-    ["trigger" | "readied", ..] if not @can_watch_for(words[2..], is_hidden: false) => none
+    ["trigger" | "readied", ..] if not @can_watch_for(watch_in(words[2..]), is_hidden: false) =>
+      none
     ["pending", _, _, _, target] | ["pending", _, _, _, target, "interrupting", _]
       if not @can_name(target, is_hidden: false) => (words[..4] + words[5..]).join(" ")
     else => line
