@@ -1,18 +1,16 @@
-// Follows random fights from the lines that are sent, and checks them against the spec. It keeps
+// Follows a fight from the lines that are sent, and checks them against the spec. It keeps
 // its own account in plain words, and shares no rule with the server.
-import random
-import ./fight { Fight }
-import ./harness { command_of, seat_of }
-import ./improvise { Sent, Theme, words_of }
+import ./improvise { words_of }
 import ./notation { Range, Spot, Watch, gap, number, spot_at, spots_in, watch_in }
-import ./refusal { Refusal }
 import ./report { Report }
 
-data Member { name: Text, side: Text }
-data Question { id: Text, creature: Text }  // An offer: does this creature react to this action?
-data Declined { id: Text, kind: Text }
+pub data Member { name: Text, side: Text }
 
-data Figure {
+// An offer: does this creature react to this action?
+pub data Question { id: Text, creature: Text }
+pub data Declined { id: Text, kind: Text }
+
+pub data Figure {
   score: Int,
   side: Text,
   is_hidden: Bool,
@@ -30,11 +28,17 @@ data Figure {
   cover_reaction_rounds: Set<Int> = Set(),
 }
 
-data Pending { id: Text, actor: Member, kind: Text, target: Member?, is_suspended: Bool = false }
+pub data Pending {
+  id: Text,
+  actor: Member,
+  kind: Text,
+  target: Member?,
+  is_suspended: Bool = false,
+}
 
-data Trip { walker: Text, path: Text, goals: List<Spot> }
+pub data Trip { walker: Text, path: Text, goals: List<Spot> }
 
-data Referee {
+pub data Referee {
   figures: Map<Text, Figure> = Map(),
   round: Int = 0,
   shown_round: Int = 0,      // The latest in which the players know that someone has had a turn.
@@ -45,14 +49,9 @@ data Referee {
   offer: Question? = none,
   offered_kinds: List<Text> = [],
   action_counts: Map<Text, Int> = Map(),  // By the prefix of their ids.
-  deepest: Int = 0,
-  stops: List<Text> = [],  // The offers that have stopped a walk partway.
-  reoffers: List<Text> = [],  // The offers to a creature that had already passed on the action.
-  let_in_count: Int = 0,  // How many creatures were added to a round that `look` already showed.
-  refusals: Set<Text> = Set(),  // The codes that have come up.
 }
 
-fn Referee.figure(edit self, name: Str) -> edit Figure {
+pub fn Referee.figure(self, name: Str) -> edit Figure {
   @figures.get(name) else panic("no such creature")
 }
 
@@ -140,7 +139,7 @@ fn length(start: Spot, goals: [Spot]) -> Int {
 fn closer(from: Int, to: Int) -> Int { to.clamp(from - 1, from + 1) }
 
 // Where the action's next step would land, if it has one.
-fn Referee.next_square(self, id: Str) -> Spot? {
+pub fn Referee.next_square(self, id: Str) -> Spot? {
   trip = try @walks.get(id)
   here = try @square_of(trip.walker)
   goal = try trip.goals.first_where(goal => goal != here)
@@ -283,7 +282,7 @@ fn Referee.is_occupied(self, sender: Str, words: [Text]) -> Bool {
 }
 
 // The codes that a command could fairly be refused with. If there are none, it has to be accepted.
-fn Referee.objections(self, sender: Str, words: [Text]) -> List<Text> {
+pub fn Referee.objections(self, sender: Str, words: [Text]) -> List<Text> {
   earlier = @objections_before_occupied(sender, words)
   if earlier.is_empty() and @is_occupied(sender, words) { ["occupied"] } else { earlier }
 }
@@ -382,7 +381,6 @@ fn Referee.declare(edit self, words: [Text]) {
 
   target = if has_target { @member(words[4]) } else { none }
   @pending.push(Pending { id: words[1], actor: @member(name), kind, target })
-  @deepest = max(@deepest, @pending.size)
 }
 
 fn Referee.set_suspended(edit self, id: Str, is_suspended: Bool) {
@@ -394,7 +392,6 @@ fn Referee.set_suspended(edit self, id: Str, is_suspended: Bool) {
 fn Referee.hear_command(edit self, words: [Text]) {
   match words {
     ["add", name, score, side, ..] => {
-      if @lets_newcomers_in() { @let_in_count += 1 }
       joined_in = if @lets_newcomers_in() { @shown_round - 1 } else { @shown_round }
       @figures[name] = Figure { score: number(score), side, is_hidden: words.size == 5, joined_in }
     }
@@ -499,7 +496,9 @@ fn is_flow(words: [Text]) -> Bool {
   words[0] is "declared" | "suspended" | "resumed" | "resolved" | "canceled"
 }
 
-fn Referee.follow(edit self, sender: Str, command: [Text], lines: [Text]) {
+pub fn Referee.follow(edit self, sender: Str, command: [Text], report: Report) {
+  lines = report.lines_for(:gm)
+  had_before = @controllers()
   if sender != "gm" {
     expect command[0] is "act" | "walk" | "ready" | "end" | "react" | "pass"
     moved = @figure(command[if command[0] is "react" | "pass" { 2 } else { 1 }])
@@ -510,10 +509,7 @@ fn Referee.follow(edit self, sender: Str, command: [Text], lines: [Text]) {
   expect events.filter(is_flow).map(words => words.join(" ")) == @expected_flow(command)
   @hear_command(command)
   @check_squares(command, lines)
-  if command is ["advance", id, ..] {
-    expect events is [_, ["offer" | "ruling", ..]]
-    if events[1][0] == "offer" and @next_square(id) is not none { @stops.push(lines[1]) }
-  }
+  if command[0] == "advance" { expect events is [_, ["offer" | "ruling", ..]] }
 
   for line in lines {
     if line.starts_with("turn ") { @announced_round = number(words_of(line)[3]) }
@@ -524,11 +520,10 @@ fn Referee.follow(edit self, sender: Str, command: [Text], lines: [Text]) {
     if words is ["withdrawn", id, name] { expect @offer.take() == Question { id, creature: name } }
   }
 
-  for at, words in events {
+  for words in events {
     if words is ["offer", id, name, ..] {
       expect replace(edit @offer, Question { id, creature: name }) is none
       @offered_kinds = copy words[3..]
-      if @figure(name).declined.any(passed => passed.id == id) { @reoffers.push(lines[at]) }
     }
 
     @hear_event(words, command[0])
@@ -540,6 +535,7 @@ fn Referee.follow(edit self, sender: Str, command: [Text], lines: [Text]) {
   }
 
   for at, action in @pending { expect action.is_suspended == (at < @pending.size - 1) }
+  @check_shares(report, had_before)
 }
 
 // ## What each seat is told
@@ -617,80 +613,9 @@ fn Referee.check_shares(self, report: Report, had_before: Map<Text, Text>) {
   expect report.lines_for(:player("bob")) == @share_of("bob", lines, had_before)
 }
 
-// ## Random fights
-
-fn referee_fight(seed: u64, theme: Theme) -> Referee {
-  var rng = random.new(seed), fight = Fight(), referee = Referee {}
-  var view = fight.describe().lines_for(:gm)
-  for step in 0..400 {
-    Sent { sender, line } = improvise.next_line(edit rng, theme, step, view)
-    var draft = copy fight
-    objections = referee.objections(sender, words_of(line))
-    report = draft.apply(seat_of(sender), command_of(line)) catch refusal {
-      expect objections.has(refusal.name)
-      referee.refusals.add(refusal.name)
-      continue
-    }
-
-    expect objections == []
-    fight = draft
-    had_before = referee.controllers()
-    referee.follow(sender, words_of(line), report.lines_for(:gm))
-    referee.check_shares(report, had_before)
-
-    description = fight.describe()
-    view = description.lines_for(:gm)
-    referee.check_view(view)
-    referee.check_squares(["look"], view)
-    referee.check_shares(description, had_before)
-  }
-
-  referee
-}
-
-test "turns, offers and interruptions follow the rules" (seed: u64) {
-  _ = referee_fight(seed, :mixed)
-}
-
-test "random fights last several rounds, nest deeply and meet most refusals" {
-  referees = List.filled_by(20, seed => referee_fight(u64(seed), :mixed))
-  expect referees.any(referee => referee.deepest >= 5)
-  expect referees.count(referee => referee.round >= 3) >= 10
-
-  // Random fights stay within the limits, and the others don't come from the fight.
-  unmet =
-    Refusal.all.filter(refusal => not referees.any(referee => referee.refusals.has(refusal.name)))
-  expect unmet
-    == [:bad_command, :unknown_player, :too_many_players, :too_many_creatures, :too_many_triggers]
-}
-
-test "reach and walks follow the rules" (seed: u64) { _ = referee_fight(seed, :walks) }
-
-test "random walks are often stopped partway, by visible and hidden creatures" {
-  referees = List.filled_by(40, seed => referee_fight(u64(seed), :walks))
-  stops = referees.flat_map(referee => referee.stops)
-  expect stops.count(line => line.starts_with("offer")) >= 20
-  expect stops.count(line => line.starts_with("hidden") and not line.contains("offer h")) >= 20
-  expect stops.count(line => line.starts_with("hidden offer h")) >= 5
-}
-
-test "a pass declines just the kinds that were offered" (seed: u64) {
-  _ = referee_fight(seed, :passes)
-}
-
-test "visible and hidden creatures that have passed are often offered another kind" {
-  referees = List.filled_by(30, seed => referee_fight(u64(seed), :passes))
-  reoffers = referees.flat_map(referee => referee.reoffers)
-  expect reoffers.count(line => line.starts_with("offer")) >= 10
-  expect reoffers.count(line => line.starts_with("hidden") and not line.contains("offer h")) >= 10
-  expect reoffers.count(line => line.starts_with("hidden offer h")) >= 5
-}
-
-test "a newcomer gets a turn in a round that the players haven't seen begin" (seed: u64) {
-  _ = referee_fight(seed, :ambushes)
-}
-
-test "creatures are often added just after a reveal has shown a new round" {
-  referees = List.filled_by(20, seed => referee_fight(u64(seed), :ambushes))
-  expect referees.count(referee => referee.let_in_count > 0) >= 10
+pub fn Referee.check_look(edit self, description: Report) {
+  view = description.lines_for(:gm)
+  @check_view(view)
+  @check_squares(["look"], view)
+  @check_shares(description, @controllers())
 }
