@@ -1,5 +1,6 @@
 // Follows a fight from the lines that are sent, and checks them against the spec. It keeps
-// its own account in plain words, and shares no rule with the server.
+// its own account in plain words, and shares no rule with the server. Only the `record_`
+// methods change the account, and they check nothing.
 import ./improvise { words_of }
 import ./notation { Range, Spot, Watch, gap, number, spot_at, spots_in, watch_in }
 import ./report { Report }
@@ -26,6 +27,10 @@ pub data Figure {
   // What it would have if it had never reacted to a hidden action.
   cover_readied: Watch? = none,
   cover_reaction_rounds: Set<Int> = Set(),
+}
+
+fn Figure.watches(self) -> List<Watch> {
+  if @readied is some(readied) { @triggers + [readied] } else { @triggers }
 }
 
 pub data Pending {
@@ -55,9 +60,7 @@ pub fn Referee.figure(self, name: Str) -> edit Figure {
   @figures.get(name) else panic("no such creature")
 }
 
-fn Referee.member(self, name: Str) -> Member {
-  Member { name, side: @figures.get(name)?.side else panic("no such creature") }
-}
+fn Referee.member(self, name: Str) -> Member { Member { name, side: @figure(name).side } }
 
 fn Referee.shown_round_with(self, revealed: Figure) -> Int {
   if revealed.turn_rounds.has(@round) { @round } else { @shown_round }
@@ -76,6 +79,8 @@ fn Referee.lets_newcomers_in(self) -> Bool {
 
 fn Referee.innermost(self) -> Pending { @pending.last() else panic("nothing is pending") }
 
+// ## Who is due an offer
+
 fn fits(who: Str, subject: Member?, watcher: Member) -> Bool {
   if who == "any" { return true }
   Member { name, side } = subject else return false
@@ -84,9 +89,7 @@ fn fits(who: Str, subject: Member?, watcher: Member) -> Bool {
     or (who == "ally" and side == watcher.side and name != watcher.name)
 }
 
-fn Referee.square_of(self, name: Str) -> Spot? {
-  (@figures.get(name) else panic("no such creature")).square
-}
+fn Referee.square_of(self, name: Str) -> Spot? { @figure(name).square }
 
 fn Referee.is_in_reach(self, range: Range, action: Pending, watcher: Str) -> Bool {
   :within(reach) | :leaving(reach) = range else return true
@@ -104,12 +107,15 @@ fn Referee.fires(self, trigger: Watch, action: Pending, watcher: Member) -> Bool
     and @is_in_reach(trigger.range, action, watcher.name)
 }
 
+// Whether the trigger lets its creature answer the innermost action with this kind.
+fn Referee.allows_reaction(self, trigger: Watch, name: Str, kind: Str) -> Bool {
+  trigger.response == kind and @fires(trigger, @innermost(), @member(name))
+}
+
 // The kinds that the action sets off and the creature hasn't declined, whether or not it's spent.
 fn Referee.kinds_left(self, name: Str, action: Pending) -> Set<Text> {
-  figure = @figures.get(name) else panic("no such creature")
-  var triggers = copy figure.triggers
-  if figure.readied is some(readied) { triggers.push(readied) }
-  fired = triggers.filter(trigger => @fires(trigger, action, @member(name)))
+  figure = @figure(name)
+  fired = figure.watches().filter(trigger => @fires(trigger, action, @member(name)))
   kinds = fired.map(trigger => trigger.response)
   Set.of(kinds.filter(kind => not figure.declined.has(Declined { id: action.id, kind })))
 }
@@ -144,55 +150,6 @@ pub fn Referee.next_square(self, id: Str) -> Spot? {
   here = try @square_of(trip.walker)
   goal = try trip.goals.first_where(goal => goal != here)
   Spot { x: closer(here.x, goal.x), y: closer(here.y, goal.y) }
-}
-
-fn Referee.advance(edit self, id: Str, limit: Int) {
-  for _ in 0..limit {
-    if @expected_offer() is not none { return }
-    next = @next_square(id) else return
-    walker = @walks[id].walker
-    left = replace(edit @figure(walker).square, next)
-    while @walks[id].goals.first() == left { _ = @walks[id].goals.remove(0) }
-  }
-}
-
-fn square_line(mark: Str, start: Str, square: Spot?) -> List<Text> {
-  spot = square else return []
-  ["{mark}{start} {spot.words()}"]
-}
-
-// A line, with any about squares that has to come just before or after it.
-fn Referee.with_squares(edit self, line: Text) -> List<Text> {
-  mark = if line.starts_with("hidden ") { "hidden " } else { "" }
-  words = words_of(line)
-  if words is ["entered" | "creature", name, ..] {
-    return [line] + square_line(mark, "at {name}", @figure(name).announced)
-  }
-
-  trip = @walks.get(words[1]) else return [line]
-  match words[0] {
-    "declared" | "pending" => [line, "{mark}path {words[1]} {trip.path}"]
-    "offer" | "ruling" => square_line(mark, "reached {words[1]}", @square_of(trip.walker)) + [line]
-    "suspended" | "resolved" | "canceled" => {
-      edit walker = @figure(trip.walker)
-      if mark == "" or walker.is_hidden { walker.announced = walker.square }
-      square_line(mark, "at {trip.walker}", walker.square) + [line]
-    }
-    else => [line]
-  }
-}
-
-fn Referee.check_squares(edit self, command: [Text], lines: [Text]) {
-  var expected = List<Text>()
-  if command is ["place", name, x, y] {
-    expected.push("{if @figure(name).is_hidden { "hidden " } else { "" }}at {name} {x} {y}")
-  }
-
-  for line in lines {
-    if words_of(line)[0] is not "at" | "path" | "reached" { expected.append(@with_squares(line)) }
-  }
-
-  expect lines == expected
 }
 
 // ## What has to be refused
@@ -325,75 +282,25 @@ fn Referee.objections_before_occupied(self, sender: Str, words: [Text]) -> List<
   }
 }
 
-// ## What an accepted command does
+// ## Keeping the account
 
-fn Referee.begin_turn(edit self, name: Str, round: Int) {
-  expect @pending.is_empty() and (round == @round or round == @round + 1)
-  score = @figure(name).score
-  for other_name, other in @figures {
-    // Nobody missed the last round, and nobody who goes earlier is still waiting in this one.
-    expect other.joined_in >= round - 1 or other.turn_rounds.has(round - 1)
-    expect other.joined_in >= round
-      or other.turn_rounds.has(round)
-      or (-score, name) <= (-other.score, other_name[..])
-  }
-
-  expect @figure(name).joined_in < round and @figure(name).turn_rounds.add(round)
-  if not @figure(name).is_hidden { @shown_round = round }
-  @figure(name).readied = none
-  @figure(name).cover_readied = none
-  @round = round
-  @turn = name
+fn Referee.id_prefix(self, name: Str) -> Text {
+  if @figure(name).is_hidden { "h" } else { "" }
 }
 
-fn Referee.declare(edit self, words: [Text]) {
-  is_reaction = words.has("interrupting")
-  has_target = words.size == if is_reaction { 7 } else { 5 }
-  (name, kind) = (words[2], words[3])
-  if is_reaction {
-    interrupted = @innermost()
-    expect interrupted.is_suspended and words.last() == interrupted.id
-    expect @offer == Question { id: interrupted.id, creature: name }
-    @offer = none
-
-    watcher = @member(name)
-    reactor = @figures.get(name) else panic("no such creature")
-    uses_readied = reactor.readied is some(readied)
-      and readied.response == kind
-      and @fires(readied, interrupted, watcher)
-    expect uses_readied
-      or reactor.triggers.any(
-        trigger => trigger.response == kind and @fires(trigger, interrupted, watcher)
-      )
-
-    round = @round
-    edit figure = @figure(name)
-    expect figure.reaction_rounds.add(round)
-    is_public = not interrupted.id.starts_with("h")
-    if is_public { figure.cover_reaction_rounds.add(round) }
-    if uses_readied {
-      figure.readied = none
-      if is_public { figure.cover_readied = none }
-    }
-  } else {
-    expect @pending.is_empty()
-  }
-
-  target = if has_target { @member(words[4]) } else { none }
-  @pending.push(Pending { id: words[1], actor: @member(name), kind, target })
-}
-
-fn Referee.set_suspended(edit self, id: Str, is_suspended: Bool) {
-  expect @innermost().id == id and @innermost().is_suspended != is_suspended
-  @pending[@pending.size - 1].is_suspended = is_suspended
+// Each scene numbers its own actions from 1.
+fn Referee.next_id(self, name: Str) -> Text {
+  prefix = @id_prefix(name)
+  "{prefix}{(@action_counts.get(prefix) else 0) + 1}"
 }
 
 // Hiding and revealing send the same lines as leaving and entering, so these go by the command.
-fn Referee.hear_command(edit self, words: [Text]) {
+fn Referee.record_command(edit self, words: [Text]) {
   match words {
     ["add", name, score, side, ..] => {
       joined_in = if @lets_newcomers_in() { @shown_round - 1 } else { @shown_round }
-      @figures[name] = Figure { score: number(score), side, is_hidden: words.size == 5, joined_in }
+      is_hidden = words.last() == "hidden"
+      @figures[name] = Figure { score: number(score), side, is_hidden, joined_in }
     }
     ["remove", name] => {
       _ = @figures.swap_remove(name)
@@ -404,56 +311,107 @@ fn Referee.hear_command(edit self, words: [Text]) {
       @figure(name).square = spot_at(x, y)
       @figure(name).announced = spot_at(x, y)
     }
-    ["advance", id, ..] => @advance(id, number(words.get(2) else "100"))
+    ["act", name, ..] | ["react", _, name, ..] => @action_counts.increment(@id_prefix(name))
+    ["walk", walker, ..] => {
+      id = @next_id(walker)
+      @walks[id] = Trip { walker, path: words[2..].join(" "), goals: spots_in(words[2..]) }
+      @action_counts.increment(@id_prefix(walker))
+    }
+    ["advance", id, ..] => @record_steps(id, number(words.get(2) else "100"))
     ["hide", name] => @figure(name).is_hidden = true
     ["reveal", name, ..] => {
       @figure(name).is_hidden = false
       @shown_round = @shown_round_with(@figure(name))
     }
-    ["resolve" | "counter", _] => expect @offer is none
     else => {}
   }
 }
 
-fn Referee.hear_event(edit self, words: [Text], command: Str) {
-  if words[0] is "trigger" | "readied" | "dropped" {
-    expect watch_in(words[2..]).words() == words[2..].join(" ")
+fn Referee.record_steps(edit self, id: Str, limit: Int) {
+  for _ in 0..limit {
+    if @expected_offer() is not none { return }
+    next = @next_square(id) else return
+    walker = @walks[id].walker
+    left = replace(edit @figure(walker).square, next)
+    while @walks[id].goals.first() == left { _ = @walks[id].goals.remove(0) }
+  }
+}
+
+fn Referee.record_line(edit self, line: Str, verb: Str) {
+  words = words_of(line)
+  is_shown = not line.starts_with("hidden ")
+  if words is ["suspended" | "resolved" | "canceled", id] and @walks.get(id) is some(trip) {
+    edit walker = @figure(trip.walker)
+    if is_shown or walker.is_hidden { walker.announced = walker.square }
   }
 
   match words {
-    ["turn", name, _, round] if command == "next" => @begin_turn(name, number(round))
-    ["turn", _, _, round] => expect number(round) == @round
+    ["turn", name, _, round] => {
+      if verb == "next" { @record_turn(name, number(round)) }
+      if is_shown { @announced_round = number(round) }
+    }
     ["assigned", name, controller] => @figure(name).controller = controller
     ["trigger", name, ..] => _ = @figure(name).triggers.push_unique(watch_in(words[2..]))
     ["untriggered", name, kind] =>
       @figure(name).triggers.retain(trigger => trigger.response != kind)
-    ["readied", name, ..] => {
-      @figure(name).readied = watch_in(words[2..])
-      @figure(name).cover_readied = watch_in(words[2..])
-    }
+    ["readied", name, ..] => @record_readied(name, watch_in(words[2..]))
     ["dropped", name, ..] => {
-      edit figure = @figure(name)
-      figure.triggers.retain(trigger => trigger != watch_in(words[2..]))
-      if figure.readied == watch_in(words[2..]) {
-        figure.readied = none
-        figure.cover_readied = none
-      }
+      dropped = watch_in(words[2..])
+      @figure(name).triggers.retain(trigger => trigger != dropped)
+      if @figure(name).readied == dropped { @record_readied(name, none) }
     }
-    ["declared", ..] => @declare(words)
-    ["suspended", id] => @set_suspended(id, true)
-    ["resumed", id] => @set_suspended(id, false)
-    ["resolved" | "canceled", id] => {
-      expect @innermost().id == id and (words[0] == "canceled" or not @innermost().is_suspended)
-      _ = @pending.pop()
+    ["declared", id, name, kind, target, "interrupting", _] => {
+      @record_reaction(name, kind)
+      @pending.push(Pending { id, actor: @member(name), kind, target: @member(target) })
     }
+    ["declared", id, name, kind, ..] => {
+      target = words.get(4).map(word => @member(word))
+      @pending.push(Pending { id, actor: @member(name), kind, target })
+    }
+    ["suspended", _] => @pending[@pending.size - 1].is_suspended = true
+    ["resumed", _] => @pending[@pending.size - 1].is_suspended = false
+    ["resolved" | "canceled", _] => _ = @pending.pop()
+    ["offer", id, creature, ..] => {
+      @offer = Question { id, creature }
+      @offered_kinds = copy words[3..]
+    }
+    ["withdrawn", _, _] => @offer = none
     ["passed", id, name] => {
-      expect @offer.take() == Question { id, creature: name }
+      @offer = none
       for kind in copy @offered_kinds { @figure(name).declined.add(Declined { id, kind }) }
     }
-    ["ruling", id] => expect @innermost().id == id and @offer is none
     else => {}
   }
 }
+
+fn Referee.record_readied(edit self, name: Str, readied: Watch?) {
+  @figure(name).readied = readied
+  @figure(name).cover_readied = readied
+}
+
+fn Referee.record_turn(edit self, name: Str, round: Int) {
+  @figure(name).turn_rounds.add(round)
+  if not @figure(name).is_hidden { @shown_round = round }
+  @record_readied(name, none)
+  @round = round
+  @turn = name
+}
+
+fn Referee.record_reaction(edit self, name: Str, kind: Str) {
+  @offer = none
+  uses_readied = @figure(name).readied is some(readied) and @allows_reaction(readied, name, kind)
+  is_public = not @innermost().id.starts_with("h")
+  round = @round
+  edit figure = @figure(name)
+  figure.reaction_rounds.add(round)
+  if is_public { figure.cover_reaction_rounds.add(round) }
+  if uses_readied {
+    figure.readied = none
+    if is_public { figure.cover_readied = none }
+  }
+}
+
+// ## What an accepted command has to say
 
 // The endings that a ruling has to announce, and then the action that resumes.
 fn Referee.expected_settling(self, verdict: Str) -> List<Text> {
@@ -468,15 +426,11 @@ fn Referee.expected_settling(self, verdict: Str) -> List<Text> {
   lines
 }
 
-// What a command has to say about the pending actions. Each scene numbers its own from 1.
-fn Referee.expected_flow(edit self, command: [Text]) -> List<Text> {
+// What a command has to say about the pending actions.
+fn Referee.expected_flow(self, command: [Text]) -> List<Text> {
   match command {
     ["act", name, ..] => ["declared {@next_id(name)} {command[1..].join(" ")}"]
-    ["walk", walker, ..] => {
-      id = @next_id(walker)
-      @walks[id] = Trip { walker, path: command[2..].join(" "), goals: spots_in(command[2..]) }
-      ["declared {id} {walker} move"]
-    }
+    ["walk", walker, ..] => ["declared {@next_id(walker)} {walker} move"]
     ["react", id, name, kind, ..] => {
       target = command.get(4) else @innermost().actor.name
       ["suspended {id}", "declared {@next_id(name)} {name} {kind} {target} interrupting {id}"]
@@ -486,19 +440,12 @@ fn Referee.expected_flow(edit self, command: [Text]) -> List<Text> {
   }
 }
 
-fn Referee.next_id(edit self, name: Str) -> Text {
-  prefix = if @figure(name).is_hidden { "h" } else { "" }
-  @action_counts.increment(prefix)
-  "{prefix}{@action_counts[prefix]}"
-}
-
 fn is_flow(words: [Text]) -> Bool {
   words[0] is "declared" | "suspended" | "resumed" | "resolved" | "canceled"
 }
 
-pub fn Referee.follow(edit self, sender: Str, command: [Text], report: Report) {
-  lines = report.lines_for(:gm)
-  had_before = @controllers()
+// This goes by the account from before the command.
+fn Referee.check_command(self, sender: Str, command: [Text], lines: [Text]) {
   if sender != "gm" {
     expect command[0] is "act" | "walk" | "ready" | "end" | "react" | "pass"
     moved = @figure(command[if command[0] is "react" | "pass" { 2 } else { 1 }])
@@ -507,35 +454,95 @@ pub fn Referee.follow(edit self, sender: Str, command: [Text], report: Report) {
 
   events = lines.map(line => words_of(line))
   expect events.filter(is_flow).map(words => words.join(" ")) == @expected_flow(command)
-  @hear_command(command)
-  @check_squares(command, lines)
+  if command[0] is "resolve" | "counter" { expect @offer is none }
   if command[0] == "advance" { expect events is [_, ["offer" | "ruling", ..]] }
+}
+
+fn square_line(mark: Str, start: Str, square: Spot?) -> List<Text> {
+  spot = square else return []
+  ["{mark}{start} {spot.words()}"]
+}
+
+// A line, with any about squares that has to come just before or after it.
+fn Referee.with_squares(self, line: Text) -> List<Text> {
+  mark = if line.starts_with("hidden ") { "hidden " } else { "" }
+  words = words_of(line)
+  if words is ["entered" | "creature", name, ..] {
+    return [line] + square_line(mark, "at {name}", @figure(name).announced)
+  }
+
+  trip = @walks.get(words[1]) else return [line]
+  match words[0] {
+    "declared" | "pending" => [line, "{mark}path {words[1]} {trip.path}"]
+    "offer" | "ruling" => square_line(mark, "reached {words[1]}", @square_of(trip.walker)) + [line]
+    "suspended" | "resolved" | "canceled" =>
+      square_line(mark, "at {trip.walker}", @square_of(trip.walker)) + [line]
+    else => [line]
+  }
+}
+
+fn Referee.check_squares(self, command: [Text], lines: [Text]) {
+  var expected = List<Text>()
+  if command is ["place", name, x, y] {
+    expected.push("{if @figure(name).is_hidden { "hidden " } else { "" }}at {name} {x} {y}")
+  }
 
   for line in lines {
-    if line.starts_with("turn ") { @announced_round = number(words_of(line)[3]) }
+    if words_of(line)[0] is not "at" | "path" | "reached" { expected.append(@with_squares(line)) }
   }
 
-  // An offer that moves between the scenes may be made in one before it's withdrawn in the other.
-  for words in events {
-    if words is ["withdrawn", id, name] { expect @offer.take() == Question { id, creature: name } }
+  expect lines == expected
+}
+
+// This goes by the account from just before the line.
+fn Referee.check_line(self, line: Str, verb: Str) {
+  words = words_of(line)
+  match words {
+    ["turn", name, _, round] if verb == "next" => @check_turn(name, number(round))
+    ["turn", _, _, round] => expect number(round) == @round
+    ["trigger" | "readied" | "dropped", ..] =>
+      expect watch_in(words[2..]).words() == words[2..].join(" ")
+    ["declared", _, name, kind, _, "interrupting", id] => @check_reaction(name, kind, id)
+    ["declared", ..] => expect @pending.is_empty()
+    ["suspended" | "resolved", id] => expect @innermost().id == id and not @innermost().is_suspended
+    ["resumed", id] => expect @innermost().id == id and @innermost().is_suspended
+    ["canceled", id] => expect @innermost().id == id
+    ["offer", ..] => expect @offer is none
+    ["withdrawn" | "passed", id, creature] => expect @offer == Question { id, creature }
+    ["ruling", id] => expect @innermost().id == id and @offer is none
+    else => {}
+  }
+}
+
+fn Referee.check_turn(self, name: Str, round: Int) {
+  expect @pending.is_empty() and (round == @round or round == @round + 1)
+  figure = @figure(name)
+  for other_name, other in @figures {
+    // Nobody missed the last round, and nobody who goes earlier is still waiting in this one.
+    expect other.joined_in >= round - 1 or other.turn_rounds.has(round - 1)
+    expect other.joined_in >= round
+      or other.turn_rounds.has(round)
+      or (-figure.score, name) <= (-other.score, other_name[..])
   }
 
-  for words in events {
-    if words is ["offer", id, name, ..] {
-      expect replace(edit @offer, Question { id, creature: name }) is none
-      @offered_kinds = copy words[3..]
-    }
+  expect figure.joined_in < round and not figure.turn_rounds.has(round)
+}
 
-    @hear_event(words, command[0])
-  }
+fn Referee.check_reaction(self, name: Str, kind: Str, id: Str) {
+  expect @innermost().id == id and @innermost().is_suspended
+  expect @offer == Question { id, creature: name }
+  expect @figure(name).watches().any(watch => @allows_reaction(watch, name, kind))
+  expect not @figure(name).reaction_rounds.has(@round)
+}
 
+// What has to hold between commands.
+fn Referee.check_standing(self) {
   expect @offer == @expected_offer()
   if @offer is some(offer) {
     expect @offered_kinds.sorted() == @kinds_left(offer.creature, @innermost()).keys().sorted()
   }
 
   for at, action in @pending { expect action.is_suspended == (at < @pending.size - 1) }
-  @check_shares(report, had_before)
 }
 
 // ## What each seat is told
@@ -613,7 +620,26 @@ fn Referee.check_shares(self, report: Report, had_before: Map<Text, Text>) {
   expect report.lines_for(:player("bob")) == @share_of("bob", lines, had_before)
 }
 
-pub fn Referee.check_look(edit self, description: Report) {
+// ## Following a fight
+
+pub fn Referee.follow(edit self, sender: Str, command: [Text], report: Report) {
+  lines = report.lines_for(:gm)
+  had_before = @controllers()
+  @check_command(sender, command, lines)
+  @record_command(command)
+  @check_squares(command, lines)
+
+  // An offer that moves between the scenes may be made in one before it's withdrawn in the other.
+  for line in lines.sorted_by(line => words_of(line)[0] != "withdrawn") {
+    @check_line(line, command[0])
+    @record_line(line, command[0])
+  }
+
+  @check_standing()
+  @check_shares(report, had_before)
+}
+
+pub fn Referee.check_look(self, description: Report) {
   view = description.lines_for(:gm)
   @check_view(view)
   @check_squares(["look"], view)
