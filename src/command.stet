@@ -33,7 +33,7 @@ pub type Command =
   | add_hidden(Entrant)
   | remove(Name)
   | hide(Name)
-  | unhide(Name, is_forced: Bool)  // A forced one goes ahead even if it gives a secret away.
+  | reveal(Name, is_forced: Bool)  // A forced one goes ahead even if it gives a secret away.
   | change(Name, Change)
   | next_turn
   | advance(ActionId, limit: StepCount)

@@ -1,4 +1,7 @@
-// One creature, and what it has used up in the current round.
+// One creature, and what it has used up in the current round. creature_rules.stet has the terms
+// that its claims use.
+part creature_rules
+
 import ./action { ActionId, Party }
 import ./command { Change, Entrant, Move }
 import ./cue { Cue }
@@ -24,7 +27,7 @@ pub type Creature {
   pub readonly readied: Reaction? = none,       // Lasts until it's used, or until the next turn.
   pub readonly reacted_in: Int = 0,             // The last round in which it reacted.
   pub readonly passes: List<Pass> = [],
-  // What hidden actions have cost it, which its player could notice once it's revealed.
+  // Its traces: what hidden actions have cost it, which its player could notice once it's revealed.
   pub readonly reacted_to_hidden_in: Int? = none,
   pub readonly lost_readied_to_hidden: Bool = false,
 }
@@ -48,17 +51,6 @@ pub fn Creature.outranks(self, other: Creature) -> Bool {
 
 pub fn Creature.is_due_before(self, other: Creature) -> Bool {
   @next_round < other.next_round or (@next_round == other.next_round and @outranks(other))
-}
-
-// The two are one creature, in the same hands and at the same point in the order of turns.
-pub spec fn Creature.has_place_of(self, other: Creature) -> Bool {
-  @entrant() == other.entrant()
-    and @controller == other.controller
-    and @next_round == other.next_round
-}
-
-pub spec fn Creature.has_only_moved(self, was: Creature) -> Bool {
-  self == Creature { ..was, square: @square }
 }
 
 pub fn Creature.obeys(self, seat: Seat) -> Bool { seat is :gm or seat == @controller }
@@ -124,7 +116,8 @@ pub fn Creature.ready(edit self, reaction: Reaction) { @readied = reaction }
 
 pub fn Creature.has_reaction_left(self, round: Int) -> Bool { @reacted_in < round }
 
-fn Creature.is_cue_for(self, reaction: Reaction, cue: Cue) -> Bool {
+// The action sets off the reaction's trigger, whether or not the creature may still use it.
+fn Creature.trigger_matches(self, reaction: Reaction, cue: Cue) -> Bool {
   claim result
     == (reaction.trigger.watches_for(cue.action.deed, @party())
       and is_in_reach(reaction.trigger.reach, cue, @square))
@@ -135,7 +128,7 @@ fn Creature.is_cue_for(self, reaction: Reaction, cue: Cue) -> Bool {
 // The kind of its readied action, if the action sets that off.
 fn Creature.readied_for(self, cue: Cue) -> Name? {
   reaction = try @readied
-  if @is_cue_for(reaction, cue) { reaction.kind } else { none }
+  if @trigger_matches(reaction, cue) { reaction.kind } else { none }
 }
 
 pub fn Creature.has_declined(self, id: ActionId, kind: Name) -> Bool {
@@ -143,53 +136,37 @@ pub fn Creature.has_declined(self, id: ActionId, kind: Name) -> Bool {
 }
 
 // The action sets the reaction off, and its kind hasn't been declined.
-fn Creature.may_choose(self, reaction: Reaction, cue: Cue) -> Bool {
-  @is_cue_for(reaction, cue) and not @has_declined(cue.action.id, reaction.kind)
-}
-
-// Whether it may choose a reaction of this kind, if it has one to spend.
-pub spec fn Creature.has_option(self, cue: Cue, kind: Name) -> Bool {
-  not @has_declined(cue.action.id, kind)
-    and ((@readied is some(readied) and readied.kind == kind and @is_cue_for(readied, cue))
-      or any reaction in @reactions { reaction.kind == kind and @is_cue_for(reaction, cue) })
-}
-
-pub spec fn Creature.is_eligible(self, cue: Cue) -> Bool {
-  @reacted_in < cue.action.round
-    and ((@readied is some(readied)
-        and @is_cue_for(readied, cue)
-        and not @has_declined(cue.action.id, readied.kind))
-      or any reaction in @reactions {
-        @is_cue_for(reaction, cue) and not @has_declined(cue.action.id, reaction.kind)
-      })
+fn Creature.belongs_in_offer(self, reaction: Reaction, cue: Cue) -> Bool {
+  @trigger_matches(reaction, cue) and not @has_declined(cue.action.id, reaction.kind)
 }
 
 // The kinds of reaction that an offer would list.
-pub fn Creature.kinds_for(self, cue: Cue) -> List<Name> {
-  claim every kind: Name { result.has(kind) == @has_option(cue, kind) }
+pub fn Creature.kinds_to_offer(self, cue: Cue) -> List<Name> {
+  claim every kind: Name { result.has(kind) == @should_offer_kind(cue, kind) }
 
   var kinds = List<Name>()
-  if @readied is some(readied) and @may_choose(readied, cue) { kinds.push(readied.kind) }
+  if @readied is some(readied) and @belongs_in_offer(readied, cue) { kinds.push(readied.kind) }
   for reaction in @reactions {
-    if @may_choose(reaction, cue) { kinds.push_unique(reaction.kind) }
+    if @belongs_in_offer(reaction, cue) { kinds.push_unique(reaction.kind) }
   }
 
   kinds
 }
 
-pub fn Creature.may_react_to(self, cue: Cue) -> Bool {
-  claim result == @is_eligible(cue)
+// It has to be asked before the action's window closes, though others may be asked first.
+pub fn Creature.needs_offer(self, cue: Cue) -> Bool {
+  claim result == @should_get_offer(cue)
 
-  @has_reaction_left(cue.action.round) and not @kinds_for(cue).is_empty()
+  @has_reaction_left(cue.action.round) and not @kinds_to_offer(cue).is_empty()
 }
 
 pub fn Creature.react(edit self, cue: Cue, kind: Name) {
-  claim succeeds == (old @is_eligible(cue) and old @has_option(cue, kind))
+  claim succeeds == (old @should_get_offer(cue) and old @should_offer_kind(cue, kind))
   claim if succeeds {
     old @reacted_in < cue.action.round and @reacted_in == cue.action.round
   }
 
-  if not @may_react_to(cue) or not @kinds_for(cue).has(kind) { fail Refusal.not_offered }
+  if not @needs_offer(cue) or not @kinds_to_offer(cue).has(kind) { fail Refusal.not_offered }
   @reacted_in = cue.action.round
   if cue.action.id.is_hidden { @reacted_to_hidden_in = cue.action.round }
   if @readied_for(cue) == kind {
@@ -198,52 +175,11 @@ pub fn Creature.react(edit self, cue: Cue, kind: Name) {
   }
 }
 
-pub spec fn Creature.has_marks_of(self, other: Creature) -> Bool {
-  @reacted_to_hidden_in == other.reacted_to_hidden_in
-    and @lost_readied_to_hidden == other.lost_readied_to_hidden
-}
-
-// What its own move may do to it. If that answers a hidden action, all that it costs is marked.
-pub spec fn Creature.marks_move(self, was: Creature, move: Move) -> Bool {
-  @controller == was.controller and @reactions == was.reactions and match move {
-    :react(id, _, _) if id.is_hidden => @reacted_to_hidden_in == @reacted_in
-      and @lost_readied_to_hidden == (was.lost_readied_to_hidden or @readied != was.readied)
-    :react(_, _, _) => @has_marks_of(was)
-    :ready(reaction) => @has_marks_of(was) and @readied == reaction
-    :act(_, _) | :walk(_) | :end_turn | :pass(_) | :time_out(_) =>
-      @has_marks_of(was) and @readied == was.readied
-  }
-}
-
-// The game master's change does what it says, and leaves the rest as it was.
-pub spec fn Creature.shows_change(self, was: Creature, change: Change) -> Bool {
-  @has_marks_of(was) and @readied == was.readied and match change {
-    :assign(seat) => @controller == seat and @reactions == was.reactions
-    :place(square) =>
-      @square == square and @controller == was.controller and @reactions == was.reactions
-    :add_trigger(added) => @controller == was.controller and every reaction: Reaction {
-      @reactions.has(reaction) == (was.reactions.has(reaction) or reaction == added)
-    }
-    :remove_triggers(kind) => @controller == was.controller and every reaction: Reaction {
-      @reactions.has(reaction) == (was.reactions.has(reaction) and reaction.kind != kind)
-    }
-  }
-}
-
 // Whether it would lack a reaction or a readied action because of a hidden action, if it were
 // revealed while the players are in `round`.
-pub fn Creature.bears_hidden_trace(self, round: Int) -> Bool {
+pub fn Creature.bears_trace(self, round: Int) -> Bool {
   @lost_readied_to_hidden
     or (@reacted_to_hidden_in is some(spent_in) and spent_in >= max(round, @next_round - 1))
-}
-
-// For the action `id`, it has declined just what it had before and what `cue` offered it.
-pub spec fn Creature.shows_pass(self, was: Creature, cue: Cue, id: ActionId) -> Bool {
-  opaque
-  every kind: Name {
-    @has_declined(id, kind)
-      == (was.has_declined(id, kind) or (id == cue.action.id and was.has_option(cue, kind)))
-  }
 }
 
 // Declines the kinds that it's being offered. It forgets its passes on any action that isn't in
@@ -251,7 +187,7 @@ pub spec fn Creature.shows_pass(self, was: Creature, cue: Cue, id: ActionId) -> 
 pub fn Creature.pass(edit self, cue: Cue, unsettled: [ActionId]) {
   claim every id in unsettled { @shows_pass(old self, cue, id) }
 
-  kinds = Frozen.of(@kinds_for(cue))
+  kinds = Frozen.of(@kinds_to_offer(cue))
   @passes.retain(pass => unsettled.has(pass.id))
   @passes.push(Pass { id: cue.action.id, kinds })
 }

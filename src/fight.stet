@@ -101,7 +101,7 @@ fn Fight.obey_gm(edit self, command: Command, edit report: Report) {
     :remove(name) => @remove(name, edit report)
     :change(name, change) => @change(name, change, edit report)
     :hide(name) => @hide(name, edit report)
-    :unhide(name, is_forced) => @unhide(name, is_forced, edit report)
+    :reveal(name, is_forced) => @reveal(name, is_forced, edit report)
     :next_turn => @begin_turn(edit report)
     :advance(id, limit) => @advance(id, limit)
     :rule(ruling) => @rule(ruling, edit report)
@@ -170,16 +170,16 @@ fn Fight.hide(edit self, name: Name, edit report: Report) {
   report.whisper(@hidden.admit(creature, has_turn))
 }
 
-fn Fight.unhide(edit self, name: Name, is_forced: Bool, edit report: Report) {
-  claim if succeeds { follows_rules(old self, self, :unhide(name, is_forced)) }
+fn Fight.reveal(edit self, name: Name, is_forced: Bool, edit report: Report) {
+  claim if succeeds { follows_rules(old self, self, :reveal(name, is_forced)) }
   claim if succeeds {
-    reports(old self, self, :unhide(name, is_forced), old report, report)
+    reports(old self, self, :reveal(name, is_forced), old report, report)
   }
 
   if @open.has(name) { fail Refusal.not_hidden }
   @check_nothing_hidden_is_pending()
   var creature = @hidden.creature(name)
-  if creature.bears_hidden_trace(@open.round) and not is_forced { fail Refusal.would_tell }
+  if creature.bears_trace(@open.round) and not is_forced { fail Refusal.would_tell }
   has_turn = @hidden.turn == name
 
   dropped = drop_unseen(edit creature, @open)
@@ -191,7 +191,8 @@ fn Fight.unhide(edit self, name: Name, is_forced: Bool, edit report: Report) {
 // A revealed creature's player is shown its triggers, so they mustn't name one that's still hidden.
 fn drop_unseen(edit creature: Creature, open: Scene) -> List<Reaction> {
   claim watches_only_visible(creature, open)
-  claim creature.has_place_of(old creature) and creature.has_marks_of(old creature)
+  claim creature.has_same_turn_and_controller(old creature)
+    and creature.has_same_traces(old creature)
   claim creature.reacted_in == old creature.reacted_in and creature.passes == old creature.passes
 
   name = creature.name
@@ -228,12 +229,12 @@ fn Fight.play(edit self, name: Name, move: Move, edit report: Report) {
   if @hidden.has(name) {
     report.whisper(@hidden.play(:gm, name, move, @open.as_backdrop()))
 
-    // Each creature stays in its place, which saves a long search for it.
+    // Each creature stays at its position, which saves a long search for it.
     prove every at, was in (old self).hidden.creatures {
       carries_over(was, @hidden.creatures[at], self, :play(name, move))
         and remembers_passes(was, @hidden.creatures[at], old self, :play(name, move))
         and keeps_square(was, @hidden.creatures[at], old self, self, :play(name, move))
-        and marks_traces(was, @hidden.creatures[at], self, :play(name, move))
+        and changes_only_as_commanded(was, @hidden.creatures[at], self, :play(name, move))
     }
   } else {
     @play_in_open(:gm, name, move, edit report)

@@ -39,8 +39,8 @@ fn fight_command(words: [Str]) -> Command? {
     ["add", name, score, side] => :add(try entrant(name, score, side))
     ["add", name, score, side, "hidden"] => :add_hidden(try entrant(name, score, side))
     ["hide", name] => :hide(try Name.of(name))
-    ["reveal", name] => :unhide(try Name.of(name), is_forced: false)
-    ["reveal", name, "anyway"] => :unhide(try Name.of(name), is_forced: true)
+    ["reveal", name] => :reveal(try Name.of(name), is_forced: false)
+    ["reveal", name, "anyway"] => :reveal(try Name.of(name), is_forced: true)
     ["remove", name] => :remove(try Name.of(name))
     ["assign", name, controller] => :change(try Name.of(name), :assign(try seat(controller)))
     ["trigger", name, ..] => :change(try Name.of(name), :add_trigger(try reaction(words[2..])))

@@ -51,8 +51,9 @@ spec fn share_one_stack(open: Scene, hidden: Scene) -> Bool {
     and starts_from_turn(open)
     and if open.stack.actions.last() is some(below)
         and hidden.stack.actions.first() is some(above) {
-          above.interrupts == below.id
-            and every creature in open.creatures { not creature.is_eligible(open.cue_for(below)) }
+          above.interrupts == below.id and every creature in open.creatures {
+            not creature.should_get_offer(open.cue_for(below))
+          }
         } else {
           starts_from_turn(hidden)
         }
@@ -108,7 +109,7 @@ spec fn keeps_creatures(before: Fight, after: Fight, command: Command) -> Bool {
     command == :remove(was.name) or any now in after.everyone() {
       carries_over(was, now, after, command)
         and remembers_passes(was, now, before, command)
-        and marks_traces(was, now, after, command)
+        and changes_only_as_commanded(was, now, after, command)
         and keeps_square(was, now, before, after, command)
     }
   }
@@ -225,7 +226,7 @@ spec fn Fight.witnesses(self, action: Action) -> [Creature] {
 }
 
 spec fn Fight.is_offer_due(self, cue: Cue) -> Bool {
-  any creature in @witnesses(cue.action) { creature.is_eligible(cue) }
+  any creature in @witnesses(cue.action) { creature.should_get_offer(cue) }
 }
 
 spec fn Fight.is_window_open(self) -> Bool { @cue() is some(cue) and @is_offer_due(cue) }
@@ -242,9 +243,9 @@ pub proof fn offers_go_to_the_eligible(fight: Fight) {
     fight.cue() is some(cue)
       and offer.id == cue.action.id
       and any creature in fight.witnesses(cue.action) {
-        creature.name == offer.creature
-          and creature.is_eligible(cue)
-          and every kind: Name { offer.kinds.has(kind) == creature.has_option(cue, kind) }
+        creature.name == offer.creature and creature.should_get_offer(cue) and every kind: Name {
+          offer.kinds.has(kind) == creature.should_offer_kind(cue, kind)
+        }
       }
   }
 }
@@ -254,7 +255,9 @@ spec fn respects_window(before: Fight, command: Command) -> Bool {
   match command {
     :play(name, :react(_, kind, _)) => before.cue() is some(cue)
       and any creature in before.witnesses(cue.action) {
-        creature.name == name and creature.is_eligible(cue) and creature.has_option(cue, kind)
+        creature.name == name
+          and creature.should_get_offer(cue)
+          and creature.should_offer_kind(cue, kind)
       }
     :rule(ruling) => ruling.verdict is :cancel or not before.is_window_open()
     else => true

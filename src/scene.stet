@@ -105,8 +105,8 @@ pub fn Scene.admit(edit self, take creature: Creature, has_turn: Bool = false) -
     notices.push(Notice { event: :turn(creature.name, @round) })
   }
 
-  place = @creatures.find_where(other => creature.outranks(other)) else @creatures.size
-  @creatures.insert(place, creature)
+  position = @creatures.find_where(other => creature.outranks(other)) else @creatures.size
+  @creatures.insert(position, creature)
   notices
 }
 
@@ -281,7 +281,7 @@ pub fn Scene.play(
   // A move changes no other creature, and only `ready` and `end` affect whose turn it is.
   claim @round == old @round and @creatures.size == old @creatures.size
   claim every at, was in old @creatures {
-    @creatures[at] == was or (was.name == name and @creatures[at].has_place_of(was))
+    @creatures[at] == was or (was.name == name and @creatures[at].has_same_turn_and_controller(was))
   }
 
   claim if succeeds {
@@ -293,7 +293,7 @@ pub fn Scene.play(
   }
 
   claim if succeeds {
-    every at, was in old @creatures { was.name != name or @creatures[at].marks_move(was, move) }
+    every at, was in old @creatures { was.name != name or @creatures[at].shows_move(was, move) }
   }
 
   // Only `act`, `walk` and `react` add an action, and only a pass is remembered as one.
@@ -354,8 +354,8 @@ pub fn Scene.play(
       and (old @cue(backdrop)) is some(cue)
       and any at in 0..@creatures.size {
         @creatures[at].name == name
-          and (old @creatures)[at].is_eligible(cue)
-          and (old @creatures)[at].has_option(cue, kind)
+          and (old @creatures)[at].should_get_offer(cue)
+          and (old @creatures)[at].should_offer_kind(cue, kind)
           and (old @creatures)[at].reacted_in < cue.action.round
           and @creatures[at].reacted_in == cue.action.round
       }
@@ -422,7 +422,7 @@ fn Scene.begin_walk(edit self, at: Int, path: [Square]) -> List<Event> {
 }
 
 pub spec fn Scene.is_offer_due(self, cue: Cue) -> Bool {
-  any creature in @creatures { creature.is_eligible(cue) }
+  any creature in @creatures { creature.should_get_offer(cue) }
 }
 
 // How many steps the walk takes until a creature here is due an offer, or else `limit`.
@@ -434,7 +434,7 @@ pub fn Scene.steps_to_offer(self, cue: Cue, limit: Int) -> Int {
 
   for count in 1..limit {
     later = cue.after(count)
-    if @creatures.any(creature => creature.may_react_to(later)) { return count }
+    if @creatures.any(creature => creature.needs_offer(later)) { return count }
   }
 
   limit
@@ -480,26 +480,29 @@ pub fn Scene.cue_for(self, action: Action) -> Cue {
 // something in the middle of a window.
 pub fn Scene.offer(self, backdrop: Backdrop = Backdrop {}) -> Offer? {
   claim (result is not none)
-    == (@cue(backdrop) is some(cue) and any creature in @creatures { creature.is_eligible(cue) })
+    == (@cue(backdrop) is some(cue)
+      and any creature in @creatures { creature.should_get_offer(cue) })
   claim if result is some(offer) and @cue(backdrop) is some(cue) {
     offer.id == cue.action.id and any creature in @creatures {
       creature.name == offer.creature
         and creature.controller == offer.controller
-        and creature.is_eligible(cue)
-        and (every kind: Name { offer.kinds.has(kind) == creature.has_option(cue, kind) })
+        and creature.should_get_offer(cue)
+        and (every kind: Name {
+          offer.kinds.has(kind) == creature.should_offer_kind(cue, kind)
+        })
         and every other in @creatures {
-          other.score <= creature.score or not other.is_eligible(cue)
+          other.score <= creature.score or not other.should_get_offer(cue)
         }
     }
   }
 
   cue = try @cue(backdrop)
-  creature = try @creatures.first_where(creature => creature.may_react_to(cue))
+  creature = try @creatures.first_where(creature => creature.needs_offer(cue))
   Offer {
     id: cue.action.id,
     creature: creature.name,
     controller: creature.controller,
-    kinds: creature.kinds_for(cue),
+    kinds: creature.kinds_to_offer(cue),
     reached: cue.reached(),
   }
 }

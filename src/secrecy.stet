@@ -43,7 +43,7 @@ fn cover_story(fight: Fight, command: Command) -> Command {
 // Players aren't told of a command that's refused. One that's accepted either shows them nothing,
 // or shows them what the game master could have done with nothing hidden.
 pub proof fn gm_commands_have_a_cover_story(fight: Fight, command: Command) {
-  require command is not :unhide(_, _)
+  require command is not :reveal(_, _)
 
   claim if seen(fight, :gm, command) is :accepted(shown, open) {
     (shown.is_empty() and open == fight.open)
@@ -120,18 +120,24 @@ pub proof fn advancing_shows_only_an_offer(fight: Fight, id: ActionId, limit: St
 // A reveal shows one creature's state. `Fight.apply` claims these rules of every command, to say
 // that no other hidden creature has had a hand in that state.
 
-// Only its own turn, its steps and the commands that name it change a creature. What a hidden
-// action costs it is marked, and a lost readied action stays marked until it would have lapsed.
-spec fn marks_traces(was: Creature, now: Creature, after: Fight, command: Command) -> Bool {
+// Only its own turn, its steps and the commands that name it change a creature, including its
+// controller and its triggers. What a hidden action costs it is kept as a trace, and the trace of a
+// lost readied action stays until that would have lapsed.
+spec fn changes_only_as_commanded(
+  was: Creature,
+  now: Creature,
+  after: Fight,
+  command: Command,
+) -> Bool {
   match command {
     :next_turn if after.turn() == was.name => now.controller == was.controller
       and now.reactions == was.reactions
       and now.readied is none
       and now.reacted_to_hidden_in == was.reacted_to_hidden_in
-    :play(name, move) if name == was.name => now.marks_move(was, move)
+    :play(name, move) if name == was.name => now.shows_move(was, move)
     :change(name, change) if name == was.name => now.shows_change(was, change)
-    :unhide(name, _) if name == was.name =>
-      now.has_marks_of(was) and now.controller == was.controller
+    :reveal(name, _) if name == was.name =>
+      now.has_same_traces(was) and now.controller == was.controller
     :advance(_, _) if after.turn() == was.name => now.has_only_moved(was)
     else => now == was
   }
@@ -140,7 +146,7 @@ spec fn marks_traces(was: Creature, now: Creature, after: Fight, command: Comman
 // A revealed creature watches for no hidden one. Unless the game master forced it, it misses
 // nothing because of a hidden action: any reaction to one was in a round that's over.
 spec fn reveals_no_trace(before: Fight, after: Fight, command: Command) -> Bool {
-  :unhide(name, is_forced) = command else return true
+  :reveal(name, is_forced) = command else return true
   any creature in after.open.creatures {
     creature.name == name
       and watches_only_visible(creature, before.open)
@@ -175,8 +181,8 @@ pub proof fn revealing_shows_one_creature(a: Fight, b: Fight, name: Name, is_for
   require a.hidden.creatures.first_where(creature => creature.name == name)
     == b.hidden.creatures.first_where(creature => creature.name == name)
 
-  spec in_a = seen(a, :gm, :unhide(name, is_forced))
-  spec in_b = seen(b, :gm, :unhide(name, is_forced))
+  spec in_a = seen(a, :gm, :reveal(name, is_forced))
+  spec in_b = seen(b, :gm, :reveal(name, is_forced))
 
   claim in_a is :refused(_) or in_b is :refused(_) or in_a == in_b
 }
