@@ -34,6 +34,14 @@ pub spec fn Creature.has_only_moved(self, was: Creature) -> Bool {
   self == Creature { ..was, square: @square }
 }
 
+pub spec fn Creature.has_only_readied(self, was: Creature, reaction: Reaction) -> Bool {
+  self == Creature { ..was, readied: reaction }
+}
+
+pub spec fn Creature.has_only_passed(self, was: Creature) -> Bool {
+  self == Creature { ..was, passes: @passes }
+}
+
 pub spec fn Creature.has_same_traces(self, other: Creature) -> Bool {
   @reacted_to_hidden_in == other.reacted_to_hidden_in
     and @lost_readied_to_hidden == other.lost_readied_to_hidden
@@ -41,13 +49,21 @@ pub spec fn Creature.has_same_traces(self, other: Creature) -> Bool {
 
 // ## What a command does to it
 
-// Its own move changes neither its controller nor its triggers. If the move answers a hidden
-// action, all that it costs is kept as a trace.
+// It keeps its triggers. If the action `id` is hidden, all that the reaction costs becomes a trace.
+pub spec fn Creature.shows_reaction(self, was: Creature, id: ActionId) -> Bool {
+  @reactions == was.reactions
+    and if id.is_hidden {
+      @reacted_to_hidden_in == @reacted_in
+        and @lost_readied_to_hidden == (was.lost_readied_to_hidden or @readied != was.readied)
+    } else {
+      @has_same_traces(was)
+    }
+}
+
+// Its own move changes neither its controller nor its triggers, and only a reaction leaves a trace.
 pub spec fn Creature.shows_move(self, was: Creature, move: Move) -> Bool {
   @controller == was.controller and @reactions == was.reactions and match move {
-    :react(id, _, _) if id.is_hidden => @reacted_to_hidden_in == @reacted_in
-      and @lost_readied_to_hidden == (was.lost_readied_to_hidden or @readied != was.readied)
-    :react(_, _, _) => @has_same_traces(was)
+    :react(id, _, _) => @shows_reaction(was, id)
     :ready(reaction) => @has_same_traces(was) and @readied == reaction
     :act(_, _) | :walk(_) | :end_turn | :pass(_) | :time_out(_) =>
       @has_same_traces(was) and @readied == was.readied

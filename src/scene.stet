@@ -1,6 +1,6 @@
 // A group of creatures, their turns and their actions. Each change returns the notices that it
 // causes. One that fails may be half done, so its caller has to discard the scene.
-part scene_rules
+part scene_rules, move_rules
 
 import ./action { Action, ActionId, Deed, Party }
 import ./command { Change, Move, Ruling }
@@ -11,7 +11,7 @@ import ./offer { Offer }
 import ./refusal { Refusal }
 import ./square { Square }
 import ./stack { Stack }
-import ./trigger { Trigger }
+import ./trigger { Reaction, Trigger }
 import ./walk { Walk, route, steps_along }
 import ./words { Name, Seat }
 
@@ -243,106 +243,26 @@ pub fn Scene.play(
   move: Move,
   backdrop: Backdrop = Backdrop {},
 ) -> List<Notice> {
-  claim if succeeds { @may_send(result) }
-  claim if succeeds { @tracks_turns(old self, result) }
+  // move_rules.stet has the rules of each move.
+  claim if succeeds { follows_move(old self, self, name, move, backdrop, result) }
+  claim if seat is :gm and moves_scene_on(old self, name, move, backdrop) { succeeds }
+
+  claim if succeeds { @may_send(result) and @tracks_turns(old self, result) }
   claim if fails { self == old self }
   claim never fails Refusal.occupied
-  claim if seat is :gm and move is :end_turn {
-    succeeds == (old @has(name) and old @turn == name and (old @stack.actions).is_empty())
-  }
 
-  claim if seat is :gm and move is :pass(id) | :time_out(id) {
-    succeeds
-      == ((old @offer(backdrop)) is some(offer) and offer.creature == name and offer.id == id)
-  }
-
+  // Only the game master and a creature's own player can make its move.
   claim if succeeds {
     any creature in old @creatures {
       creature.name == name and (seat is :gm or seat == creature.controller)
     }
   }
 
-  // A move changes no other creature, and only `ready` and `end` affect whose turn it is.
+  // No move begins a round, takes a step or changes another creature.
   claim @round == old @round and @creatures.size == old @creatures.size
+  claim every at, was in old @creatures { @creatures[at].square == was.square }
   claim every at, was in old @creatures {
     @creatures[at] == was or (was.name == name and @creatures[at].has_same_turn_and_controller(was))
-  }
-
-  claim if succeeds {
-    @turn == if move is :ready(_) | :end_turn { none } else { old @turn }
-  }
-
-  claim if succeeds and move is :act(_, _) | :walk(_) | :ready(_) | :end_turn {
-    old @turn == name and (old @stack.actions).is_empty()
-  }
-
-  claim if succeeds {
-    every at, was in old @creatures { was.name != name or @creatures[at].shows_move(was, move) }
-  }
-
-  // Only `act`, `walk` and `react` add an action, and only a pass is remembered as one.
-  claim if succeeds {
-    match move {
-      :act(_, _) | :walk(_) => @stack.actions is [action]
-        and action.deed.actor.name == name
-        and action.round == @round
-        and action.interrupts is none
-        and flow_of(result) == [:declared(action)]
-      :react(id, _, _) => @stack.actions.last() is some(action)
-        and action.deed.actor.name == name
-        and action.interrupts == id
-        and (old @cue(backdrop))?.action.round == action.round
-        and @stack.actions == old @stack.actions + [action]
-        and flow_of(result) == [:suspended(id), :declared(action)]
-      else => @stack == old @stack and flow_of(result).is_empty()
-    }
-  }
-
-  claim if succeeds {
-    every at, was in old @creatures {
-      (move is :react(_, _, _) or @creatures[at].reacted_in == was.reacted_in)
-        and (move is :pass(_) | :time_out(_) or @creatures[at].passes == was.passes)
-    }
-  }
-
-  // A pass declines what was on offer, and keeps what was declined for every pending action.
-  claim if succeeds and move is :pass(id) | :time_out(id) {
-    (old @cue(backdrop)) is some(cue) and cue.action.id == id and every at, was in old @creatures {
-      was.name != name
-        or ((every other in backdrop.unsettled { @creatures[at].shows_pass(was, cue, other) })
-          and every action in old @stack.actions { @creatures[at].shows_pass(was, cue, action.id) })
-    }
-  }
-
-  // No move takes a step. A reaction to a walk announces where it has got to.
-  claim every at, was in old @creatures { @creatures[at].square == was.square }
-  claim if succeeds {
-    match move {
-      :walk(path) => @walk is some(walk)
-        and walk.walker == name
-        and walk.path == path
-        and @square_of(name) == walk.last_announced
-        and walk.steps_left == route(walk.last_announced, path)
-      :react(id, _, _) if old @walk is some(was) and was.id == id => @walk is some(walk)
-        and walk == Walk { ..was, last_announced: walk.last_announced }
-        and (old self).square_of(was.walker) == walk.last_announced
-      else => @walk == old @walk
-    }
-  }
-
-  // A reaction has to be on offer, and uses up the creature's one for the action's round.
-  claim if succeeds and move is :react(id, kind, _) {
-    (old @offer(backdrop)) is some(offer)
-      and offer.creature == name
-      and offer.id == id
-      and (old @cue(backdrop)) is some(cue)
-      and any at in 0..@creatures.size {
-        @creatures[at].name == name
-          and (old @creatures)[at].should_get_offer(cue)
-          and (old @creatures)[at].should_offer_kind(cue, kind)
-          and (old @creatures)[at].reacted_in < cue.action.round
-          and @creatures[at].reacted_in == cue.action.round
-      }
   }
 
   at = @position_of(name)
