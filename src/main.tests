@@ -189,6 +189,13 @@ test "a player's token doesn't sign in the game master" with scenarios {
   })
 }
 
+test "a player's token doesn't sign in with more words after it" with scenarios {
+  with_server(() => {
+    sign_in_gm()
+    expect send("ann", "join {invite("ann")} please\n") == "0 bye denied\n"
+  })
+}
+
 test "a kick or a new invitation revokes a token at once" with scenarios {
   with_server(() => {
     sign_in_gm()

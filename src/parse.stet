@@ -6,6 +6,21 @@ import ./trigger { Reach, Reaction, Trigger, Who }
 import ./walk { StepCount, max_steps }
 import ./words { Name, Seat }
 
+pub type SignIn = gm(token: Text) | join(token: Text)
+
+// Reads a connection's first line. The token is all that follows the first word, without the spaces
+// around it, since a game master's may have spaces inside.
+pub fn sign_in(line: Str) -> SignIn? {
+  text = line.trim()
+  word_size = try text.bytes.find_where(byte => byte.is_space())
+  token = text[word_size..].trim_start()
+  match text[..word_size] {
+    "gm" => :gm(token)
+    "join" => :join(token)
+    else => none
+  }
+}
+
 pub type Request = fight(Command) | look | invite(Name) | kick(Name) | say(Text) | quit
 
 // Other people's terminals show what a client writes, and a control character could make it pass
@@ -134,6 +149,10 @@ fn action_id(word: Str) -> ActionId? {
 fn seat(word: Str) -> Seat? {
   if word == "gm" { :gm } else { :player(try Name.of(word)) }
 }
+
+expect sign_in(" gm\t two  words \r") == :gm("two  words")
+expect sign_in("join  0a1b ") == :join("0a1b")
+expect sign_in(each("", "gm", "gm ", "join", "gmx y", "say hello")) is none
 
 expect request("say  well   met ") == :say("well met")
 expect request(each("", "say", "quit now", "say a\rb", "say \u{1b}[2J")) is none

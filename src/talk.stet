@@ -7,6 +7,7 @@ import server/auth_throttle { Outcome }
 import server/config
 import server/listener
 import server/rate
+import ./parse
 import ./room { SessionId, Shared }
 import ./words { Name, Seat }
 
@@ -55,28 +56,35 @@ fn wait_for_cutoff(id: SessionId) {
 }
 
 fn sign_in(socket: net.Conn, line: Str, gm_tokens: config.Tokens) -> Outcome<(Seat, SessionId)> {
-  match line.words().list() {
-    ["gm", _, ..] => {
-      token = line.trim().trim_prefix("gm").trim_start()
-      match auth_throttle.verify_token_text(socket, token, gm_tokens) {
-        :valid(_) =>
-          :valid(shared_state.change(Shared, (state, tx) => (Seat.gm, state.enter(edit tx, :gm))))
-        :invalid => :invalid
-        :try_later => :try_later
-      }
-    }
-    ["join", token] => join(token)
-    else => :invalid
+  match parse.sign_in(line) else return :invalid {
+    :gm(token) => sign_in_gm(socket, token, gm_tokens)
+    :join(token) => sign_in_player(token)
+  }
+}
+
+// The operator may have chosen a short token, so a wrong guess counts against the client's address.
+fn sign_in_gm(
+  socket: net.Conn,
+  token: Str,
+  gm_tokens: config.Tokens,
+) -> Outcome<(Seat, SessionId)> {
+  match auth_throttle.verify_token_text(socket, token, gm_tokens) {
+    :valid(_) => :valid(take_seat(:gm))
+    :invalid => :invalid
+    :try_later => :try_later
   }
 }
 
 // A player's token is 16 random bytes, so wrong guesses need no limit. Nothing here waits, so the
 // token can't be revoked between the check and the entry.
-fn join(token: Str) -> Outcome<(Seat, SessionId)> {
+fn sign_in_player(token: Str) -> Outcome<(Seat, SessionId)> {
   player = shared_state.read(Shared, state => state.owner_of(token)) else return :invalid
   if not rate.spend(player_pace, player, 1) { return :try_later }
-  seat = Seat.player(player)
-  :valid((seat, shared_state.change(Shared, (state, tx) => state.enter(edit tx, seat))))
+  :valid(take_seat(:player(player)))
+}
+
+fn take_seat(seat: Seat) -> (Seat, SessionId) {
+  (seat, shared_state.change(Shared, (state, tx) => state.enter(edit tx, seat)))
 }
 
 fn wait_for_pace(edit connection: listener.Connection, player: Name) {
