@@ -64,7 +64,7 @@ pub fn Fight.apply(edit self, seat: Seat, command: Command) -> Report fails Refu
 
   open_offer = @open.offer()
   hidden_offer = @hidden_offer()
-  ruling_due = @ruling_due()?.action.id
+  already_due = @ruling_due()?.action.id
 
   var report = Report()
   if seat is :gm {
@@ -78,11 +78,17 @@ pub fn Fight.apply(edit self, seat: Seat, command: Command) -> Report fails Refu
 
   report.show(offer.announce(open_offer, @open.offer(), command.answers_offer()))
   report.whisper(offer.announce(hidden_offer, @hidden_offer(), command.answers_offer()))
-  if @ruling_due() is some(cue) and (cue.action.id != ruling_due or command is :advance(_, _)) {
+  if @ruling_due() is some(cue) and is_ruling_new(cue.action.id, already_due, command) {
     report.ask_for_ruling(cue.action.id, cue.reached())
   }
 
   report
+}
+
+// The game master is asked once each time that a window closes. An `advance` may find no window to
+// open, but has reached a new square, and asking again is what tells the game master which.
+fn is_ruling_new(due: ActionId, already_due: ActionId?, command: Command) -> Bool {
+  due != already_due or command is :advance(_, _)
 }
 
 fn Fight.obey_gm(edit self, command: Command, edit report: Report) {

@@ -221,6 +221,17 @@ test "a kicked player keeps their creature, and can be invited back" with scenar
   })
 }
 
+test "unknown_player comes after assign's other refusals, and changes nothing" with scenarios {
+  with_server(() => {
+    begin_fight()
+    catch_up()
+    expect exchange("ann", "assign elf {each("bob", "eve")}").starts_with("error gm_only ")
+    expect exchange("gm", "assign troll eve").starts_with("error unknown_creature ")
+    expect exchange("gm", "assign elf eve").starts_with("error unknown_player ")
+    expect exchange("ann", "end elf") == "ended elf"
+  })
+}
+
 test "the table seats 32 players" with scenarios {
   with_server(() => {
     sign_in_gm()

@@ -173,14 +173,21 @@ pub fn Room.refuse(edit self, edit tx: Tx, id: SessionId, refusal: Refusal) {
 
 fn Room.command_fight(edit self, edit tx: Tx, seat: Seat, command: Command) {
   report = @fight.edit_value(fight => fight.apply(seat, command))
-  if command is :change(_, :assign(:player(player))) and not @token_digests.has(player) {
-    fail Refusal.unknown_player
-  }
+
+  // The fight's own refusals come first, or a player could use `assign` to learn who is invited.
+  // Failing now discards the draft, which undoes the command.
+  @check_assignee_is_invited(command)
 
   @update_countdown(edit tx)
   for id in @sessions.keys() {
     for line in report.lines_for(@sessions.at(id).seat) { @tell(edit tx, id, line) }
   }
+}
+
+// The fight takes any name for a player, since only the room knows who is invited.
+fn Room.check_assignee_is_invited(self, command: Command) {
+  :change(_, :assign(:player(player))) = command else return
+  if not @token_digests.has(player) { fail Refusal.unknown_player }
 }
 
 fn Room.describe_fight(edit self, edit tx: Tx, id: SessionId, seat: Seat) {
