@@ -394,7 +394,9 @@ spec fn follows_rules(before: Fight, after: Fight, command: Command) -> Bool {
 
 // What carrying out a command adds to a report, before any change of offer is announced.
 spec fn reports(before: Fight, after: Fight, command: Command, was: Report, now: Report) -> Bool {
+  added = now.shown.last_items(max(now.shown.size - was.shown.size, 0))
   now.flow() == was.flow() + expected_flow(before, after, command)
-    and (not was.shown.is_empty()
-      or (after.open.may_send(now.shown) and after.open.tracks_turns(before.open, now.shown)))
+    and now.shown == was.shown + added
+    and after.open.may_send(added)
+    and after.open.tracks_turns(before.open, added)
 }
