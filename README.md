@@ -1,38 +1,68 @@
 # Combat turn server
 
-A TCP line server that runs one tabletop fight. Creatures take turns in initiative order, reactions interrupt actions and each other, and hidden creatures stay secret from the players. The fight is kept in memory. NOTES.md has the rules that must always hold, and the open questions.
+This server keeps the turns of one tabletop fight. A game master and the players connect over TCP and type lines of text. The server says whose turn it is, asks who wants to interrupt an action, resumes what was interrupted in the right order, and keeps hidden creatures secret from the players. It rolls no dice and knows no game's rules, so the game master decides every outcome.
 
-## Running it
+## How a fight works
+The game master adds creatures, each with an initiative score and a side, and may hand some to players. In each round, the creatures take turns from the highest score down, with ties in alphabetical order. The game master starts every turn, and can act for any creature.
+
+On its turn, a creature declares an **action**, such as a move or an attack. Another creature may interrupt it with a **reaction**, if it has a **trigger** that the action matches, such as "attack when an enemy moves". The game master gives creatures their lasting triggers. A creature can also end its turn by **readying** an action, which is a trigger that works once. Each creature has one reaction in a round.
+
+An **offer** is the server's question to one creature: do you react to this action? Its player either reacts or passes, and one who doesn't answer in time passes. Creatures are asked one at a time, the visible ones in initiative order and then the hidden ones.
+
+An action's **window** is the pause while those offers are made. It closes when nobody is left to ask. A reaction suspends the action that it answers, and is an action with a window of its own, so it can be interrupted too.
+
+A **ruling** is the game master's decision on an action, which ends it. The server asks for one when the window closes. The innermost action, which is the latest to interrupt, is ruled on first, and then the one that it interrupted resumes.
+
+A **hidden** creature takes turns and reacts too, but only the game master is told of it.
+
+## Your first fight
+Build the server and start it. It prints `listening on 127.0.0.1:9000`.
+
     stet build
-    GM_TOKENS=gm:0123456789abcdef0123456789abcdef tmp/main --listen 127.0.0.1:9000
+    GM_TOKENS=gm:0123456789abcdef0123456789abcdef tmp/main --listen 127.0.0.1:9000 --reaction-time 10m
 
-Choose a random token of your own, of up to 1,021 bytes so that it fits on a line. `--reaction-time 45s` sets how long a player has to answer an offer, which is 30 seconds by default. Connect with any line client, such as `nc` or `telnet`. Nothing is encrypted, so use a network that you trust, or a tunnel.
-
-## A short fight
-The game master connects, and sends these lines. The reply to `invite` has the token that Ann needs.
+In a second terminal, connect as the game master with `nc 127.0.0.1 9000`, or with any other line client. Send the first of these lines within a minute, and then the rest.
 
     gm 0123456789abcdef0123456789abcdef
-    invite ann
     add elf 18 party
     add orc 12 horde
     add ghost 5 horde hidden
-    assign elf ann
     trigger orc attack when enemy move
     trigger elf parry when any attack elf
     trigger ghost chill when enemy move
-    next
+    invite ann
+    assign elf ann
 
-Ann connects and sends `join TOKEN`. She's shown the fight in messages 1 to 7, and then:
+The reply to `invite ann` is `token ann` and then a random token. In a third terminal, connect as Ann with `nc 127.0.0.1 9000`, and send `join` and that token on one line. She's shown the fight, without the ghost:
 
-| Who | Sends | Ann receives |
-|-|-|-|
-| Ann | `act elf move` | `8 declared 1 elf move`, `9 ok` |
-| GM | `react 1 orc attack` | `10 suspended 1`, `11 declared 2 orc attack elf interrupting 1`, `12 offer 2 elf parry` |
-| Ann | `react 2 elf parry` | `13 suspended 2`, `14 declared 3 elf parry orc interrupting 2`, `15 ok` |
-| GM | `counter 3 steel rings` | `16 resolved 3 steel rings`, `17 canceled 2`, `18 resumed 1` |
-| GM | `react 1 ghost chill` | nothing |
-| GM | `resolve h1` | nothing |
-| GM | `resolve 1 she reaches the door` | `19 resolved 1 she reaches the door` |
+    1 welcome ann
+    2 round 0
+    3 creature elf 18 party ann
+    4 trigger elf parry when any attack elf
+    5 creature orc 12 horde gm
+    6 ok
+
+The game master is told `connected ann`. Now send the lines in this table, in order. It leaves out the messages' numbers, and the `ok` that ends each reply.
+
+| Who | Sends | Both receive | Only the game master also receives |
+|-|-|-|-|
+| Game master | `next` | `turn elf round 1` | |
+| Ann | `act elf move` | `declared 1 elf move` | `offer 1 orc attack` |
+| Game master | `react 1 orc attack` | `suspended 1`, `declared 2 orc attack elf interrupting 1`, `offer 2 elf parry` | |
+| Ann | `react 2 elf parry` | `suspended 2`, `declared 3 elf parry orc interrupting 2` | `ruling 3` |
+| Game master | `counter 3 steel rings` | `resolved 3 steel rings`, `canceled 2`, `resumed 1` | `hidden offer 1 ghost chill` |
+| Game master | `react 1 ghost chill` | | `hidden suspended 1`, `hidden declared h1 ghost chill elf interrupting 1`, `hidden ruling h1` |
+| Game master | `resolve h1` | | `hidden resolved h1`, `hidden resumed 1`, `ruling 1` |
+| Game master | `resolve 1 she reaches the door` | `resolved 1 she reaches the door` | |
+
+The orc interrupted the elf's move, and the elf's parry canceled its attack. Then the ghost interrupted the move too, and Ann saw nothing of it. To go on, Ann would send `end elf`, and the game master `next`. Ctrl-C stops the server.
+
+## Running it for a real table
+Choose a random token of your own for the game master, of up to 1,021 bytes so that it fits on a line. `GM_TOKENS` holds it as `NAME:TOKEN`, or several of those with commas between them. `--listen` takes the address that the players can reach, and `--reaction-time` sets how long a player has to answer an offer, which is 30 seconds by default.
+
+Nothing is encrypted, so use a network that you trust, or a tunnel. The fight and the players' tokens are kept in memory, so a restart loses them.
+
+The server can't keep the game master from giving a secret away, by `reveal CREATURE anyway`, by naming a creature in a ruling or a `say`, by typing its name as a kind (`act orc ghost`), or by a telling pause. Nor does it even out its own response times. With 199 hidden creatures of 16 triggers each, `look` takes about 1 millisecond longer, and the longest `advance` takes about 5 to 10 milliseconds.
 
 ## Commands
 A connection begins with `gm TOKEN` or `join TOKEN`. The game master's token is the rest of that line, without the spaces around it. Creatures, players, sides and kinds of action have names that you make up: a lower-case letter, then letters, digits, `-` or `_`, up to 32 in all. A name can't be `gm`, `any`, `ally`, `enemy`, `when`, `hidden`, `within` or `leaving`.
@@ -52,7 +82,7 @@ A connection begins with `gm TOKEN` or `join TOKEN`. The game master's token is 
 | `add CREATURE SCORE SIDE [hidden]`, `remove CREATURE` | Adds or removes a creature |
 | `assign CREATURE PLAYER` | Hands it to a player, or back to `gm` |
 | `place CREATURE X Y` | Puts it on a square, which it keeps when it's hidden or revealed |
-| `trigger CREATURE KIND when TRIGGER`, `untrigger CREATURE KIND` | Gives it a lasting reaction, or removes those of a kind |
+| `trigger CREATURE KIND when TRIGGER`, `untrigger CREATURE KIND` | Gives it a lasting trigger, or removes those of a kind |
 | `hide CREATURE`, `reveal CREATURE [anyway]` | To players, hiding looks like `remove`. A revealed creature enters with its player, and with its turn if it's in the middle of one. Without `anyway`, a reveal is refused if it would show that the creature reacted to a hidden action |
 | `next` | Starts the next turn, once the last has ended |
 | `advance ID [STEPS]` | Takes a walk's steps, once its window has closed |
@@ -61,11 +91,11 @@ A connection begins with `gm TOKEN` or `join TOKEN`. The game master's token is 
 
 Anyone can send `look` to see the fight as it stands, `say TEXT` to talk to the table, and `quit`.
 
-A TRIGGER is `WHO KIND [WHO]`, for who acts, what they do, and to whom. WHO is `any`, `ally`, `enemy` or a creature's name, and KIND may be `any`. For example, `enemy move`, `orc any` or `any attack ally`.
+A TRIGGER is `WHO KIND [WHO]`, for who acts, what they do, and to whom. WHO is `any`, `ally`, `enemy` or a creature's name, and KIND may be `any`. For example, you can write `enemy move`, `orc any` or `any attack ally`.
 
-It may end with a reach, where N is from 0 to 999. That only matches if both creatures have squares.
-- `within N`: the acting creature is now at most N from the reacting one.
-- `leaving N`: it's at most N away, and the action is a walk whose next step takes it beyond N.
+It may end with a reach, where N is from 0 to 999. That only matches if both creatures have squares, and goes by where they are now, announced or not.
+- `within N` means that the acting creature is now at most N from the reacting one.
+- `leaving N` means that it's at most N away, and the action is a walk whose next step takes it beyond N.
 
 A pass or a timeout declines just the kinds that its offer listed, for the rest of that action. If another kind comes to match, the creature gets an offer without the declined ones, and a walk stops for it. Two triggers of one kind are declined together, even if only one has matched so far, and so is a readied action of that kind.
 
@@ -95,30 +125,48 @@ Each line from the server begins with a number, which counts from 1 on each conn
 A player's `join` or `look` names only creatures that are visible now. It leaves out a `trigger` or `readied` line that names a hidden or removed one, and gives `pending` without such a target. They all still work, and show again once a creature of that name is visible. The game master always sees them.
 
 ## What's proved
-These hold for the whole fight, with its visible and hidden creatures together, and for every command. They cover what a command does and who is to be told, unless it panics. Reading the line, knowing who sent it, and wording, numbering and delivering the messages are only tested. The proved rules are stated in src/fight.stet, src/rules.stet and src/secrecy.stet.
-- **Secrecy.** A player's command has the same result or error as it would with nothing hidden, and so does `look`. Adding a hidden creature shows the players nothing. Apart from `reveal`, each of the game master's commands shows the players either nothing, or what it would show with nothing hidden, except that `hide` looks like `remove`, a hidden creature's counter like `cancel`, and a walk's stop for one like a shorter `advance`.
-- **Names.** No line that a player gets from `join` or `look` names a creature that isn't visible. That nothing more is left out is only tested.
-- **Reveals.** What `reveal` shows depends on no hidden creature but the revealed one. That creature is only changed by its own turn, by what it does itself, and by the game master's commands for it. It comes back with no trigger that names a creature that's still hidden. Without `anyway`, it isn't missing a reaction or a readied action because of a hidden action. It's only tested that a reveal keeps its other triggers, and that nothing else in its past shows later.
-- **Privacy.** A creature's triggers, readied action, spent reaction and offers go to no player but its own, even in `look`. If it changes hands during an offer, `withdrawn` goes to the player who had it.
-- **Turns.** Only `next` starts a turn. It goes to the creature with the highest score that's still due in the round, with ties in order of name, and a new round begins only when none is. Nobody is due twice in a round, even if they're hidden or revealed during it. Whatever its score, a new creature is due in the current round if the players have been sent no turn of it and a visible creature is still due in it. Otherwise it's due in the round after the one that `look` shows.
-- **Offers.** There's one offer whenever a creature can see the innermost action, has its reaction, and has a trigger that matches, of a kind that it hasn't declined for that action. Otherwise there's none. Only hidden creatures can see a hidden one's action. The offer goes to such a creature, the highest-scoring among the visible ones or else among the hidden ones, and lists exactly those kinds. Announcing it is only tested.
-- **Passes.** A pass or a timeout declines just the kinds that were on offer, for as long as that action is pending. Nothing else declines a kind or gives one back, not even hiding or revealing the creature.
-- **Reach.** A trigger with a reach matches only if both creatures have squares and the actor is that near, and for `leaving`, only if the action's next step takes it further off. That goes by their true squares, announced or not.
-- **Walks.** A walk begins with just the steps that its path gives. There are 1 to 100, each is next to the last, and they end on the path's last square. Only `advance` takes them, in order and each once, and nothing else but `place` moves a creature. The walker never leaves a square where a creature is due an offer, and only stops short of STEPS or the end where one is. It can't be placed meanwhile, an interruption changes neither its square nor its steps, and the walk isn't resolved with steps left.
-- **Taken squares.** No `walk` or `place` is accepted if it ends where another creature stands when it's sent, except a player's walk onto a hidden creature. Nothing else gets `occupied`. A creature never stops an accepted walk just by standing in its way.
-- **How far a walker has got.** No player hears of an `advance`, or is sent `reached`, unless their creature has the offer. `look` only ever shows a visible walker where it started, or where a visible reaction last suspended it.
-- **Triggers.** A new creature has none. `trigger`, `untrigger` and `ready` add or remove just what they name.
-- **Reactions.** A creature reacts only when it has the offer, and at most once in a round, even if it's hidden or revealed in between.
-- **Interruptions.** A reaction goes on top of the pending actions, and only the innermost can be ruled on. It can't be resolved while there's an offer. It ends as the verdict says, and a counter also cancels the action that it interrupted. The action that's then innermost resumes once, with its passes remembered. No other command ends or resumes an action. This is proved of what the game master is told. That players are told of the visible actions is only tested.
-- **Control.** All that a player can do to the fight is act for a visible creature that's assigned to them. A new creature is the game master's, and only `assign` hands it over, to whoever it names.
-- **Moving on.** A pass for a visible creature's offer is always accepted from the game master or the timer. That the timer sends one is only tested. The game master can always cancel the innermost action, advance it or else resolve it once there's no offer, end a turn that has nothing pending, and start the next if there's a visible creature.
+These rules are proved of what each command does to the fight and who is to be told, unless the command panics. src/fight.stet, src/rules.stet and src/secrecy.stet state them.
+- **Secrecy.** A player's command or `look` shows the players what it would with nothing hidden, and their `join` and `look` name only visible creatures.
+- **The game master's secrets.** Apart from `reveal`, a game master's command shows them either nothing or what it would with nothing hidden, where `hide` counts as `remove`, a hidden counter as `cancel`, and a stop for a hidden creature as a shorter `advance`. Adding a hidden creature shows them nothing.
+- **Reveals.** What a reveal shows depends on no other hidden creature. The creature comes back with no trigger that names a hidden one. Without `anyway`, it lacks no reaction or readied action because of a hidden action.
+- **Privacy.** No player is told of another's triggers, readied action, spent reaction or offers. An `advance` is shown to no player but the one with the offer, and `look` shows a walker only where it was last announced.
+- **Control.** A player can only act for a visible creature that's assigned to them, and only `assign` hands one over. `trigger`, `untrigger` and `ready` add or remove just what they name.
+- **Turns.** Only `next` starts a turn, which goes to the highest score that's still due. Nobody has two turns in a round, and a new round begins only when nobody is due. A new creature's first round is as NOTES.md says.
+- **Offers.** There's one offer just when a creature can see the innermost action, has its reaction, and has a matching trigger in reach, of a kind that it hasn't declined. The offer goes to such a creature, and lists exactly those kinds. A pass or a timeout declines just those.
+- **Interruptions.** A creature reacts only when it has the offer, and at most once in a round. Only the innermost action can be ruled on, and it can't be resolved while there's an offer. After a ruling, the game master is told once that the innermost action that's left resumes.
+- **Walks.** A walker takes its path's steps in order, each once, and never leaves a square where an offer is due. Only `advance` and `place` move a creature. `occupied` is only given for a taken square, and no `walk` or `place` that ends on one is accepted, except a player's walk onto a hidden creature.
+- **Moving on.** The game master can always pass for a visible creature, cancel the innermost action, end a turn that has nothing pending, and start the next if a creature is visible. Once a window has closed, `advance` or `resolve` is accepted.
 
 ## What's only tested
-- That every other valid command is accepted, that a refusal gives a true reason, and that `occupied` comes after every other refusal. Also that `add` and `remove` take effect, that an action has the kind and target that it was given, when a readied action is used up, how actions are numbered, which events announce an offer or a turn, where `at`, `path` and `reached` come and which squares they give, and what `look` lists. An independent referee checks these, each player's share of the lines and the rules for turns, offers, interruptions, reach and walks on random fights. The limits on creatures, triggers and numbers have examples.
-- The bytes that players receive, with their numbers and timeouts. Random fights are played with and without hidden creatures, and have to give each player the same bytes. In other such pairs, one creature is hidden and revealed again and again, with and without other hidden creatures to meet. Those leave out `anyway`, and a hidden creature's triggers that name another hidden one that could come into the open.
-- Parsing and wording lines, though it's proved that a line with the word `hidden` never adds a visible creature. Also signing in, giving each connection its own seat's lines, discarding a refused command's changes and telling only its sender, who may invite and kick, and silent, slow or dropped players. test/run.stet runs the largest fight and the longest walk on the built server, and checks that players who stop reading don't slow it down.
+An independent referee follows random fights, and checks these along with the rules for turns, offers, interruptions and walks.
+- Every other valid command is accepted, a refusal gives a true reason, and `occupied` comes after every other refusal.
+- `add` and `remove` take effect.
+- An action has the kind, target and number that it should, and a readied action is used up when it should be.
+- Turns and offers are announced, players are told of the visible actions, and `at`, `path` and `reached` come in the right places with the right squares.
+- `look` lists all that it should.
 
-The server can't keep the game master from giving a secret away, by `reveal CREATURE anyway`, by naming a creature in a ruling or a `say`, by typing its name as a kind (`act orc ghost`), or by a telling pause. Nor does it even out its own response times, which are up to a millisecond longer with many hidden creatures, or a few for the longest `advance`.
+Other random fights are played twice, with hidden creatures and without.
+- Each player gets the same bytes in both, with the same numbers and timeouts.
+- That still holds when one creature is hidden and revealed again and again, so nothing that it met while hidden shows later. Those fights leave out `anyway`, and a hidden creature's triggers that name another hidden one that could come into the open.
+
+The rest is tested by examples, most of which run the server on a simulated network and clock.
+- Lines are read and worded as this page says, and the limits on players, creatures, triggers and lines hold.
+- A revealed creature keeps the triggers that name only visible ones.
+- Signing in gives the right seat, each connection gets its own seat's lines, and only the game master may invite and kick.
+- A refused command's changes are discarded, and only its sender is told.
+- The timer passes for a silent player, and a slow or dropped one holds nobody up.
+- test/run.stet runs the largest fight and the longest walk on the built server.
 
 ## The code
-src/fight.stet joins an open and a hidden scene (scene.stet), each with its creatures (creature.stet, trigger.stet), unsettled actions (stack.stet) and at most one walk (walk.stet, square.stet). Triggers are matched against a cue (cue.stet), which is an action with where its actor is now. None of that waits or does I/O. rules.stet and secrecy.stet have only what's proved of it. parse.stet reads lines, and event.stet and report.stet word the messages and choose who gets them. room.stet is the shared state, talk.stet runs a connection, and timer.stet passes for silent players.
+`stet test --scripts` runs the tests, and `stet prove` checks the proofs. NOTES.md has the rules that must always hold, and the smaller ones that this page leaves out.
+
+| In src/ | What it's for |
+|-|-|
+| fight.stet | It joins an open scene and a hidden one. Like all that it uses, it never waits or does I/O. |
+| scene.stet | A scene has creatures (creature.stet, trigger.stet), unsettled actions (stack.stet) and at most one walk (walk.stet, square.stet). Triggers are matched against a cue (cue.stet), which is an action with where its actor is now. |
+| rules.stet, secrecy.stet, scene_rules.stet, move_rules.stet, creature_rules.stet | These say what's proved of the fight, a scene, each move and a creature. The server runs none of it. |
+| parse.stet, event.stet, report.stet | These read lines, word the messages and choose who gets them. |
+| room.stet, talk.stet, timer.stet | These hold the shared state, run a connection and pass for silent players. |
+| main.tests | It has examples for the whole server. |
+| fight.tests, reactions.tests, hidden.tests, grid.tests | These have examples for the fight alone, written with harness.tests. |
+| improvise.tests | It draws random fights, by theme. random_fights.tests plays them before the referee (referee.tests, notation.tests), and room.tests plays them with and without hidden creatures. |

@@ -72,6 +72,49 @@ fn catch_up() {
   for connection in ["gm", "ann", "bob"] { _ = news(connection) }
 }
 
+// ## README.md's example
+
+fn expect_row(sender: Str, line: Str, both: Str = "", gm_only: Str = "") {
+  reply = exchange(sender, line)
+  (for_gm, for_ann) = if sender == "gm" { (reply, news("ann")) } else { (news("gm"), reply) }
+  expect for_ann == both
+  expect for_gm == [both, gm_only].filter(lines => lines != "").join("; ")
+}
+
+test "the first fight in README.md runs as shown" with scenarios {
+  with_settings(["--reaction-time", "10m", "GM_TOKENS=gm:{gm_token}"], () => {
+    sign_in_gm()
+    set_up("add elf 18 party; add orc 12 horde; add ghost 5 horde hidden")
+    set_up("trigger orc attack when enemy move; trigger elf parry when any attack elf")
+    set_up("trigger ghost chill when enemy move")
+    token = invite("ann")
+    set_up("assign elf ann")
+    expect send("ann", "join {token}\n")
+      == "1 welcome ann\n2 round 0\n3 creature elf 18 party ann\n"
+        + "4 trigger elf parry when any attack elf\n5 creature orc 12 horde gm\n6 ok\n"
+    expect news("gm") == "connected ann"
+
+    expect_row("gm", "next", both: "turn elf round 1")
+    expect_row("ann", "act elf move", both: "declared 1 elf move", gm_only: "offer 1 orc attack")
+    attack = "suspended 1; declared 2 orc attack elf interrupting 1; offer 2 elf parry"
+    expect_row("gm", "react 1 orc attack", both: attack)
+    parry = "suspended 2; declared 3 elf parry orc interrupting 2"
+    expect_row("ann", "react 2 elf parry", both: parry, gm_only: "ruling 3")
+    countered = "resolved 3 steel rings; canceled 2; resumed 1"
+    expect_row(
+      "gm",
+      "counter 3 steel rings",
+      both: countered,
+      gm_only: "hidden offer 1 ghost chill",
+    )
+    chill =
+      "hidden suspended 1; hidden declared h1 ghost chill elf interrupting 1; hidden ruling h1"
+    expect_row("gm", "react 1 ghost chill", gm_only: chill)
+    expect_row("gm", "resolve h1", gm_only: "hidden resolved h1; hidden resumed 1; ruling 1")
+    expect_row("gm", "resolve 1 she reaches the door", both: "resolved 1 she reaches the door")
+  })
+}
+
 // ## Starting and stopping
 
 test "the server doesn't start with a bad reaction time" with scenarios {
